@@ -1,0 +1,3 @@
+# hece
+
+Counts the syllables in each line of a Turkish poem.
