@@ -1,6 +1,6 @@
 import cli
 import io
-import ./words
+import ./poem
 
 // Counts the syllables in each line of a Turkish poem.
 data Options { file: cli.File }
@@ -9,7 +9,8 @@ Options is cli.Cli { file as "FILE" }
 
 fn main() -> u8 {
   options = cli.read<Options>("hece") catch e { return cli.report(e) }
-  text = io.read_text(options.file.path()) catch e { return io.report(1, "hece: {e}") }
-  for line in text.lines() { Console.print("{words.syllables(words.split(line))}") }
+  bytes = io.read(options.file.path()) catch e { return io.report(1, "hece: {e}") }
+  parsed = poem.parse(bytes) catch e { return io.report(1, "hece: {e.message()}") }
+  for line in parsed.lines { Console.print("{line.syllables()}") }
   0
 }

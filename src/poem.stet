@@ -1,0 +1,92 @@
+// Reads a poem's file: its labels, its lines of verse and its stanzas.
+import unicode
+import ./letters
+import ./words { Word }
+
+// `number` is the line's number in its file.
+pub data Line { number: Int, words: List<Word> }
+
+pub fn Line.syllables(self) -> Int { words.syllables(@words) }
+
+// The positions of a stanza's lines in `Poem.lines`, up to but not including `end`.
+pub data Stanza { start: Size, end: Size } where start < end
+
+pub fn Stanza.size(self) -> Int { @end - @start }
+
+pub data Poem { title: Text?, poet: Text?, lines: List<Line>, stanzas: List<Stanza> }
+
+pub type Problem = not_utf8 | no_verse | second_label(line_number: Int)
+
+pub fn Problem.message(self) -> Text {
+  match self {
+    :not_utf8 => "it isn't UTF-8 text, so save it again as UTF-8"
+    :no_verse => "it has no lines of verse"
+    :second_label(number) => "line {number} gives a second title or poet, but a file holds one poem"
+  }
+}
+
+type Label = title | poet
+
+fn label_named(name: Str) -> Label? {
+  // The English labels follow English case rules, in which TITLE is title.
+  if name.equals_no_case_ascii("title") { return :title }
+  match letters.to_text(letters.of(name))[..] {
+    "başlık" | "baslik" | "baslık" => :title
+    "şair" | "sair" | "poet" => :poet
+    else => none
+  }
+}
+
+fn labeled(line: Str) -> (Label, Str)? {
+  (name, value) = line.cut(':')
+  (try label_named(unicode.trim(name)), unicode.trim(try value))
+}
+
+// Returns a file's lines, whichever system ended them.
+pub fn text_lines(bytes: [u8]) -> List<Text>? {
+  // UTF-16 can pass for UTF-8, but it has zero bytes.
+  if bytes.has(0) { return none }
+  text = (try bytes.utf8()).replace("\r\n", "\n").replace("\r", "\n")
+  text.lines().map(line => copy unicode.trim(line))
+}
+
+// `gaps` has the number of blank lines before each line of verse. A stanza begins after a gap
+// that's wider than the narrowest one, so a double-spaced poem keeps its stanzas.
+fn stanzas_of(gaps: [Int]) -> List<Stanza> {
+  narrowest = gaps[1..].min()
+  var stanzas = List<Stanza>(), start = 0
+  for at in 1..gaps.size {
+    if gaps[at] != narrowest {
+      stanzas.push(Stanza { start, end: at })
+      start = at
+    }
+  }
+
+  stanzas.push(Stanza { start, end: gaps.size })
+  stanzas
+}
+
+pub fn parse(bytes: [u8]) -> Poem {
+  texts = text_lines(bytes) else fail Problem.not_utf8
+  var labels = Map<Label, Text>(), lines = List<Line>(), gaps = List<Int>(), gap = 0
+  for at, text in texts {
+    if text.starts_with("#") { continue }
+    if labeled(text) is some((label, value)) {
+      if value.is_empty() { continue }
+      if labels.has(label) { fail Problem.second_label(at + 1) }
+      labels[label] = unicode.words(value).join(" ")
+      continue
+    }
+
+    line = Line { number: at + 1, words: words.split(text) }
+    if line.syllables() == 0 {
+      gap += 1
+    } else {
+      lines.push(line)
+      gaps.push(replace(edit gap, 0))
+    }
+  }
+
+  if lines.is_empty() { fail Problem.no_verse }
+  Poem { title: labels.get(:title), poet: labels.get(:poet), lines, stanzas: stanzas_of(gaps) }
+}
