@@ -3,4 +3,4 @@
 set -eu
 
 printf 'Işık ol\n' > a.txt
-[ "$("$PROGRAM" a.txt)" = 3 ]
+"$PROGRAM" a.txt | grep -q '1  *3  Işık ol'

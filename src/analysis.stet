@@ -1,0 +1,51 @@
+// Everything that's found out about one poem.
+import ./meter { Share }
+import ./pauses { Pattern }
+import ./poem { Line, Poem }
+
+pub data Settings { share: Share }
+
+// `exceptions` are positions in the poem's lines. `patterns` is empty without regular pauses.
+pub data Meter { syllables: Int, exceptions: List<Int>, patterns: List<Pattern> }
+
+pub data Analysis { file: Text, poem: Poem, meter: Meter? }
+
+fn meter_of(lines: [Line], share: Share) -> Meter? {
+  claim if result is some(found) {
+    lines.count(line => line.syllables() == found.syllables) * 100 >= lines.size * share
+  }
+
+  claim if result is some(found) {
+    every at, line in lines {
+      found.exceptions.has(at) == (line.syllables() != found.syllables)
+    }
+  }
+
+  counts = lines.map(line => line.syllables())
+  syllables = try meter.find(counts, share)
+  regular = lines.filter(line => line.syllables() == syllables).map(line => line.words)
+  Meter {
+    syllables,
+    exceptions: meter.exceptions(counts, syllables),
+    patterns: pauses.find(regular, syllables, share),
+  }
+}
+
+pub fn analyze(file: Str, take poem: Poem, settings: Settings) -> Analysis {
+  Analysis { file, meter: meter_of(poem.lines, settings.share), poem }
+}
+
+// A line that breaks the meter has no pauses, since its syllables don't line up with the others'.
+pub fn Meter.pauses_in(self, line: Line) -> List<Int>? {
+  if line.syllables() == @syllables { pauses.first_places(line.words, @patterns) } else { none }
+}
+
+// Returns the lines that keep the meter, but have a word across one of its pauses.
+pub fn Meter.pause_exceptions(self, lines: [Line]) -> List<Line> {
+  if @patterns.is_empty() { return [] }
+  lines.filter(line => line.syllables() == @syllables and @pauses_in(line) is none)
+}
+
+pub fn Analysis.title(self) -> Str { @poem.title else "(untitled)" }
+
+pub fn Analysis.poet(self) -> Str { @poem.poet else "(unknown poet)" }

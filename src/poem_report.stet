@@ -1,0 +1,71 @@
+// The report on one poem, line by line.
+import unicode
+import ./analysis { Analysis, Meter }
+import ./layout
+import ./pauses
+import ./poem { Line }
+
+// Pauses are written between whole words, so none can land inside one.
+fn with_pauses(line: Line, found: Meter?) -> Text {
+  places = found?.pauses_in(line) else []
+  var text = ""
+  for at, word in line.words {
+    if places.has(at) { text.add(" | ") }
+    text.add(word.text)
+  }
+
+  unicode.words(text).join(" ")
+}
+
+fn meter_rows(analysis: Analysis) -> List<List<Text>> {
+  found = analysis.meter else return [["Meter:", "none (too few lines agree)"]]
+  lines = analysis.poem.lines
+  regular = lines.size - found.exceptions.size
+  paused = regular - found.pause_exceptions(lines).size
+  pattern = if found.patterns.is_empty() {
+    "none (too few lines agree)"
+  } else {
+    "{pauses.describe(found.patterns)} ({paused} of {regular} lines)"
+  }
+
+  [
+    ["Meter:", "{found.syllables.with_noun("syllable")} ({regular} of {lines.size} lines)"],
+    ["Pauses:", pattern],
+  ]
+}
+
+fn verse_rows(analysis: Analysis) -> List<List<Text>> {
+  var rows: List<List<Text>> = [["Line", "Syllables", "Verse"]]
+  for stanza in analysis.poem.stanzas {
+    if stanza.start > 0 { rows.push([]) }
+    for at in stanza.start..stanza.end {
+      line = analysis.poem.lines[at]
+      rows.push(["{line.number}", "{line.syllables()}", with_pauses(line, analysis.meter)])
+    }
+  }
+
+  rows
+}
+
+fn exception_rows(lines: [Line], found: Meter) -> List<List<Text>> {
+  off_meter = found.exceptions.map(at => {
+    line = lines[at]
+    (line.number, "{line.syllables().with_noun("syllable")}, not {found.syllables}")
+  })
+
+  off_pause = found.pause_exceptions(lines)
+    .map(line => (line.number, "no word break for {pauses.describe(found.patterns)}"))
+  (off_meter + off_pause).sorted().map(((number, why)) => ["line {number}:", why])
+}
+
+pub fn render(analysis: Analysis) -> Text {
+  var text = layout.line("{analysis.title()}, by {analysis.poet()} [{analysis.file}]")
+  text.add(layout.columns(meter_rows(analysis)))
+  text.add("\n" + layout.columns(verse_rows(analysis), [:right, :right]))
+  if analysis.meter is some(found) {
+    rows = exception_rows(analysis.poem.lines, found)
+    if not rows.is_empty() { text.add("\n  Exceptions\n" + layout.columns(rows)) }
+  }
+
+  text
+}
