@@ -1,0 +1,81 @@
+// The list of suffixes that are set aside at line ends. suffixes.txt describes its format.
+import unicode
+import ./letters
+import ./poem
+
+pub const built_in_text: [u8] = embed "suffixes.txt"
+
+// `forms` gives the line of the list that each form is on, which identifies its suffix.
+pub type Suffixes { forms: Map<List<Char>, Int>, roots: Set<List<Char>>, longest_entry: Size }
+
+pub type Problem = not_utf8 | not_letters(line_number: Int) | listed_twice(line_number: Int)
+
+pub fn Problem.message(self) -> Text {
+  match self {
+    :not_utf8 => poem.Problem.not_utf8.message()
+    :not_letters(number) => "line {number} isn't letters separated by spaces or commas"
+    :listed_twice(number) => "line {number} has a form that's already on an earlier line"
+  }
+}
+
+// A suffix is often written with a hyphen before it.
+fn spelling_of(entry: Str) -> List<Char>? {
+  bare = unicode.nfc(entry.trim_prefix("-"))
+  spelling = letters.of(bare)
+  if not spelling.is_empty() and spelling.size == bare.char_count() { spelling } else { none }
+}
+
+pub fn parse(bytes: [u8]) -> Suffixes {
+  lines = poem.text_lines(bytes) else fail Problem.not_utf8
+  var list = Suffixes { forms: Map(), roots: Set(), longest_entry: 0 }
+  for at, line in lines {
+    entries = line.cut('#').0.trim_prefix("=").replace(",", " ")
+    for entry in unicode.words(entries) {
+      spelling = spelling_of(entry) else fail Problem.not_letters(at + 1)
+      list.longest_entry = max(list.longest_entry, spelling.size)
+      if line.starts_with("=") {
+        list.roots.add(spelling)
+      } else if list.forms.get_or_insert(spelling, at) != at {
+        fail Problem.listed_twice(at + 1)
+      }
+    }
+  }
+
+  list
+}
+
+pub fn built_in() -> Suffixes {
+  parse(built_in_text) catch e { panic("the built-in list is wrong: {e.message()}") }
+}
+
+fn Suffixes.is_root(self, word: [Char]) -> Bool { word.size <= @longest_entry and @roots.has(word) }
+
+// Very few Turkish roots end at their first vowel, so "güler" is gül-er and not gü-ler.
+fn Suffixes.can_be_stem(self, stem: [Char]) -> Bool {
+  require not stem.is_empty()
+
+  @is_root(stem) or stem[..stem.size - 1].any(letter => letters.is_vowel(letter))
+}
+
+// One way to take a suffix off a word, which leaves the first `stem_size` letters.
+pub data Cut { suffix: Int, stem_size: Size }
+
+// Returns each way to take one listed suffix off a word, longest suffix first.
+pub fn Suffixes.cuts(self, word: [Char]) -> List<Cut> {
+  claim every cut in result { 0 < cut.stem_size < word.size }
+
+  var found = List<Cut>()
+  if @is_root(word) { return found }
+  for stem_size in max(word.size - @longest_entry, 1)..word.size {
+    if @forms.get(word[stem_size..]) is some(suffix) and @can_be_stem(word[..stem_size]) {
+      found.push(Cut { suffix, stem_size })
+    }
+  }
+
+  found
+}
+
+// Whether two whole words are forms of one suffix, as the particles "mı" and "mi" are.
+pub fn Suffixes.are_one_suffix(self, a: [Char], b: [Char]) -> Bool {
+  @forms.get(a) is some(suffix) and @forms.get(b) == suffix
+}

@@ -1,0 +1,87 @@
+# Each line is one suffix, in all of its forms. When two lines of verse end in the same suffix, it
+# is set aside before they are compared. A particle such as "mi" is matched as a whole word too.
+
+# Plural and possessive
+lar ler
+ım im um üm
+ın in un ün
+ı i u ü
+sı si su sü
+ımız imiz umuz ümüz
+ınız iniz unuz ünüz
+mız miz muz müz
+nız niz nuz nüz
+
+# Cases
+a e
+ya ye
+yı yi yu yü
+da de ta te
+dan den tan ten
+nın nin nun nün
+la le
+yla yle
+ına ine una üne
+ını ini unu ünü
+ında inde unda ünde
+ından inden undan ünden
+
+# Persons, "to be" and questions
+yım yim yum yüm
+sın sin sun sün
+ız iz uz üz
+yız yiz yuz yüz
+sınız siniz sunuz sünüz
+dır dir dur dür tır tir tur tür
+mı mi mu mü
+mısın misin musun müsün
+
+# Tenses and moods
+dı di du dü tı ti tu tü
+dım dim dum düm tım tim tum tüm
+dın din dun dün tın tin tun tün
+dık dik duk dük tık tik tuk tük
+ydı ydi ydu ydü
+mış miş muş müş
+ıyor iyor uyor üyor
+acak ecek acağ eceğ
+yacak yecek yacağ yeceğ
+ar er
+ır ir ur ür
+maz mez
+mam mem
+sa se
+sam sem
+malı meli
+alım elim
+ayım eyim
+
+# Verbal nouns, participles and adverbs
+ma me
+mak mek
+ış iş uş üş
+ıp ip up üp
+yıp yip yup yüp
+arak erek
+yarak yerek
+ınca ince unca ünce
+ken
+an en
+yan yen
+
+# Word building
+lı li lu lü
+sız siz suz süz
+lık lik luk lük lığ liğ luğ lüğ
+cı ci cu cü çı çi çu çü
+ca ce ça çe
+
+# A line that begins with = lists roots, which are never cut. Most of these only look as if they
+# ended in a suffix. A root with no vowel before its last letter is only recognized if it's here.
+= su de ye
+= acı ana anne ara ateş ayna baba bahar bahçe bayrak bela beden ceylan cihan çare çiçek dava deniz
+= derman dere destan deva diken diyar dua duman dünya efkar ferman fidan gece gölge güneş haber
+= hava hazan hece hülya ırmak insan ince kader kalem kara karar keder kervan kuru kuzu kuyu lale
+= leyla mavi mekan mevla mevsim mezar meydan nazar nehir nice ömür ova para pınar rüya rüzgar sabır
+= sarı sefer sevda sevgi sıla sine sultan şarkı şehir şiir tane türkü umman uyku vatan vefa yalan
+= yaman yara yayla yemin yıldız yuva yüce zalim zaman
