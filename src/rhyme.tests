@@ -1,0 +1,56 @@
+const usual = suffixes.built_in()
+
+fn heard(first: Str, second: Str) -> Text {
+  a = words.split(first)
+  b = words.split(second)
+  match compare(a, b, usual) {
+    none => "none"
+    some(:refrain) => "refrain"
+    some(:rhyme(found)) => {
+      (x, y) = found.endings(a, b)
+      "{found.kind().name} {x.sound} [{x.redif}] [{y.redif}]"
+    }
+  }
+}
+
+test heard {
+  "gel", "kal"                                    => "half -l [] []"
+  "gül", "BÜLBÜL!"                                => "full -ül [] []"
+  "gece", "hece"                                  => "rich -ece [] []"
+  "yâr", "diyar"                                  => "rich -yar [] []"
+  "dağlar", "bağlar"                              => "full -ağ [-lar] [-lar]"
+  "dağlar", "bahar"                               => "full -ar [] []"
+  "yollarında", "ellerinde"                       => "half -l [-larında] [-lerinde]"
+  "Tozar Elif Elif diye", "Gezer ELİF, Elif diye" => "half -z [-ar elif elif diye] [-er elif elif diye]"
+  "gelir mi?", "kalır mı?"                        => "half -l [-ir mi] [-ır mı]"
+  "Gel gör beni", "gel, gör beni!"                => "refrain"
+}
+
+test "what's set aside makes no rhyme" {
+  expect heard("dağlar", "yollar") == "none"
+  expect heard("dağlar", "gelir") == "none"
+  expect heard("taş bizimdir", "yol bizimdir") == "none"
+  expect heard("bana gel", "gel") == "none"
+}
+
+test "dotted and dotless i don't rhyme, and don't repeat each other" {
+  expect heard("KIR", "BİR") == "half -r [] []"
+  expect heard("KIR", "sır") == "full -ır [] []"
+  expect heard("o KIR", "o kir") == "half -r [] []"
+  expect heard("o KİR", "o kir") == "refrain"
+}
+
+// The stems end in different letters, so only what's added to them could rhyme.
+test "no suffix or repeated word makes two stems rhyme" {
+  suffix = each("", "lar", "ımız", "dan", "ın", "a", "dı", "mış", "sız", "lık", "larımızdan")
+  repeated = each("", " gibi", " var benim", " mı")
+  expect heard("şu dağ{suffix}{repeated}", "bu saz{suffix}{repeated}") == "none"
+}
+
+test "a repeated word changes nothing but the redif" (first: u8, second: u8) {
+  ends = ["dağlar", "bağlar", "bahar", "gelir", "kalır", "gül", "mi", "mı", "yolda", "sıla"]
+  a = "o " + ends[Int(first) % ends.size]
+  b = "bu " + ends[Int(second) % ends.size]
+  expect heard("{a} yine", "{b} YİNE").cut('[').0 == heard(a, b).cut('[').0
+  expect heard(b, a).cut('[').0 == heard(a, b).cut('[').0
+}
