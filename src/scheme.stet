@@ -1,0 +1,119 @@
+// Finds a poem's rhyme scheme. Each line is linked to at most one earlier line and one later one,
+// and each chain of links gets a letter.
+import ./poem { Line, Poem, Stanza }
+import ./rhyme { Echo }
+import ./suffixes { Suffixes }
+
+// How many lines back a rhyme is still heard. Any two lines often share a sound by chance.
+const reach = 6
+
+// `earlier` and `later` are positions in the poem's lines.
+pub data Link { earlier: Size, later: Size, echo: Echo }
+
+// `letters` has a number for each line, where 0 is a. `links` are in the order of their later
+// lines.
+pub data Scheme { letters: List<Int>, links: List<Link> }
+
+// The links that have been made so far. `incoming` has each line's link to an earlier one.
+type Chains { incoming: List<Link?>, is_followed: List<Bool> }
+
+fn Chains.add(edit self, link: Link) {
+  @incoming[link.later] = link
+  @is_followed[link.earlier] = true
+}
+
+fn Chains.first_line(self, last: Size) -> Size {
+  var at = last
+  while @incoming[at] is some(link) { at = link.earlier }
+  at
+}
+
+fn link_between(lines: [Line], earlier: Size, later: Size, list: Suffixes) -> Link? {
+  Link { earlier, later, echo: try rhyme.compare(lines[earlier].words, lines[later].words, list) }
+}
+
+// Returns the links that a line could make to the open ends of the chains in `from..to`.
+fn Chains.offers(
+  self,
+  lines: [Line],
+  from: Size,
+  to: Size,
+  later: Size,
+  list: Suffixes,
+) -> List<Link> {
+  var found = List<Link>()
+  for earlier in max(from, to - reach)..to {
+    if not @is_followed[earlier] and link_between(lines, earlier, later, list) is some(link) {
+      found.push(link)
+    }
+  }
+
+  found
+}
+
+// A refrain comes first, then the longest likeness, counting the redif, and then the nearest line.
+fn Link.strength(self, lines: [Line]) -> (Bool, Int, Int, Int) {
+  :rhyme(found) = @echo else return (true, 0, 0, @earlier)
+  suffix_size = found.word(lines[@later].words).letters.size - found.stem_sizes.1
+  (false, found.repeated, suffix_size + found.size, @earlier)
+}
+
+fn Link.is_half_rhyme(self) -> Bool { @echo is :rhyme(found) and found.kind() is :half }
+
+fn Chains.link_within(edit self, lines: [Line], stanza: Stanza, list: Suffixes) {
+  for at in stanza.start..stanza.end {
+    offers = @offers(lines, stanza.start, at, at, list)
+    if offers.max_by(link => link.strength(lines)) is some(best) { @add(best) }
+  }
+}
+
+// The rhyme that closes each stanza (ayak) runs through a folk poem, so it has the first pick, and
+// is the only one for which a half rhyme is enough.
+fn Chains.link_across(edit self, lines: [Line], previous: Stanza, stanza: Stanza, list: Suffixes) {
+  closing = @first_line(stanza.end - 1)
+  if link_between(lines, previous.end - 1, closing, list) is some(link) { @add(link) }
+  for at in stanza.start..min(stanza.start + reach, stanza.end) {
+    if @incoming[at] is not none { continue }
+    offers = @offers(lines, previous.start, previous.end, at, list)
+      .filter(link => not link.is_half_rhyme())
+    if offers.max_by(link => link.strength(lines)) is some(best) { @add(best) }
+  }
+}
+
+fn letters_for(incoming: [Link?]) -> List<Int> {
+  var letters = List<Int>(), unused = 0
+  for link in incoming {
+    if link is some(found) {
+      letters.push(letters[found.earlier])
+    } else {
+      letters.push(unused)
+      unused += 1
+    }
+  }
+
+  letters
+}
+
+pub fn find(poem: Poem, list: Suffixes) -> Scheme {
+  size = poem.lines.size
+  var chains = Chains { incoming: List.filled(size, none), is_followed: List.filled(size, false) }
+  for at, stanza in poem.stanzas {
+    chains.link_within(poem.lines, stanza, list)
+    if at > 0 {
+      chains.link_across(poem.lines, poem.stanzas[at - 1], stanza, list)
+    }
+  }
+
+  Scheme { letters: letters_for(chains.incoming), links: chains.incoming.filter_map(link => link) }
+}
+
+// After z come a2 to z2, then a3, and so on.
+pub fn letter_name(letter: Int) -> Text {
+  name = Char(u8(Int('a') + letter % 26))
+  if letter < 26 { "{name}" } else { "{name}{letter / 26 + 1}" }
+}
+
+// Returns each stanza's letters, such as "abab" and "cccb".
+pub fn Scheme.by_stanza(self, stanzas: [Stanza]) -> List<Text> {
+  stanzas.map(stanza => @letters[stanza.start..stanza.end].map(n => letter_name(n)).join(""))
+}

@@ -1,0 +1,57 @@
+const usual = suffixes.built_in()
+
+// Takes a poem with a comma between lines and a slash between stanzas.
+fn scheme_of(verse: Str) -> Text {
+  parsed = poem.parse(verse.replace(",", "\n").replace("/", "\n\n"))
+  find(parsed, usual).by_stanza(parsed.stanzas).join(" ")
+}
+
+test scheme_of {
+  "gül, taş, bülbül, baş"                      => "abab"
+  "gül, taş, baş, bülbül"                      => "abba"
+  "dağlar, bağlar, yollar, çağlar"             => "aaba"
+  "dağlar, gelir, bağlar, ölür"                => "abab"
+  "gül, taş, bülbül, kuş / saz, naz, yaz, diş" => "abab cccb"
+  "gül, taş, sümbül / baş, saz, yaş"           => "aba bcb"
+  "saz, naz, gel bana / gül, tül, gel bana"    => "aab ccb"
+}
+
+test "across stanzas, a half rhyme only links the closing lines" {
+  expect scheme_of("gül, taş / yol, kuş") == "ab cb"
+}
+
+test "a line takes the stronger of two rhymes" { expect scheme_of("dağlar, gelir, bahar") == "aba" }
+
+test "a rhyme is heard six lines away and no further" {
+  expect scheme_of("gül, taş, saz, dağ, ok, at, tül") == "abcdefa"
+  expect scheme_of("gül, taş, saz, dağ, ok, at, ev, tül") == "abcdefgh"
+}
+
+expect [0, 25, 26, 53].map(n => letter_name(n)) == ["a", "z", "a2", "b3"]
+
+table End | text: Str {
+  daglar  | "dağlar"
+  baglar  | "bağlar"
+  yollar  | "yollar"
+  bahar   | "bahar"
+  gul     | "gül"
+  bulbul  | "bülbül"
+  gul_var | "gül var"
+  yol_var | "yol var"
+}
+
+test "each line echoes the last line that had its letter" (ends: List<(End, Bool)>) {
+  verse = ends.map(((end, closes)) => end.text + if closes { "\n\n" } else { "\n" }).join("")
+  parsed = poem.parse("gel\n" + verse)
+  found = find(parsed, usual)
+  expect found.letters.size == parsed.lines.size
+  for later, letter in found.letters {
+    links = found.links.filter(link => link.later == later)
+    if found.letters[..later].find_last_where(other => other == letter) is some(earlier) {
+      echo = rhyme.compare(parsed.lines[earlier].words, parsed.lines[later].words, usual)
+      expect echo is some(heard) and links == [Link { earlier, later, echo: heard }]
+    } else {
+      expect links.is_empty() and letter == Set.of(found.letters[..later]).size
+    }
+  }
+}
