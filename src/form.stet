@@ -1,0 +1,128 @@
+// Names a poem's form, from its rhyme scheme and its meter.
+import ./meter { Share }
+import ./poem { Poem }
+
+// The index lists the forms in this order.
+pub table Form  | title: Str {
+  kosma         | "koşma (abab cccb, 11 syllables)"
+  semai         | "semai (abab cccb, 8 syllables)"
+  kosma_rhymed  | "koşma rhyme in another meter or none (abab cccb)"
+  mani          | "mani (aaxa, 7 syllables)"
+  mani_rhymed   | "mani rhyme in another meter or none (aaxa)"
+  gazel_rhymed  | "gazel rhyme (aa xa xa)"
+  couplets      | "rhymed couplets (aa bb)"
+  crossed       | "crossed rhyme (abab)"
+  enclosed      | "enclosed rhyme (abba)"
+  alternate     | "alternate rhyme (xaxa)"
+  monorhyme     | "monorhyme (aaaa)"
+  sonnet        | "sonnet (4+4+3+3 lines)"
+  other_metered | "other metered verse"
+  free          | "free verse"
+}
+
+// A way to rhyme groups of `size` lines, which takes `fewest` groups to recognize. Where two fit
+// equally well, the earlier wins.
+table Layout | size: Size | fewest: Size {
+  monorhyme  | 2          | 2
+  kosma      | 4          | 2
+  gazel      | 2          | 3
+  mani       | 4          | 1
+  crossed    | 4          | 1
+  enclosed   | 4          | 1
+  couplets   | 2          | 1
+  alternate  | 4          | 1
+}
+
+data Group { letters: List<Int>, last_word: List<Char> }
+
+// Folk poets often carry a poem's closing lines by the repeated word alone, so that's enough here,
+// though the scheme gives such lines different letters.
+fn Group.closes_like(self, other: Group) -> Bool {
+  @letters.last() == other.letters.last() or @last_word == other.last_word
+}
+
+// Cuts each stanza into groups, so that a poem typed with no blank lines still has a form. What's
+// left over is a short group, which fits no layout.
+fn groups_of(poem: Poem, letters: [Int], size: Size) -> List<Group> {
+  var groups = List<Group>()
+  for stanza in poem.stanzas {
+    for start in stanza.start..stanza.end by size {
+      end = min(start + size, stanza.end)
+      words = poem.lines[end - 1].words
+      groups.push(Group { letters: letters[start..end], last_word: words[words.size - 1].letters })
+    }
+  }
+
+  groups
+}
+
+fn Layout.fits(self, groups: [Group], at: Size) -> Bool {
+  group = groups[at]
+
+  // The first group has nothing before it, so it's compared with the second.
+  other = if at == 0 { 1 } else if self is :gazel { 0 } else { at - 1 }
+  is_tied = groups.get(other) is some(partner) and group.closes_like(partner)
+  match self {
+    :monorhyme => group.letters.all(letter => letter == groups[0].letters[0])
+    :kosma => is_tied and group.letters is [a, b, c, _] and (at == 0 or a == b == c)
+    :gazel => is_tied and group.letters is [a, b] and (a == b) == (at == 0)
+    :mani => group.letters is [a, b, c, d] and a == b == d and a != c
+    :crossed => group.letters is [a, b, c, d] and a == c and b == d and a != b
+    :enclosed => group.letters is [a, b, c, d] and a == d and b == c and a != b
+    :couplets => group.letters is [a, b] and a == b
+    :alternate => group.letters is [a, b, _, d] and b == d and a != b
+  }
+}
+
+// Returns the layout that the largest share of groups follow, if that's the required share.
+fn best_layout(poem: Poem, letters: [Int], share: Share) -> Layout? {
+  var best: Layout? = none, best_fitting = 0, best_total = 1
+  for layout in Layout.all {
+    groups = groups_of(poem, letters, layout.size)
+    var fitting: Size = 0
+    for at in 0..groups.size {
+      if layout.fits(groups, at) { fitting += 1 }
+    }
+
+    is_enough = fitting >= layout.fewest and share.is_met(fitting, groups.size)
+    if is_enough and fitting * best_total > best_fitting * groups.size {
+      best = layout
+      best_fitting = fitting
+      best_total = groups.size
+    }
+  }
+
+  best
+}
+
+table form_of(layout: Layout?, syllables: Int?) -> Form {
+  some(:kosma)     | some(11) => :kosma
+  some(:kosma)     | some(8)  => :semai
+  some(:kosma)     | _        => :kosma_rhymed
+  some(:mani)      | some(7)  => :mani
+  some(:mani)      | _        => :mani_rhymed
+  some(:gazel)     | _        => :gazel_rhymed
+  some(:couplets)  | _        => :couplets
+  some(:crossed)   | _        => :crossed
+  some(:enclosed)  | _        => :enclosed
+  some(:alternate) | _        => :alternate
+  some(:monorhyme) | _        => :monorhyme
+  none             | some(_)  => :other_metered
+  none             | none     => :free
+}
+
+// A sonnet's rhymes vary, so it's enough that the required share of its lines have a partner.
+fn is_sonnet(poem: Poem, letters: [Int], share: Share) -> Bool {
+  if poem.stanzas.map(stanza => stanza.size()) != [4, 4, 3, 3] { return false }
+  share.is_met(letters.count(letter => letters.count(other => other == letter) > 1), letters.size)
+}
+
+// `letters` is the poem's rhyme scheme, and `syllables` is its meter.
+pub fn classify(poem: Poem, letters: [Int], syllables: Int?, share: Share) -> Form {
+  // A poem with no meter is never filed under a form that promises one.
+  claim if result is :kosma | :semai | :mani | :other_metered { syllables is not none }
+  claim if result is :free { syllables is none }
+
+  if is_sonnet(poem, letters, share) { return :sonnet }
+  form_of(best_layout(poem, letters, share), syllables)
+}

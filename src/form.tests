@@ -1,0 +1,44 @@
+// Takes a scheme such as "abab cccb". The lines all end in different words, apart from those whose
+// letter is a capital.
+fn form_for(scheme: Str, syllables: Int?, share: Share = 80) -> Form {
+  var verse = "", letters = List<Int>()
+  for at, c in scheme.bytes {
+    if c != ' ' {
+      letters.push(c)
+      verse.add(if c is 'A'..='Z' { "yine" } else { "la".repeat(at + 1) })
+    }
+
+    verse.add("\n")
+  }
+
+  classify(poem.parse(verse), letters, syllables, share)
+}
+
+test form_for {
+  "abab cccb dddb", 11      => :kosma
+  "xaya bbba", 8            => :semai
+  "aaab cccb", none         => :kosma_rhymed
+  "ababcccb", 11            => :kosma
+  "abaB cccD eeeF", 11      => :kosma
+  "abab cccd eeef", 11      => :other_metered
+  "aaxa", 7                 => :mani
+  "aaxa bbyb", 11           => :mani_rhymed
+  "aa xa ya", 14            => :gazel_rhymed
+  "aa bb cc", 14            => :couplets
+  "aaaa bbbb", 11           => :couplets
+  "abab cdcd", none         => :crossed
+  "abba", 7                 => :enclosed
+  "xaya zbwb", 8            => :alternate
+  "aaaa aaaa", 11           => :monorhyme
+  "aaa", 11                 => :monorhyme
+  "abba abba ccd eed", 14   => :sonnet
+  "abcd efgh ijk lmn", none => :free
+  "a", none                 => :free
+}
+
+test "the required share of the groups must follow the layout" {
+  expect form_for("abab cdcd efef ghgh ijkl", 8) == :crossed
+  expect form_for("abab cdcd efef ghgh ijkl", 8, 81) == :other_metered
+  expect form_for("abab cdcd efe", 8) == :other_metered
+  expect form_for("aaxa bcbc dede", 7, 30) == :crossed
+}
