@@ -1,14 +1,18 @@
 // Everything that's found out about one poem.
+import ./form { Form }
 import ./meter { Share }
 import ./pauses { Pattern }
 import ./poem { Line, Poem }
+import ./rhyme { Ending, Kind }
+import ./scheme { Scheme }
+import ./suffixes { Suffixes }
 
-pub data Settings { share: Share }
+pub data Settings { share: Share, suffixes: Suffixes }
 
 // `exceptions` are positions in the poem's lines. `patterns` is empty without regular pauses.
 pub data Meter { syllables: Int, exceptions: List<Int>, patterns: List<Pattern> }
 
-pub data Analysis { file: Text, poem: Poem, meter: Meter? }
+pub data Analysis { file: Text, poem: Poem, meter: Meter?, scheme: Scheme, form: Form }
 
 fn meter_of(lines: [Line], share: Share) -> Meter? {
   claim if result is some(found) {
@@ -32,7 +36,22 @@ fn meter_of(lines: [Line], share: Share) -> Meter? {
 }
 
 pub fn analyze(file: Str, take poem: Poem, settings: Settings) -> Analysis {
-  Analysis { file, meter: meter_of(poem.lines, settings.share), poem }
+  measured = meter_of(poem.lines, settings.share)
+  rhymed = scheme.find(poem, settings.suffixes)
+  named = form.classify(poem, rhymed.letters, measured?.syllables, settings.share)
+  Analysis { file, poem, meter: measured, scheme: rhymed, form: named }
+}
+
+// Two lines that rhyme. `lines` are their positions in the poem.
+pub data Pair { lines: (Size, Size), kind: Kind, earlier: Ending, later: Ending }
+
+// Pairs each line with the last one that has its letter, unless it just repeats that line.
+pub fn Analysis.pairs(self) -> List<Pair> {
+  @scheme.links.filter_map(link => {
+    :rhyme(found) = link.echo else return none
+    (earlier, later) = found.endings(@poem.lines[link.earlier].words, @poem.lines[link.later].words)
+    Pair { lines: (link.earlier, link.later), kind: found.kind(), earlier, later }
+  })
 }
 
 // A line that breaks the meter has no pauses, since its syllables don't line up with the others'.

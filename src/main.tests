@@ -1,28 +1,15 @@
 // These tests run the real main on a simulated machine.
 import server/scenarios { CommandResult, run_command }
 
-const elif = """
-  Başlık: Elif
-  Şair: Karacaoğlan
-
-  İncecikten bir kar yağar
-  Tozar Elif Elif diye
-  Deli gönül abdal olmuş
-  Gezer Elif Elif diye
-
-  Elif'in uğru nakışlı
-  Yavru balaban bakışlı
-  Yayla çiçeği kokuşlu
-  Kokar Elif Elif diye
-  """
+const elif: [u8] = embed "../samples/karacaoglan/elif.txt"
 
 const uneven = """
   Akşam oldu döndüm eve
   Selam verdim yaşlı deve
-  Kapıları açtım seve seve
+  Kapıları açtım sessizce yâr
   Geldim Ankara'ya bugün
-  Köyde varmış büyük düğün
-  Oynar gençler bütün o gün
+  Açmış güller dallarında
+  Bülbül öter yollarında
   """
 
 fn with_tool(scene: fn()) {
@@ -39,14 +26,16 @@ test "a poem's report marks its pauses and lists its exceptions" with scenarios 
     (untitled), by (unknown poet) [poems/uneven.txt]
       Meter:   8 syllables (5 of 6 lines)
       Pauses:  4+4 (4 of 5 lines)
+      Scheme:  aabcdd
+      Form:    other metered verse
 
-      Line  Syllables  Verse
-         1          8  Akşam oldu | döndüm eve
-         2          8  Selam verdim | yaşlı deve
-         3         10  Kapıları açtım seve seve
-         4          8  Geldim Ankara'ya bugün
-         5          8  Köyde varmış | büyük düğün
-         6          8  Oynar gençler | bütün o gün
+      Line  Syllables  Verse                           Rhyme       Redif
+         1          8  Akşam oldu | döndüm eve      a  -ev (full)  -e
+         2          8  Selam verdim | yaşlı deve    a  -ev (full)  -e
+         3         10  Kapıları açtım sessizce yâr  b
+         4          8  Geldim Ankara'ya bugün       c
+         5          8  Açmış güller | dallarında    d  -l (half)   -larında
+         6          8  Bülbül öter | yollarında     d  -l (half)   -larında
 
       Exceptions
       line 3:  10 syllables, not 8
@@ -55,6 +44,15 @@ test "a poem's report marks its pauses and lists its exceptions" with scenarios 
     """
   with_tool(() => {
     expect run_command("poems/uneven.txt") == CommandResult { stdout: expected }
+  })
+}
+
+test "repeated words are shown apart from the rhyme" with scenarios {
+  with_tool(() => {
+    report = run_command("poems/elif.txt").stdout
+    expect report.starts_with("Elif, by Karacaoğlan [poems/elif.txt]\n")
+    expect report.contains("Scheme:  abcb ddde\n  Form:    semai")
+    expect report.contains("b  -z (half)   -er elif elif diye\n")
   })
 }
 

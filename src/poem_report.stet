@@ -4,6 +4,7 @@ import ./analysis { Analysis, Meter }
 import ./layout
 import ./pauses
 import ./poem { Line }
+import ./scheme
 
 // Pauses are written between whole words, so none can land inside one.
 fn with_pauses(line: Line, found: Meter?) -> Text {
@@ -34,13 +35,35 @@ fn meter_rows(analysis: Analysis) -> List<List<Text>> {
   ]
 }
 
+// Returns each line's rhyme and redif. A line is shown against the one before it in its chain, or
+// against the one after it if it's the first.
+fn rhyme_cells(analysis: Analysis) -> List<List<Text>> {
+  var cells = List.filled(analysis.poem.lines.size, List<Text>())
+  for link in analysis.scheme.links {
+    if link.echo is :refrain { cells[link.later] = ["refrain"] }
+  }
+
+  for pair in analysis.pairs() {
+    for (at, ending) in [(pair.lines.0, pair.earlier), (pair.lines.1, pair.later)] {
+      if cells[at].is_empty() {
+        cells[at] = ["{ending.sound} ({pair.kind.name})", ending.redif]
+      }
+    }
+  }
+
+  cells
+}
+
 fn verse_rows(analysis: Analysis) -> List<List<Text>> {
-  var rows: List<List<Text>> = [["Line", "Syllables", "Verse"]]
+  rhymes = rhyme_cells(analysis)
+  var rows: List<List<Text>> = [["Line", "Syllables", "Verse", "", "Rhyme", "Redif"]]
   for stanza in analysis.poem.stanzas {
     if stanza.start > 0 { rows.push([]) }
     for at in stanza.start..stanza.end {
       line = analysis.poem.lines[at]
-      rows.push(["{line.number}", "{line.syllables()}", with_pauses(line, analysis.meter)])
+      verse = with_pauses(line, analysis.meter)
+      letter = scheme.letter_name(analysis.scheme.letters[at])
+      rows.push(["{line.number}", "{line.syllables()}", verse, letter] + rhymes[at])
     }
   }
 
@@ -60,7 +83,10 @@ fn exception_rows(lines: [Line], found: Meter) -> List<List<Text>> {
 
 pub fn render(analysis: Analysis) -> Text {
   var text = layout.line("{analysis.title()}, by {analysis.poet()} [{analysis.file}]")
-  text.add(layout.columns(meter_rows(analysis)))
+  var summary = meter_rows(analysis)
+  summary.push(["Scheme:", analysis.scheme.by_stanza(analysis.poem.stanzas).join(" ")])
+  summary.push(["Form:", analysis.form.title])
+  text.add(layout.columns(summary))
   text.add("\n" + layout.columns(verse_rows(analysis), [:right, :right]))
   if analysis.meter is some(found) {
     rows = exception_rows(analysis.poem.lines, found)

@@ -1,0 +1,6 @@
+Başlık: Bağa Girdim
+
+Bağa girdim üzüme
+Çubuk battı gözüme
+Çubuk seni keserim
+Yâr göründü gözüme
