@@ -45,7 +45,7 @@ pub fn analyze(file: Str, take poem: Poem, settings: Settings) -> Analysis {
 // Two lines that rhyme. `lines` are their positions in the poem.
 pub data Pair { lines: (Size, Size), kind: Kind, earlier: Ending, later: Ending }
 
-// Pairs each line with the last one that has its letter, unless it just repeats that line.
+// Pairs each line with the earlier one that it rhymes with.
 pub fn Analysis.pairs(self) -> List<Pair> {
   @scheme.links.filter_map(link => {
     :rhyme(found) = link.echo else return none

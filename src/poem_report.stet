@@ -35,8 +35,8 @@ fn meter_rows(analysis: Analysis) -> List<List<Text>> {
   ]
 }
 
-// Returns each line's rhyme and redif. A line is shown against the one before it in its chain, or
-// against the one after it if it's the first.
+// Returns each line's rhyme and redif. A line is shown against the earlier one that it rhymes with,
+// or else against the first that rhymes with it.
 fn rhyme_cells(analysis: Analysis) -> List<List<Text>> {
   var cells = List.filled(analysis.poem.lines.size, List<Text>())
   for link in analysis.scheme.links {

@@ -1,5 +1,5 @@
-// Finds a poem's rhyme scheme. Each line is linked to at most one earlier line and one later one,
-// and each chain of links gets a letter.
+// Finds a poem's rhyme scheme. A line that echoes an earlier one is linked to it, and takes its
+// letter.
 import ./poem { Line, Poem, Stanza }
 import ./rhyme { Echo }
 import ./suffixes { Suffixes }
@@ -14,38 +14,15 @@ pub data Link { earlier: Size, later: Size, echo: Echo }
 // lines.
 pub data Scheme { letters: List<Int>, links: List<Link> }
 
-// The links that have been made so far. `incoming` has each line's link to an earlier one.
-type Chains { incoming: List<Link?>, is_followed: List<Bool> }
-
-fn Chains.add(edit self, link: Link) {
-  @incoming[link.later] = link
-  @is_followed[link.earlier] = true
-}
-
-fn Chains.first_line(self, last: Size) -> Size {
-  var at = last
-  while @incoming[at] is some(link) { at = link.earlier }
-  at
-}
-
 fn link_between(lines: [Line], earlier: Size, later: Size, list: Suffixes) -> Link? {
   Link { earlier, later, echo: try rhyme.compare(lines[earlier].words, lines[later].words, list) }
 }
 
-// Returns the links that a line could make to the open ends of the chains in `from..to`.
-fn Chains.offers(
-  self,
-  lines: [Line],
-  from: Size,
-  to: Size,
-  later: Size,
-  list: Suffixes,
-) -> List<Link> {
+// Returns the links that a line could make to the last lines of `from..to`.
+fn offers(lines: [Line], from: Size, to: Size, later: Size, list: Suffixes) -> List<Link> {
   var found = List<Link>()
   for earlier in max(from, to - reach)..to {
-    if not @is_followed[earlier] and link_between(lines, earlier, later, list) is some(link) {
-      found.push(link)
-    }
+    if link_between(lines, earlier, later, list) is some(link) { found.push(link) }
   }
 
   found
@@ -60,23 +37,31 @@ fn Link.strength(self, lines: [Line]) -> (Bool, Int, Int, Int) {
 
 fn Link.is_half_rhyme(self) -> Bool { @echo is :rhyme(found) and found.kind() is :half }
 
-fn Chains.link_within(edit self, lines: [Line], stanza: Stanza, list: Suffixes) {
+// `incoming` has each line's link to an earlier one.
+fn link_within(edit incoming: [Link?], lines: [Line], stanza: Stanza, list: Suffixes) {
   for at in stanza.start..stanza.end {
-    offers = @offers(lines, stanza.start, at, at, list)
-    if offers.max_by(link => link.strength(lines)) is some(best) { @add(best) }
+    incoming[at] = offers(lines, stanza.start, at, at, list).max_by(link => link.strength(lines))
   }
 }
 
-// The rhyme that closes each stanza (ayak) runs through a folk poem, so it has the first pick, and
-// is the only one for which a half rhyme is enough.
-fn Chains.link_across(edit self, lines: [Line], previous: Stanza, stanza: Stanza, list: Suffixes) {
-  closing = @first_line(stanza.end - 1)
-  if link_between(lines, previous.end - 1, closing, list) is some(link) { @add(link) }
+// The rhyme that closes each stanza (ayak) runs through a folk poem, so it comes first, and is the
+// only one for which a half rhyme is enough.
+fn link_across(
+  edit incoming: [Link?],
+  lines: [Line],
+  previous: Stanza,
+  stanza: Stanza,
+  list: Suffixes,
+) {
+  var closing: Size = stanza.end - 1
+  while incoming[closing] is some(link) { closing = link.earlier }
+  incoming[closing] = link_between(lines, previous.end - 1, closing, list)
   for at in stanza.start..min(stanza.start + reach, stanza.end) {
-    if @incoming[at] is not none { continue }
-    offers = @offers(lines, previous.start, previous.end, at, list)
-      .filter(link => not link.is_half_rhyme())
-    if offers.max_by(link => link.strength(lines)) is some(best) { @add(best) }
+    if incoming[at] is none {
+      incoming[at] = offers(lines, previous.start, previous.end, at, list)
+        .filter(link => not link.is_half_rhyme())
+        .max_by(link => link.strength(lines))
+    }
   }
 }
 
@@ -95,16 +80,15 @@ fn letters_for(incoming: [Link?]) -> List<Int> {
 }
 
 pub fn find(poem: Poem, list: Suffixes) -> Scheme {
-  size = poem.lines.size
-  var chains = Chains { incoming: List.filled(size, none), is_followed: List.filled(size, false) }
+  var incoming: List<Link?> = List.filled(poem.lines.size, none)
   for at, stanza in poem.stanzas {
-    chains.link_within(poem.lines, stanza, list)
+    link_within(edit incoming, poem.lines, stanza, list)
     if at > 0 {
-      chains.link_across(poem.lines, poem.stanzas[at - 1], stanza, list)
+      link_across(edit incoming, poem.lines, poem.stanzas[at - 1], stanza, list)
     }
   }
 
-  Scheme { letters: letters_for(chains.incoming), links: chains.incoming.filter_map(link => link) }
+  Scheme { letters: letters_for(incoming), links: incoming.filter_map(link => link) }
 }
 
 // After z come a2 to z2, then a3, and so on.

@@ -20,6 +20,11 @@ test "across stanzas, a half rhyme only links the closing lines" {
   expect scheme_of("gül, taş / yol, kuş") == "ab cb"
 }
 
+test "a word that comes again can still rhyme with a third line" {
+  expect scheme_of("girdim üzüme, battı gözüme, keserim, göründü gözüme") == "aaba"
+  expect scheme_of("battı gözüme, keserim, göründü gözüme") == "abc"
+}
+
 test "a line takes the stronger of two rhymes" { expect scheme_of("dağlar, gelir, bahar") == "aba" }
 
 test "a rhyme is heard six lines away and no further" {
@@ -40,16 +45,18 @@ table End | text: Str {
   yol_var | "yol var"
 }
 
-test "each line echoes the last line that had its letter" (ends: List<(End, Bool)>) {
+test "a line only takes a letter from a line that it echoes" (ends: List<(End, Bool)>) {
   verse = ends.map(((end, closes)) => end.text + if closes { "\n\n" } else { "\n" }).join("")
   parsed = poem.parse("gel\n" + verse)
   found = find(parsed, usual)
   expect found.letters.size == parsed.lines.size
   for later, letter in found.letters {
     links = found.links.filter(link => link.later == later)
-    if found.letters[..later].find_last_where(other => other == letter) is some(earlier) {
-      echo = rhyme.compare(parsed.lines[earlier].words, parsed.lines[later].words, usual)
-      expect echo is some(heard) and links == [Link { earlier, later, echo: heard }]
+    if found.letters[..later].has(letter) {
+      [link] = links else panic("a line that shares a letter has one link")
+      expect link.earlier < later and found.letters[link.earlier] == letter
+      earlier = parsed.lines[link.earlier]
+      expect rhyme.compare(earlier.words, parsed.lines[later].words, usual) == link.echo
     } else {
       expect links.is_empty() and letter == Set.of(found.letters[..later]).size
     }
