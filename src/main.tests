@@ -51,6 +51,7 @@ test "repeated words are shown apart from the rhyme" with scenarios {
   with_tool(() => {
     report = run_command("poems/elif.txt").stdout
     expect report.starts_with("Elif, by Karacaoğlan [poems/elif.txt]\n")
+    expect report.contains("Pauses:  4+4 or 5+3 (8 of 8 lines)\n")
     expect report.contains("Scheme:  abcb ddde\n  Form:    semai")
     expect report.contains("b  -z (half)   -er elif elif diye\n")
   })

@@ -30,8 +30,8 @@ const customary: List<Pattern> = [
   [8, 8],
 ]
 
-// Folk poets move freely between these two within one poem.
-const mixed_elevens: List<Pattern> = [[6, 5], [4, 4, 3]]
+// Folk poets move freely between the two patterns of a pair within one poem.
+const mixed: List<List<Pattern>> = [[[4, 3], [3, 4]], [[4, 4], [5, 3]], [[6, 5], [4, 4, 3]]]
 
 // Returns how many words come before a pause after this many syllables, if a word ends there.
 fn word_break(line: [Word], syllables: Int) -> Int? {
@@ -109,7 +109,7 @@ pub fn find(lines: [List<Word>], syllables: Int, share: Share) -> List<Pattern> 
     choices.push([best])
   }
 
-  if syllables == 11 { choices.push(mixed_elevens) }
+  choices.append(mixed.filter(pair => pair[0].sum() == syllables))
   if commonest_split(lines, syllables) is some(split) { choices.push([split]) }
   for choice in choices {
     if share.is_met(lines_that_fit(lines, choice), lines.size) { return choice }

@@ -18,9 +18,11 @@ test "the customary pattern that most lines fit wins, and then the likelier" {
   expect found([[4, 2, 2, 3], [4, 2, 2, 3]]) == "6+5"
 }
 
-test "eleven syllables may mix two patterns" {
+test "the common meters may mix two patterns" {
   expect found([[6, 5], [4, 4, 3]]) == "6+5 or 4+4+3"
-  expect found([[4, 3], [3, 4]]) == ""
+  expect found([[4, 3], [3, 4]]) == "4+3 or 3+4"
+  expect found([[4, 4], [5, 3]]) == "4+4 or 5+3"
+  expect found([[4, 4], [3, 5]]) == ""
 }
 
 test "an unusual split is found if it's regular" {
