@@ -38,7 +38,7 @@ fn meter_of(lines: [Line], share: Share) -> Meter? {
 pub fn analyze(file: Str, take poem: Poem, settings: Settings) -> Analysis {
   measured = meter_of(poem.lines, settings.share)
   rhymed = scheme.find(poem, settings.suffixes)
-  named = form.classify(poem, rhymed.letters, measured?.syllables, settings.share)
+  named = form.classify(poem, rhymed.letters, measured?.syllables)
   Analysis { file, poem, meter: measured, scheme: rhymed, form: named }
 }
 

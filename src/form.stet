@@ -1,5 +1,4 @@
 // Names a poem's form, from its rhyme scheme and its meter.
-import ./meter { Share }
 import ./poem { Poem }
 
 // The index lists the forms in this order.
@@ -74,8 +73,8 @@ fn Layout.fits(self, groups: [Group], at: Size) -> Bool {
   }
 }
 
-// Returns the layout that the largest share of groups follow, if that's the required share.
-fn best_layout(poem: Poem, letters: [Int], share: Share) -> Layout? {
+// Returns the layout that the largest share of groups follow, if that's more than half.
+fn best_layout(poem: Poem, letters: [Int]) -> Layout? {
   var best: Layout? = none, best_fitting = 0, best_total = 1
   for layout in Layout.all {
     groups = groups_of(poem, letters, layout.size)
@@ -84,7 +83,7 @@ fn best_layout(poem: Poem, letters: [Int], share: Share) -> Layout? {
       if layout.fits(groups, at) { fitting += 1 }
     }
 
-    is_enough = fitting >= layout.fewest and share.is_met(fitting, groups.size)
+    is_enough = fitting >= layout.fewest and 2 * fitting > groups.size
     if is_enough and fitting * best_total > best_fitting * groups.size {
       best = layout
       best_fitting = fitting
@@ -111,18 +110,18 @@ table form_of(layout: Layout?, syllables: Int?) -> Form {
   none             | none     => :free
 }
 
-// A sonnet's rhymes vary, so it's enough that the required share of its lines have a partner.
-fn is_sonnet(poem: Poem, letters: [Int], share: Share) -> Bool {
+// A sonnet's rhymes vary, so it's enough that most of its lines have a partner.
+fn is_sonnet(poem: Poem, letters: [Int]) -> Bool {
   if poem.stanzas.map(stanza => stanza.size()) != [4, 4, 3, 3] { return false }
-  share.is_met(letters.count(letter => letters.count(other => other == letter) > 1), letters.size)
+  2 * letters.count(letter => letters.count(other => other == letter) > 1) > letters.size
 }
 
 // `letters` is the poem's rhyme scheme, and `syllables` is its meter.
-pub fn classify(poem: Poem, letters: [Int], syllables: Int?, share: Share) -> Form {
+pub fn classify(poem: Poem, letters: [Int], syllables: Int?) -> Form {
   // A poem with no meter is never filed under a form that promises one.
   claim if result is :kosma | :semai | :mani | :other_metered { syllables is not none }
   claim if result is :free { syllables is none }
 
-  if is_sonnet(poem, letters, share) { return :sonnet }
-  form_of(best_layout(poem, letters, share), syllables)
+  if is_sonnet(poem, letters) { return :sonnet }
+  form_of(best_layout(poem, letters), syllables)
 }

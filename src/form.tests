@@ -1,6 +1,6 @@
 // Takes a scheme such as "abab cccb". The lines all end in different words, apart from those whose
 // letter is a capital.
-fn form_for(scheme: Str, syllables: Int?, share: Share = 80) -> Form {
+fn form_for(scheme: Str, syllables: Int?) -> Form {
   var verse = "", letters = List<Int>()
   for at, c in scheme.bytes {
     if c != ' ' {
@@ -11,7 +11,7 @@ fn form_for(scheme: Str, syllables: Int?, share: Share = 80) -> Form {
     verse.add("\n")
   }
 
-  classify(poem.parse(verse), letters, syllables, share)
+  classify(poem.parse(verse), letters, syllables)
 }
 
 test form_for {
@@ -36,9 +36,10 @@ test form_for {
   "a", none                 => :free
 }
 
-test "the required share of the groups must follow the layout" {
-  expect form_for("abab cdcd efef ghgh ijkl", 8) == :crossed
-  expect form_for("abab cdcd efef ghgh ijkl", 8, 81) == :other_metered
-  expect form_for("abab cdcd efe", 8) == :other_metered
-  expect form_for("aaxa bcbc dede", 7, 30) == :crossed
+test "more than half of the groups must follow the layout" {
+  expect form_for("aaab cdeb fffb", 11) == :kosma
+  expect form_for("abab cdcd efe", 8) == :crossed
+  expect form_for("abab cdef", 8) == :other_metered
+  expect form_for("abab cdcd efgh ijk", 8) == :other_metered
+  expect form_for("aaxa bcbc dede", 7) == :crossed
 }

@@ -27,7 +27,7 @@ test "a poem's report marks its pauses and lists its exceptions" with scenarios 
       Meter:   8 syllables (5 of 6 lines)
       Pauses:  4+4 (4 of 5 lines)
       Scheme:  aabcdd
-      Form:    other metered verse
+      Form:    rhymed couplets (aa bb)
 
       Line  Syllables  Verse                           Rhyme       Redif
          1          8  Akşam oldu | döndüm eve      a  -ev (full)  -e
