@@ -1,33 +1,71 @@
+// The command line. It exits with 1 if a file was left out or there were no poems, with 2 for a
+// wrong option or suffix list, and with 3 if output was lost.
 import cli
 import io
 import system
-import ./analysis { Settings }
+import ./analysis { Analysis, Settings }
+import ./collection { Collection }
 import ./meter { Share }
-import ./poem
 import ./poem_report
-import ./suffixes
+import ./suffixes { Suffixes }
 
-// Finds the meter, pauses and rhyme scheme of a Turkish poem.
+// Classifies Turkish poems by syllable count, pauses and rhyme scheme. Each PATH is a file that
+// holds one poem, or a folder of .txt files.
 data Options {
-  file: cli.File,
-  share: Share = 80,  // the percentage of a poem's lines that must agree
+  share: Share = 80,    // the percentage of a poem's lines that must agree
+  suffixes: cli.File?,  // the suffixes to set aside, in place of the built-in list
+  command: Command,
 }
 
-Options is cli.Cli { file as "FILE", share as "--share PERCENT" }
+type Command =
+  | poem(path: Paths)  // show each poem's meter, pauses, rhymes and exceptions
+  | suffixes           // print the built-in suffix list, to copy and edit
+
+type Paths = List<cli.File> where it.size > 0
+
+Options is cli.Cli {
+  share as "--share PERCENT", suffixes as "--suffixes FILE", command as "COMMAND"
+}
 
 fn complain(exit_code: u8, message: Str) -> u8 {
   io.report(exit_code, "hece: {system.unquoted_line(message)}")
 }
 
-fn main() -> u8 {
-  options = cli.read<Options>("hece") catch e { return cli.report(e) }
-  bytes = io.read(options.file.path()) catch e { return complain(1, e.unquoted()) }
-  parsed = poem.parse(bytes) catch e { return complain(1, e.message()) }
-  settings = Settings { share: options.share, suffixes: suffixes.built_in() }
-  found = analysis.analyze(options.file.text(), parsed, settings)
-  io.with_stdout(add => add(poem_report.render(found))) catch e {
+fn print(output: [u8]) -> u8 {
+  io.with_stdout(add => add(output)) catch e {
     return complain(3, "the output is incomplete: {e.unquoted()}")
   }
 
   0
+}
+
+type BadList { message: Text }
+
+fn suffix_list(file: cli.File?) -> Suffixes {
+  named = file else return suffixes.built_in()
+  bytes = io.read(named.path()) catch e { fail BadList { message: e.unquoted() } }
+  suffixes.parse(bytes) catch e { fail BadList { message: "{named.text()}: {e.message()}" } }
+}
+
+// The problems come last, where a long report won't scroll them away.
+fn report_on(paths: [cli.File], options: Options, render: fn([Analysis]) -> Text) -> u8 {
+  list = suffix_list(options.suffixes) catch e { return complain(2, e.message) }
+  settings = Settings { share: options.share, suffixes: list }
+  var found = Collection.new()
+  for path in paths { found.add(path.path(), settings) }
+
+  var exit_code: u8 = if found.poems.is_empty() { 1 } else { print(render(found.poems)) }
+  for problem in found.problems {
+    exit_code = complain(max(exit_code, 1), "left out {problem}")
+  }
+
+  if found.poems.is_empty() { complain(1, "no poems were found") } else { exit_code }
+}
+
+fn main() -> u8 {
+  options = cli.read<Options>("hece") catch e { return cli.report(e) }
+  match options.command {
+    :poem(paths) => report_on(paths, options, poems => poems.map(poem_report.render).join("\n"))
+    :suffixes => print(suffixes.built_in_text)
+  }
 }

@@ -1,5 +1,5 @@
 // These tests run the real main on a simulated machine.
-import server/scenarios { CommandResult, run_command }
+import server/scenarios { CommandResult, run_command, start_command, write_file }
 
 const elif: [u8] = embed "../samples/karacaoglan/elif.txt"
 
@@ -43,13 +43,13 @@ test "a poem's report marks its pauses and lists its exceptions" with scenarios 
 
     """
   with_tool(() => {
-    expect run_command("poems/uneven.txt") == CommandResult { stdout: expected }
+    expect run_command("poem poems/uneven.txt") == CommandResult { stdout: expected }
   })
 }
 
 test "repeated words are shown apart from the rhyme" with scenarios {
   with_tool(() => {
-    report = run_command("poems/elif.txt").stdout
+    report = run_command("poem poems/elif.txt").stdout
     expect report.starts_with("Elif, by Karacaoğlan [poems/elif.txt]\n")
     expect report.contains("Pauses:  4+4 or 5+3 (8 of 8 lines)\n")
     expect report.contains("Scheme:  abcb ddde\n  Form:    semai")
@@ -59,17 +59,88 @@ test "repeated words are shown apart from the rhyme" with scenarios {
 
 test "--share sets how many lines must agree" with scenarios {
   with_tool(() => {
-    expect run_command("poems/uneven.txt --share 83").stdout.contains("8 syllables (5 of 6")
-    strict = run_command("poems/uneven.txt --share 84").stdout
+    expect run_command("poem poems/uneven.txt --share 83").stdout.contains("8 syllables (5 of 6")
+    strict = run_command("poem poems/uneven.txt --share 84").stdout
     expect strict.contains("none (too few lines agree)")
     expect not strict.contains("|") and not strict.contains("Exceptions")
-    expect run_command("poems/uneven.txt --share {each("0", "101", "most")}").exit_code == 2
+    expect run_command("poem poems/uneven.txt --share {each("0", "101", "most")}").exit_code == 2
   })
 }
 
 test "a poem can't send control characters to the terminal" with scenarios {
   with_tool(() => {
-    report = run_command("escape.txt").stdout
+    report = run_command("poem escape.txt").stdout
     expect report.contains("[2J") and not report.contains("\u{1b}")
+  })
+}
+
+fn headings(report: Str) -> List<Text> {
+  report.lines().filter(line => line.ends_with("]")).map(line => copy line)
+}
+
+test "a folder's text files are each read once" with scenarios {
+  with_tool(() => {
+    write_file("poems/more/LOUD.TXT", "gel")
+    write_file("poems/photo.jpg", "gel")
+    write_file("poems/._elif.txt", "gel")
+    write_file("poems/.trash/old.txt", "gel")
+    result = run_command("poem poems/uneven.txt poems ./poems/elif.txt")
+    expect (result.exit_code, result.stderr) == (0, "")
+    expect headings(result.stdout) == [
+      "(untitled), by (unknown poet) [poems/uneven.txt]",
+      "Elif, by Karacaoğlan [poems/elif.txt]",
+      "(untitled), by (unknown poet) [poems/more/LOUD.TXT]",
+    ]
+  })
+}
+
+test "a file that's left out is named, and the rest are reported" with scenarios {
+  with_tool(() => {
+    whole = run_command("poem poems").stdout
+    write_file("poems/blank.txt", "\n")
+    write_file("poems/old.txt", [u8('k'), 0xfd, 'z'])
+    stderr = """
+      hece: left out poems/blank.txt: it has no lines of verse
+      hece: left out poems/old.txt: it isn't UTF-8 text, so save it again as UTF-8
+      hece: left out gone: no such file or folder
+
+      """
+    expect run_command("poem poems gone") == CommandResult { exit_code: 1, stdout: whole, stderr }
+  })
+}
+
+test "a folder with no poems is an error" with scenarios {
+  with_tool(() => {
+    write_file("photos/a.jpg", "")
+    expect run_command("poem photos")
+      == CommandResult { exit_code: 1, stderr: "hece: no poems were found\n" }
+    expect run_command("poem").exit_code == 2
+  })
+}
+
+test "--suffixes replaces the built-in list" with scenarios {
+  with_tool(() => {
+    write_file("a.txt", "dağlar\nyollar")
+    write_file("copy", run_command("suffixes").stdout)
+    write_file("short", "da de")
+    write_file("wrong", "da de\nd4")
+    expect run_command("poem a.txt").stdout.contains("Scheme:  ab\n")
+    expect run_command("poem poems --suffixes copy") == run_command("poem poems")
+    expect run_command("poem a.txt --suffixes short").stdout.contains("Scheme:  aa\n")
+    expect run_command("poem a.txt --suffixes wrong") == CommandResult {
+      exit_code: 2,
+      stderr: "hece: wrong: line 2 isn't letters separated by spaces or commas\n",
+    }
+
+    expect run_command("poem a.txt --suffixes gone")
+      == CommandResult { exit_code: 2, stderr: "hece: gone: no such file or folder\n" }
+  })
+}
+
+test "a reader that goes away ends the tool with 141" with scenarios {
+  with_tool(() => {
+    process = start_command("poem poems")
+    process.close_output()
+    expect process.wait_for_exit(1m) == 141
   })
 }

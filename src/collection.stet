@@ -1,0 +1,62 @@
+// Reads the poems in the files and folders that the user named.
+import io
+import ./analysis { Analysis, Settings }
+import ./poem
+
+// `problems` says why each file or folder was left out. `seen` has each file's device and inode.
+pub type Collection {
+  pub readonly poems: List<Analysis>,
+  pub readonly problems: List<Text>,
+  seen: Set<(Int, Int)>,
+}
+
+pub fn Collection.new() -> Collection { Collection { poems: [], problems: [], seen: Set() } }
+
+fn Collection.add_file(edit self, path: Path, stat: io.Stat, settings: Settings) {
+  // A file is read once, even if it's named twice or is also in a folder that was named.
+  if @seen.has((stat.device, stat.inode)) { return }
+  @seen.add((stat.device, stat.inode))
+
+  bytes = io.read(path) catch e { return @problems.push(e.unquoted()) }
+  parsed = poem.parse(bytes) catch e { return @problems.push("{path.display()}: {e.message()}") }
+  @poems.push(analysis.analyze(path.display(), parsed, settings))
+}
+
+// Follows a link.
+fn stat_of(path: Path) -> io.Stat { io.stat(path) else fail io.error(path, :missing) }
+
+fn is_hidden(relative_path: Str) -> Bool {
+  relative_path.split('/').any(name => name.starts_with("."))
+}
+
+fn Collection.add_folder(edit self, folder: Path, settings: Settings) {
+  entries = io.walk(folder, below => not is_hidden(below), on_failure: (_, e) => {
+    @problems.push(e.unquoted())
+  })
+
+  for entry in entries {
+    is_text = entry.name.lower_ascii().ends_with(".txt")
+    if not is_text or is_hidden(entry.name) or entry.stat.kind is :folder { continue }
+    stat = stat_of(entry.path) catch e {
+      @problems.push(e.unquoted())
+      continue
+    }
+
+    if stat.kind is :file {
+      @add_file(entry.path, stat, settings)
+    } else {
+      // Reading a pipe could wait forever.
+      @problems.push(io.error(entry.path, :not_file).unquoted())
+    }
+  }
+}
+
+// Adds a file, or the .txt files in and below a folder.
+pub fn Collection.add(edit self, path: Path, settings: Settings) {
+  stat = stat_of(path) catch e { return @problems.push(e.unquoted()) }
+  if stat.kind is :folder {
+    @add_folder(path, settings) catch e { @problems.push(e.unquoted()) }
+  } else {
+    @add_file(path, stat, settings)
+  }
+}
