@@ -68,3 +68,10 @@ pub fn Meter.pause_exceptions(self, lines: [Line]) -> List<Line> {
 pub fn Analysis.title(self) -> Str { @poem.title else "(untitled)" }
 
 pub fn Analysis.poet(self) -> Str { @poem.poet else "(unknown poet)" }
+
+// The meter and its pauses, such as "11 (6+5)".
+pub fn Analysis.measure(self) -> Text {
+  found = @meter else return "none"
+  if found.patterns.is_empty() { return "{found.syllables}" }
+  "{found.syllables} ({pauses.describe(found.patterns)})"
+}

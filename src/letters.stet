@@ -30,3 +30,19 @@ pub fn to_text(letters: [Char]) -> Text {
   for letter in letters { text.push_char(letter) }
   text
 }
+
+// Digits come before the alphabet, and other scripts after it.
+fn rank(c: Char) -> Int? {
+  if c.is_digit() { return Int(c) }
+  letter = try plain(c)
+  Int('9') + 1 + (alphabet.find(letter) else alphabet.size + Int(letter))
+}
+
+// Returns a key that sorts names word by word in Turkish order. Names have the same key if they
+// differ only in case, punctuation or accents that aren't part of the alphabet.
+pub fn name_key(name: Str) -> List<List<Int>> {
+  unicode
+    .split_where(unicode.nfc(name), c => c.is_space() or c == '.')
+    .map(word => word.char_list().filter_map(c => rank(c)))
+    .filter(word => not word.is_empty())
+}

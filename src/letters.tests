@@ -12,3 +12,18 @@ test "a letter may be typed as a base and a mark" {
   expect spelled("I\u{307}s\u{327}i\u{307}") == "işi"
   expect spelled("Gu\u{308}l ha\u{302}l") == "gülhal"
 }
+
+test "names are told apart by Turkish case rules" {
+  expect name_key("A. IŞIK") == name_key("a.ışık")
+  expect name_key("KÂMİL") == name_key("Kamil")
+  expect name_key("IŞIK") != name_key("işik")
+  expect name_key("Ali Can") != name_key("Alican")
+  expect name_key("Ozan 1") != name_key("Ozan 2")
+}
+
+test "names sort in Turkish order" {
+  names = [
+    "1 Mayıs", "Can", "Can Er", "Cana", "Çam", "Dağ", "Irmak", "İnce", "Oya", "Öz", "Zil", "Ωμ",
+  ]
+  expect names.reversed().sorted_by(name => name_key(name)) == names
+}

@@ -5,6 +5,8 @@ import io
 import system
 import ./analysis { Analysis, Settings }
 import ./collection { Collection }
+import ./favorites { Top }
+import ./index_report
 import ./meter { Share }
 import ./poem_report
 import ./suffixes { Suffixes }
@@ -14,17 +16,19 @@ import ./suffixes { Suffixes }
 data Options {
   share: Share = 80,    // the percentage of a poem's lines that must agree
   suffixes: cli.File?,  // the suffixes to set aside, in place of the built-in list
+  top: Top = 10,        // how many favorite rhymes to list
   command: Command,
 }
 
 type Command =
-  | poem(path: Paths)  // show each poem's meter, pauses, rhymes and exceptions
-  | suffixes           // print the built-in suffix list, to copy and edit
+  | poem(path: Paths)   // show each poem's meter, pauses, rhymes and exceptions
+  | index(path: Paths)  // index the poems by form, and list their favorite rhymes
+  | suffixes            // print the built-in suffix list, to copy and edit
 
 type Paths = List<cli.File> where it.size > 0
 
 Options is cli.Cli {
-  share as "--share PERCENT", suffixes as "--suffixes FILE", command as "COMMAND"
+  share as "--share PERCENT", suffixes as "--suffixes FILE", top as "--top N", command as "COMMAND"
 }
 
 fn complain(exit_code: u8, message: Str) -> u8 {
@@ -66,6 +70,7 @@ fn main() -> u8 {
   options = cli.read<Options>("hece") catch e { return cli.report(e) }
   match options.command {
     :poem(paths) => report_on(paths, options, poems => poems.map(poem_report.render).join("\n"))
+    :index(paths) => report_on(paths, options, poems => index_report.render(poems, options.top))
     :suffixes => print(suffixes.built_in_text)
   }
 }

@@ -144,3 +144,33 @@ test "a reader that goes away ends the tool with 141" with scenarios {
     expect process.wait_for_exit(1m) == 141
   })
 }
+
+test "the index lists the poems by form, and then the favorite rhymes" with scenarios {
+  expected = """
+    INDEX OF FORMS (4 poems)
+
+    semai (abab cccb, 8 syllables): 1 poem
+      Title  Poet         Meter           Scheme     File            Lines off the meter
+      Elif   Karacaoğlan  8 (4+4 or 5+3)  abcb ddde  poems/elif.txt
+
+    rhymed couplets (aa bb): 3 poems
+      Title       Poet            Meter    Scheme  File              Lines off the meter
+      Zil         (unknown poet)  1        aa      poems/z.txt
+      (untitled)  (unknown poet)  8 (4+4)  aabcdd  poems/uneven.txt  3
+      Ay          (unknown poet)  none     aa      poems/a.txt
+
+    FAVORITE RHYMES
+
+      Rhyme  Poems  Pairs  Words
+      -l         2      2  dallarında, gel, kal, yollarında
+      -z         2      2  buz, gezer, niyaz, tozar
+
+    """
+  with_tool(() => {
+    write_file("poems/a.txt", "Başlık: Ay\nbuz\nniyaz")
+    write_file("poems/z.txt", "Başlık: Zil\ngel\nkal")
+    expect run_command("index poems --top 2") == CommandResult { stdout: expected }
+    expect run_command("index escape.txt").stdout.ends_with("FAVORITE RHYMES\n\n  none\n")
+    expect run_command("index poems --top 0").exit_code == 2
+  })
+}
