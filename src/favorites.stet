@@ -28,7 +28,7 @@ const example_words = 5
 pub fn rhymes(poems: [Analysis], top: Top) -> Text {
   pairs = poems.map(poem => poem.pairs())
   ranked = rank(pairs.map(in_poem => in_poem.map(pair => pair.later.sound)))
-  if ranked.is_empty() { return "  none\n" }
+  if ranked.is_empty() { return "  No rhymes were found.\n" }
 
   var words = Map<Text, List<List<Text>>>()
   for in_poem in pairs {

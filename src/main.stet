@@ -9,6 +9,7 @@ import ./favorites { Top }
 import ./index_report
 import ./meter { Share }
 import ./poem_report
+import ./poets_report
 import ./suffixes { Suffixes }
 
 // Classifies Turkish poems by syllable count, pauses and rhyme scheme. Each PATH is a file that
@@ -16,13 +17,14 @@ import ./suffixes { Suffixes }
 data Options {
   share: Share = 80,    // the percentage of a poem's lines that must agree
   suffixes: cli.File?,  // the suffixes to set aside, in place of the built-in list
-  top: Top = 10,        // how many favorite rhymes to list
+  top: Top = 10,        // how many favorite rhymes and redifs to list
   command: Command,
 }
 
 type Command =
   | poem(path: Paths)   // show each poem's meter, pauses, rhymes and exceptions
   | index(path: Paths)  // index the poems by form, and list their favorite rhymes
+  | poets(path: Paths)  // profile each poet's habits
   | suffixes            // print the built-in suffix list, to copy and edit
 
 type Paths = List<cli.File> where it.size > 0
@@ -71,6 +73,7 @@ fn main() -> u8 {
   match options.command {
     :poem(paths) => report_on(paths, options, poems => poems.map(poem_report.render).join("\n"))
     :index(paths) => report_on(paths, options, poems => index_report.render(poems, options.top))
+    :poets(paths) => report_on(paths, options, poems => poets_report.render(poems, options.top))
     :suffixes => print(suffixes.built_in_text)
   }
 }

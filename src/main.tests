@@ -170,7 +170,84 @@ test "the index lists the poems by form, and then the favorite rhymes" with scen
     write_file("poems/a.txt", "Başlık: Ay\nbuz\nniyaz")
     write_file("poems/z.txt", "Başlık: Zil\ngel\nkal")
     expect run_command("index poems --top 2") == CommandResult { stdout: expected }
-    expect run_command("index escape.txt").stdout.ends_with("FAVORITE RHYMES\n\n  none\n")
+    expect run_command("index escape.txt").stdout
+      .ends_with("FAVORITE RHYMES\n\n  No rhymes were found.\n")
     expect run_command("index poems --top 0").exit_code == 2
+  })
+}
+
+test "a profile gathers a poet's poems, however the name is capitalized" with scenarios {
+  expected = """
+    Işık: 3 poems, 10 lines
+      Meters:         1 syllable in 1 poem, 8 syllables in 1 poem, no meter in 1 poem
+      Off the meter:  1 of 8 lines in metered poems
+      Pauses:         4+4 in 1 poem
+      Forms:          rhymed couplets (aa bb) in 3 poems
+      Rhyming pairs:  4 (2 half, 1 full, 1 rich), 2 with a redif
+      Redifs:         -e in 1 poem
+
+      Rhyme  Poems  Pairs  Words
+      -l         2      2  dallarında, gel, kal, yollarında
+
+    İşik: 1 poem, 1 line
+      Meters:         no meter in 1 poem
+      Off the meter:  no metered poems
+      Pauses:         none
+      Forms:          free verse in 1 poem
+      Rhyming pairs:  0 (0 half, 0 full, 0 rich), 0 with a redif
+      Redifs:         none
+
+      No rhymes were found.
+
+    """
+  with_tool(() => {
+    write_file("circle/a.txt", "Şair: İşik\ngel")
+    write_file("circle/b.txt", "Şair: IŞIK\n" + uneven)
+    write_file("circle/c.txt", "Şair: Işık\ngel\nkal")
+    write_file("circle/d.txt", "Şair: Işık\nyar\ndiyar")
+    expect run_command("poets circle --top 1") == CommandResult { stdout: expected }
+  })
+}
+
+// `number` is the poet's place in the profiles.
+table Signature | line: Str       | number: Size {
+  dotless       | "Şair: Irmak\n" | 0
+  dotless_small | "şair: ırmak\n" | 0
+  dotted        | "Şair: İRMAK\n" | 1
+  unsigned      | ""              | 2
+}
+
+table Verse | text: Str {
+  couplet   | "gül\nbülbül"
+  mani      | "gül\ntül\ntaş\nkül"
+  free      | "gel\nsonbahar"
+  metered   | "gel\ntaş"
+}
+
+type Circle = List<(Signature, Verse)> where 1 <= it.size <= 8
+
+test "each poem is in the index once, and in its own poet's profile" (circle: Circle)
+    with scenarios {
+  with_tool(() => {
+    for at, (signature, verse) in circle {
+      write_file("circle/{at}.txt", signature.line + verse.text)
+    }
+
+    index = run_command("index circle").stdout
+    for at in 0..circle.size { expect index.count("circle/{at}.txt") == 1 }
+
+    var expected = List<Text>()
+    for number in 0..3 {
+      own = circle.filter(((signature, _)) => signature.number == number)
+      lines = own.sum(((_, verse)) => verse.text.lines().size)
+      if lines > 0 {
+        expected.push(" {own.size.with_noun("poem")}, {lines} lines")
+      }
+    }
+
+    profiles = run_command("poets circle").stdout
+    totals =
+      profiles.lines().filter(line => not line.starts_with(" ")).filter_map(line => line.cut(':').1)
+    expect totals.join(";") == expected.join(";")
   })
 }
