@@ -1,0 +1,41 @@
+#!/bin/sh
+# Runs each command of the built program on far more than a circle would write.
+set -eu
+
+# 2,000 koşmas of 20 lines, by 50 poets.
+mkdir circle
+awk 'BEGIN {
+  split("dağlar bağlar çağlar,güller teller yeller,yaşım başım taşım", rhymes, ",")
+  for (n = 0; n < 2000; n++) {
+    file = "circle/" n ".txt"
+    print "Başlık: Şiir " n "\nŞair: Ozan " n % 50 > file
+    for (stanza = 0; stanza < 5; stanza++) {
+      split(rhymes[(n + stanza) % 3 + 1], ends, " ")
+      print "" > file
+      for (line = 1; line <= 3; line++) print "Yine bahar geldi açıldı " ends[line] > file
+      print "Bu garip gönlümde bitmeyen " (stanza % 2 ? "sızı" : "yazı") > file
+    }
+    close(file)
+  }
+}'
+"$PROGRAM" index circle > out
+grep -q '^koşma (.*: 2,\{0,1\}000 poems' out
+"$PROGRAM" poets circle > out
+[ "$(grep -c ': 40 poems, 800 lines' out)" = 50 ]
+"$PROGRAM" poem circle > out
+[ "$(grep -c 'Pauses:  6+5 (20 of 20 lines)' out)" = 2000 ]
+
+# One very long stanza, two very long lines, and two very long words.
+mkdir long
+awk 'BEGIN { for (n = 0; n < 25000; n++) print "Karlı dağlar\nYeşil bağlar" }' > long/stanza.txt
+awk 'BEGIN {
+  for (n = 0; n < 100000; n++) printf "gül%s", n == 49999 ? "\n" : " "
+}' > long/lines.txt
+awk 'BEGIN {
+  printf "dağ"; for (n = 0; n < 50000; n++) printf "lar"
+  printf "\nbağ"; for (n = 0; n < 50000; n++) printf "lar"
+}' > long/words.txt
+for command in poem index poets; do "$PROGRAM" $command long > $command; done
+grep -q '4 syllables (50000 of 50000 lines)' poem
+grep -q 'Pauses:  25000+25000' poem
+grep -q -- '-ağ (full)  -larlar' poem
