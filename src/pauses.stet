@@ -71,6 +71,10 @@ pub fn places(line: [Word], pattern: Pattern) -> List<Int>? {
 
 // Returns the places of the first of these patterns that the line allows.
 pub fn first_places(line: [Word], patterns: [Pattern]) -> List<Int>? {
+  claim if result is some(found) {
+    any pattern in patterns { places(line, pattern) == found }
+  }
+
   for pattern in patterns {
     if places(line, pattern) is some(found) { return found }
   }
