@@ -18,3 +18,40 @@
 5. Repeated words and listed suffixes never pass for a rhyme.
 6. No poem is lost or counted twice: it is in the index once, and in its own poet's profile, or
    else I am told why its file was left out.
+
+## Other rules
+Reading
+- Hidden files and folders, and links to folders, are passed over in a folder. A file that's reached
+  twice is read once.
+- A file is left out if it isn't UTF-8, has no verse, or gives a second title or poet. A label may
+  be on any line.
+- A line with no vowel, such as `* * *` or `2.`, counts as blank. In a double-spaced poem, it takes
+  a wider gap to begin a stanza.
+- Words end at spaces and at `, . ; : ! ? … — /`, and not at an apostrophe or a hyphen. Digits have
+  no syllables.
+- Accents outside the Turkish alphabet are ignored, so â, î and û are a, i and u.
+- Two names are one poet if they differ only in Turkish case, punctuation or such accents.
+
+Pauses
+- A pattern needs the required share of the lines that keep the meter. Those that it doesn't fit are
+  listed as exceptions. They and the lines off the meter get no marks.
+- The customary patterns are tried first. Then comes a mix of 4+3 and 3+4, of 4+4 and 5+3, or of 6+5
+  and 4+4+3, and then any split in two whose parts have at least two syllables.
+
+Rhyme
+- The forms of one suffix, such as -lar and -ler, count as the same. A likeness that lies wholly
+  within two different suffixes is no rhyme.
+- Lines that share only a redif get different letters. A whole line that comes again keeps its
+  letter, as a refrain. A pun on one spelling (cinas) counts as a repeated word.
+- A line takes the letter of its strongest match among the six lines before it in its stanza, or
+  else among the last six of the previous stanza. Across stanzas, a half rhyme counts only for the
+  rhyme that closes them, and that rhyme is tried first.
+- After z, the letters are a2, b2 and so on.
+- Favorites are ranked by the poems that use them, then by uses, then in Turkish order.
+
+Forms
+- A poem has the form that the most of its quatrains or couplets follow, if that's more than half.
+  `--share` doesn't change this. Longer stanzas are cut into fours or twos.
+- In a koşma, a semai or gazel rhyme, closing lines that only repeat their last word still count.
+- A sonnet has stanzas of 4, 4, 3 and 3 lines, more than half of which rhyme.
+- A poem with no such form is other metered verse, or free verse if it has no meter either.

@@ -1,3 +1,67 @@
 # hece
 
-Counts the syllables in each line of a Turkish poem.
+Classifies Turkish poems by syllable count (hece ölçüsü), pauses (durak) and rhyme scheme, indexes
+them by form for an anthology, and profiles each poet's habits. It only reads files.
+
+## Running it
+`stet build` writes the program to tmp/main. samples/ has some folk poems to try.
+
+    tmp/main poem samples/halk/bag.txt    # meter, pauses, rhymes and exceptions, by line
+    tmp/main index samples                # the poems by form, and their favorite rhymes
+    tmp/main poets samples --top 3        # each poet's meters, pauses, forms, rhymes and redifs
+    tmp/main index samples --share 90     # 90% of the lines must agree, and not the usual 80%
+
+The first of these prints:
+
+    Bağa Girdim, by (unknown poet) [samples/halk/bag.txt]
+      Meter:   7 syllables (4 of 4 lines)
+      Pauses:  4+3 (4 of 4 lines)
+      Scheme:  aaba
+      Form:    mani (aaxa, 7 syllables)
+
+      Line  Syllables  Verse                    Rhyme      Redif
+         3          7  Bağa girdim | üzüme   a  -z (half)  -üme
+         4          7  Çubuk battı | gözüme  a  -z (half)  -üme
+         5          7  Çubuk seni | keserim  b
+         6          7  Yâr göründü | gözüme  a  -z (half)  -üme
+
+Name any number of files and folders. A folder is searched for .txt files. The exit code is 1 if a
+file was left out (each is named, with the reason) or there were no poems, 2 for a wrong option or
+suffix list, and 3 if output was lost.
+
+## A poem's file
+A file is UTF-8 text that holds one poem, with blank lines between stanzas. The labels are optional,
+and may be `Title:` and `Poet:`.
+
+    Başlık: Bağa Girdim
+    Şair: Ayşe Işık
+    # A line like this one is a note, for a date or a dedication.
+
+    Bağa girdim üzüme
+    Çubuk battı gözüme
+
+## Rhymes and suffixes
+What two lines repeat at their ends (the redif) is set aside: first whole words, then listed
+suffixes. The rhyme is the letters that the remaining stems end with. One letter is a half rhyme
+(yarım), two are a full one (tam), and more are a rich one (zengin).
+
+There's no dictionary, so a word that only looks as if it had a suffix may be cut too short. Add it
+to the roots in a list of your own. The built-in list explains the format.
+
+    tmp/main suffixes > tmp/ekler.txt
+    tmp/main index samples --suffixes tmp/ekler.txt
+
+## What's proved and what's tested
+Proved, for a poem that has been read into lines, words and letters:
+- A word has one syllable for each vowel.
+- A poem gets a meter exactly when the required share of its lines have one syllable count, at least
+  two do, and no other count is as common. Its exceptions are exactly the other lines.
+- The pauses found in a line fall between words, after the syllables that their pattern gives.
+- A rhyme is at the end of both stems, in two words that differ, and the stems have no suffix in
+  common that could still come off. Looking suffixes up in the list is only tested.
+
+It's also proved that İ and i are each read as i, and I and ı as ı.
+
+Only tested: the rest of reading a file, which pause pattern is chosen, schemes, forms, rankings,
+the printed reports, and that each poem is in the index once and in its own poet's profile. The
+tests include 2,000 poems in one run, which takes under a second.
