@@ -58,9 +58,10 @@ Proved, for a poem that has been read into lines, words and letters:
   two do, and no other count is as common. Its exceptions are exactly the other lines.
 - The pauses found in a line fall between words, after the syllables that their pattern gives.
 - A rhyme is at the end of both stems, in two words that differ, and the stems have no suffix in
-  common that could still come off. Looking suffixes up in the list is only tested.
+  common that could still come off. Looking suffixes up in the list, and that no rhyme is missed,
+  are only tested.
 
-It's also proved that İ and i are each read as i, and I and ı as ı.
+The function that reads one letter is also proved to take İ and i as i, and I and ı as ı.
 
 Only tested: the rest of reading a file, which pause pattern is chosen, schemes, forms, rankings,
 the printed reports, and that each poem is in the index once and in its own poet's profile. The

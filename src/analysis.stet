@@ -15,6 +15,7 @@ pub data Meter { syllables: Int, exceptions: List<Int>, patterns: List<Pattern> 
 pub data Analysis { file: Text, poem: Poem, meter: Meter?, scheme: Scheme, form: Form }
 
 fn meter_of(lines: [Line], share: Share) -> Meter? {
+  claim result?.syllables == meter.find(lines.map(line => line.syllables()), share)
   claim if result is some(found) {
     lines.count(line => line.syllables() == found.syllables) * 100 >= lines.size * share
   }
