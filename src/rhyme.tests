@@ -54,3 +54,9 @@ test "a repeated word changes nothing but the redif" (first: u8, second: u8) {
   expect heard("{a} yine", "{b} YİNE").cut('[').0 == heard(a, b).cut('[').0
   expect heard(b, a).cut('[').0 == heard(a, b).cut('[').0
 }
+
+test "several suffixes in a row are all set aside" {
+  expect heard("dağlardayım", "yollardayım") == "none"
+  expect heard("kapısında", "bahçesinde") == "none"
+  expect heard("yoldayım", "haldeyim") == "half -l [-dayım] [-deyim]"
+}
