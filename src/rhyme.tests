@@ -60,3 +60,32 @@ test "several suffixes in a row are all set aside" {
   expect heard("kapısında", "bahçesinde") == "none"
   expect heard("yoldayım", "haldeyim") == "half -l [-dayım] [-deyim]"
 }
+
+// The forms of each built-in suffix.
+const listed: List<List<Text>> = suffixes.built_in_text.utf8_lossy()
+  .lines()
+  .filter(line => not (line.is_empty() or line.starts_with("#") or line.starts_with("=")))
+  .map(line => line.words().map(form => copy form))
+
+// Picks a suffix, and its form in each of two words.
+data Pick { suffix: u8, forms: (u8, u8) }
+type Chain = List<Pick> where 1 <= it.size <= 6
+
+fn spelled(chain: Chain) -> (Text, Text) {
+  var first = "", second = ""
+  for pick in chain {
+    forms = listed[Int(pick.suffix) % listed.size]
+    first.add(forms[Int(pick.forms.0) % forms.size])
+    second.add(forms[Int(pick.forms.1) % forms.size])
+  }
+
+  (first, second)
+}
+
+// These stems are too short to be cut, and no listed root begins with one.
+test "whatever suffixes two words share, they rhyme as their stems do" (chain: Chain) {
+  (x, y) = spelled(chain)
+  expect heard("dağ{x}", "saz{y}") == "none"
+  expect heard("yol{x}", "hal{y}") == "half -l [-{x}] [-{y}]"
+  expect heard("dağ{x} var", "bağ{y} var") == "full -ağ [-{x} var] [-{y} var]"
+}
