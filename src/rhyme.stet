@@ -1,5 +1,6 @@
 // Compares the ends of two lines. What they repeat (redif) is set aside, first whole words and then
 // suffixes, and the rhyme is the letters that the remaining stems end with.
+import graph
 import ./letters
 import ./suffixes { Suffixes }
 import ./words { Word }
@@ -32,19 +33,21 @@ fn common_tail<T>(a: [T], b: [T], matches: fn(T, T) -> Bool) -> Size {
   size
 }
 
-// Returns the sizes of the two stems that are left by the longest suffix that both words have.
-fn without_one_suffix(a: [Char], b: [Char], list: Suffixes) -> (Size, Size)? {
-  claim (result is not none) == share_a_suffix(a, b, list)
-  claim if result is some((m, n)) { m < a.size and n < b.size }
+// One way to read two words' ends as suffixes that they share: the sizes of the stems that are
+// left.
+type Reading = (Size, Size)
 
-  others = list.cuts(b)
-  for cut in list.cuts(a) {
-    if others.first_where(other => other.suffix == cut.suffix) is some(other) {
-      return (cut.stem_size, other.stem_size)
+// Returns each way to set aside one more suffix.
+fn next_readings(a: [Char], b: [Char], from: Reading, list: Suffixes) -> List<Reading> {
+  others = list.cuts(b[..from.1])
+  var found = List<Reading>()
+  for cut in list.cuts(a[..from.0]) {
+    for other in others {
+      if other.suffix == cut.suffix { found.push((cut.stem_size, other.stem_size)) }
     }
   }
 
-  none
+  found
 }
 
 spec fn share_a_suffix(a: [Char], b: [Char], list: Suffixes) -> Bool {
@@ -53,13 +56,15 @@ spec fn share_a_suffix(a: [Char], b: [Char], list: Suffixes) -> Bool {
   }
 }
 
-fn without_suffixes(a: [Char], b: [Char], list: Suffixes) -> (Size, Size) {
-  claim result.0 <= a.size and result.1 <= b.size
-  claim not share_a_suffix(a[..result.0], b[..result.1], list)
+// Every reading is tried, since the longest suffix may lead nowhere: -ayım hides -lar-da-yım.
+fn without_suffixes(a: [Char], b: [Char], list: Suffixes) -> Reading? {
+  whole: Reading = (a.size, b.size)
+  readings = graph.reachable([whole], from => next_readings(a, b, from, list)).into_list()
+  best = readings.min_by(((m, n)) => m + n) else panic("the whole words are a reading")
 
-  var sizes: (Size, Size) = (a.size, b.size)
-  while without_one_suffix(a[..sizes.0], b[..sizes.1], list) is some(shorter) { sizes = shorter }
-  sizes
+  // If a suffix's forms differ in length, another reading may go further in just one of the words.
+  // That stem's last letter is then a shared suffix too, and can't rhyme.
+  if readings.any(((m, n)) => m < best.0 or n < best.1) { none } else { best }
 }
 
 fn ends_in_suffix(stem: [Char], size: Size, list: Suffixes) -> Bool {
@@ -96,7 +101,7 @@ pub fn compare(a: [Word], b: [Word], list: Suffixes) -> Echo? {
 
   first = a[a.size - 1 - repeated].letters
   second = b[b.size - 1 - repeated].letters
-  stem_sizes = without_suffixes(first, second, list)
+  stem_sizes = try without_suffixes(first, second, list)
   first_stem = first[..stem_sizes.0]
   second_stem = second[..stem_sizes.1]
   size = common_tail(first_stem, second_stem, (x, y) => x == y)

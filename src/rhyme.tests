@@ -1,9 +1,11 @@
 const usual = suffixes.built_in()
 
-fn heard(first: Str, second: Str) -> Text {
+fn heard(first: Str, second: Str) -> Text { heard_with(usual, first, second) }
+
+fn heard_with(list: Suffixes, first: Str, second: Str) -> Text {
   a = words.split(first)
   b = words.split(second)
-  match compare(a, b, usual) {
+  match compare(a, b, list) {
     none => "none"
     some(:refrain) => "refrain"
     some(:rhyme(found)) => {
@@ -88,4 +90,12 @@ test "whatever suffixes two words share, they rhyme as their stems do" (chain: C
   expect heard("dağ{x}", "saz{y}") == "none"
   expect heard("yol{x}", "hal{y}") == "half -l [-{x}] [-{y}]"
   expect heard("dağ{x} var", "bağ{y} var") == "full -ağ [-{x} var] [-{y} var]"
+}
+
+// The readings are dal-la with koll-e, and dall-a with kol-le. Either would rhyme on an l that the
+// other takes for a suffix.
+test "a letter that any reading sets aside doesn't rhyme" {
+  list = suffixes.parse("la e\na le")
+  expect heard_with(list, "dalla", "kolle") == "none"
+  expect heard_with(list, "kolle", "dalla") == "none"
 }
