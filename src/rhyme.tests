@@ -99,3 +99,5 @@ test "a letter that any reading sets aside doesn't rhyme" {
   expect heard_with(list, "dalla", "kolle") == "none"
   expect heard_with(list, "kolle", "dalla") == "none"
 }
+
+test "a listed root keeps its letters" { expect heard("mevsimi", "zalimi") == "full -im [-i] [-i]" }
