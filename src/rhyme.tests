@@ -69,6 +69,11 @@ const listed: List<List<Text>> = suffixes.built_in_text.utf8_lossy()
   .filter(line => not (line.is_empty() or line.starts_with("#") or line.starts_with("=")))
   .map(line => line.words().map(form => copy form))
 
+const roots: List<Text> = suffixes.built_in_text.utf8_lossy()
+  .lines()
+  .filter_map(line => line.strip_prefix("="))
+  .flat_map(line => line.words().map(root => copy root))
+
 // Picks a suffix, and its form in each of two words.
 data Pick { suffix: u8, forms: (u8, u8) }
 type Chain = List<Pick> where 1 <= it.size <= 6
@@ -101,3 +106,17 @@ test "a letter that any reading sets aside doesn't rhyme" {
 }
 
 test "a listed root keeps its letters" { expect heard("mevsimi", "zalimi") == "full -im [-i] [-i]" }
+
+// The other word is no listed root, and ends in all of this one. A suffix may complete a longer
+// root, as de-niz does.
+test "whatever suffixes follow a listed root, all of it rhymes" (chain: Chain) {
+  ending = spelled(chain).0
+  for root in roots {
+    word = root + ending
+    for found in [heard(word, "çok{word}"), heard("çok{word}", word)] {
+      sound = (found.words().get(1) else "").trim_prefix("-")
+      expect sound.first_bytes(root.size) == root
+      expect roots.has(sound)
+    }
+  }
+}
