@@ -56,14 +56,26 @@ spec fn share_a_suffix(a: [Char], b: [Char], list: Suffixes) -> Bool {
   }
 }
 
-// Every reading is tried, since the longest suffix may lead nowhere: -ayım hides -lar-da-yım.
+// Every reading is tried, since the longest suffix may lead nowhere: -ayım hides -lar-da-yım. Of
+// those that leave a listed root, the one that sets aside the fewest letters is taken, and without
+// any, the one that sets aside the most.
+//
+// If a suffix's forms differ in length, the readings may disagree about the two words, and then
+// there's none to take.
 fn without_suffixes(a: [Char], b: [Char], list: Suffixes) -> Reading? {
   whole: Reading = (a.size, b.size)
   readings = graph.reachable([whole], from => next_readings(a, b, from, list)).into_list()
-  best = readings.min_by(((m, n)) => m + n) else panic("the whole words are a reading")
+  rooted = readings.filter(((m, n)) => list.is_root(a[..m]) or list.is_root(b[..n]))
+  if rooted.max_by(((m, n)) => m + n) is some(best) {
+    is_tied = rooted.count(((m, n)) => m + n == best.0 + best.1) > 1
+    cuts_a_root = rooted.any(((m, n)) => {
+      m > best.0 and list.is_root(a[..m]) or n > best.1 and list.is_root(b[..n])
+    })
 
-  // If a suffix's forms differ in length, another reading may go further in just one of the words.
-  // That stem's last letter is then a shared suffix too, and can't rhyme.
+    return if is_tied or cuts_a_root { none } else { best }
+  }
+
+  best = readings.min_by(((m, n)) => m + n) else panic("the whole words are a reading")
   if readings.any(((m, n)) => m < best.0 or n < best.1) { none } else { best }
 }
 

@@ -120,3 +120,21 @@ test "whatever suffixes follow a listed root, all of it rhymes" (chain: Chain) {
     }
   }
 }
+
+test "of two listed roots, the longer is kept" {
+  list = suffixes.parse("ı\nım\nmı\n= kal kalım")
+  expect heard_with(list, "kalımı", "salımı") == "rich -alım [-ı] [-ı]"
+}
+
+test "there's no rhyme if keeping one line's root would cut the other's" {
+  list = suffixes.parse("la e\na lle\n= dall kolll")
+  expect heard_with(list, "dalla", "kollle") == "none"
+  expect heard_with(list, "kollle", "dalla") == "none"
+}
+
+// The readings are dal-la with koly-e, and dall-a with kol-ye. Only the second has a likeness.
+test "there's no rhyme if two readings that leave a root tie" {
+  list = suffixes.parse("la e\na ye\n= dal kol")
+  expect heard_with(list, "dalla", "kolye") == "none"
+  expect heard_with(list, "kolye", "dalla") == "none"
+}

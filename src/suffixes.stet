@@ -48,7 +48,9 @@ pub fn built_in() -> Suffixes {
   parse(built_in_text) catch e { panic("the built-in list is wrong: {e.message()}") }
 }
 
-fn Suffixes.is_root(self, word: [Char]) -> Bool { word.size <= @longest_entry and @roots.has(word) }
+pub fn Suffixes.is_root(self, word: [Char]) -> Bool {
+  word.size <= @longest_entry and @roots.has(word)
+}
 
 // Very few Turkish roots end at their first vowel, so "güler" is gül-er and not gü-ler.
 fn Suffixes.can_be_stem(self, stem: [Char]) -> Bool {
