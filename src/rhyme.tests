@@ -138,3 +138,19 @@ test "there's no rhyme if two readings that leave a root tie" {
   expect heard_with(list, "dalla", "kolye") == "none"
   expect heard_with(list, "kolye", "dalla") == "none"
 }
+
+test "a particle that's written apart makes no rhyme" {
+  expect heard("seni", "gelir mi") == "none"
+  expect heard("evde", "ben de") == "none"
+  expect heard("gidersin", "gelir misin") == "none"
+}
+
+test "a particle is set aside with the same suffix joined to a word" {
+  expect heard("gönülde", "gül de") == "full -ül [-de] [de]"
+  expect heard("kalırmı", "gelir mi") == "half -l [-ırmı] [-ir mi]"
+}
+
+test "a word that's only like a suffix still rhymes" {
+  expect heard("sen de yan", "dayan") == "rich -yan [] []"
+  expect heard("sevda", "o da") == "full -da [] []"
+}
