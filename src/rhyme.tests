@@ -154,3 +154,36 @@ test "a word that's only like a suffix still rhymes" {
   expect heard("sen de yan", "dayan") == "rich -yan [] []"
   expect heard("sevda", "o da") == "full -da [] []"
 }
+
+const particles: List<List<Text>> = [
+  ["da", "de"],
+  ["mı", "mi", "mu", "mü"],
+  ["mısın", "misin", "musun", "müsün"],
+]
+
+test "no particle rhymes with any suffix or particle" {
+  particle = each(particles.flat_map(forms => forms))
+  joined = listed.flat_map(forms => forms.map(form => "saz{form}"))
+  apart = particles.flat_map(forms => forms.map(form => "saz {form}"))
+  for other in joined + apart {
+    expect heard("dağ {particle}", other) == "none"
+    expect heard(other, "dağ {particle}") == "none"
+  }
+}
+
+// Returns the kind and the sound, without the redifs.
+fn sound_of(first: Str, second: Str) -> Text { heard(first, second).cut('[').0 }
+
+test "a particle that both lines have changes nothing but the redif" (chain: Chain) {
+  (x, y) = spelled(chain)
+  lines = [("o gönül", "bu gül"), ("o yol{x}", "bu hal{y}"), ("taş gül{x}", "baş gül{x}")]
+  for forms in particles {
+    for (a, b) in lines {
+      expected = sound_of(a, b)
+      for form in forms {
+        expect sound_of("{a}{form}", "{b} {forms[0]}") == expected
+        expect sound_of("{a} {form} var", "{b}{forms[0]} var") == expected
+      }
+    }
+  }
+}
