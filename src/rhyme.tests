@@ -187,3 +187,29 @@ test "a particle that both lines have changes nothing but the redif" (chain: Cha
     }
   }
 }
+
+test "a joined particle counts as if it were written apart" {
+  expect heard("ağaçta", "saç da") == "full -aç [-ta] [da]"
+  expect heard("taş gülde", "baş gül de") == "full -aş [gülde] [gül de]"
+  expect heard("o gülde", "o gül de") == "refrain"
+  expect heard("gönüldemi", "gül de mi") == "full -ül [-demi] [de mi]"
+  expect heard("gönülde mi", "gül demi") == "full -ül [-de mi] [demi]"
+  expect heard("gülde", "de") == "none"
+}
+
+test "a word doesn't rhyme with itself when one loses a particle" {
+  expect heard("o bahçede", "bu bahçede de") == "none"
+}
+
+test "a particle is only one if the list has it" {
+  list = suffixes.parse("a e\nı i")
+  expect heard_with(list, "evde", "ben de") == "full -de [] []"
+  expect heard_with(list, "seni", "gelir mi") == "half -i [] []"
+}
+
+test "a joined particle that can be cut in two ways follows the same rule" {
+  list = suffixes.parse("da nda\nun\n= zaman")
+  expect heard_with(list, "yolunda", "kolun da") == "full -ol [-unda] [-un da]"
+  expect heard_with(list, "zamanda", "duman da") == "rich -man [-da] [da]"
+  expect heard_with(list, "kapısında", "yazısı da") == "rich -ısı [-nda] [da]"
+}

@@ -29,10 +29,10 @@ fn offers(lines: [Line], from: Size, to: Size, later: Size, list: Suffixes) -> L
 }
 
 // A refrain comes first, then the longest likeness, counting the redif, and then the nearest line.
-fn Link.strength(self, lines: [Line]) -> (Bool, Int, Int, Int) {
+fn Link.strength(self) -> (Bool, Int, Int, Int) {
   :rhyme(found) = @echo else return (true, 0, 0, @earlier)
-  suffix_size = found.word(lines[@later].words).letters.size - found.stem_sizes.1
-  (false, found.repeated, suffix_size + found.size, @earlier)
+  redif = found.reading.second
+  (false, redif.words, redif.letters + found.size, @earlier)
 }
 
 fn Link.is_half_rhyme(self) -> Bool { @echo is :rhyme(found) and found.kind() is :half }
@@ -40,7 +40,7 @@ fn Link.is_half_rhyme(self) -> Bool { @echo is :rhyme(found) and found.kind() is
 // `incoming` has each line's link to an earlier one.
 fn link_within(edit incoming: [Link?], lines: [Line], stanza: Stanza, list: Suffixes) {
   for at in stanza.start..stanza.end {
-    incoming[at] = offers(lines, stanza.start, at, at, list).max_by(link => link.strength(lines))
+    incoming[at] = offers(lines, stanza.start, at, at, list).max_by(link => link.strength())
   }
 }
 
@@ -60,7 +60,7 @@ fn link_across(
     if incoming[at] is none {
       incoming[at] = offers(lines, previous.start, previous.end, at, list)
         .filter(link => not link.is_half_rhyme())
-        .max_by(link => link.strength(lines))
+        .max_by(link => link.strength())
     }
   }
 }

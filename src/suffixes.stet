@@ -77,7 +77,21 @@ pub fn Suffixes.cuts(self, word: [Char]) -> List<Cut> {
   found
 }
 
+// The size is tested first, so that a very long word isn't hashed again after each cut.
+fn Suffixes.spelled_as(self, word: [Char]) -> Int? {
+  if word.size <= @longest_entry { @forms.get(word) } else { none }
+}
+
 // Whether two whole words are forms of one suffix, as the particles "mı" and "mi" are.
 pub fn Suffixes.are_one_suffix(self, a: [Char], b: [Char]) -> Bool {
-  @forms.get(a) is some(suffix) and @forms.get(b) == suffix
+  @spelled_as(a) is some(suffix) and @spelled_as(b) == suffix
+}
+
+// The suffixes that Turkish writes apart. Other words, such as "yan", are only spelled like one.
+const particles: List<List<Char>> =
+  "da de mı mi mu mü mısın misin musun müsün".words().map(word => word.char_list())
+
+// Returns the suffix that a whole word is, if it's a particle and the list has it.
+pub fn Suffixes.particle(self, word: [Char]) -> Int? {
+  if particles.any(particle => particle == word) { @spelled_as(word) } else { none }
 }

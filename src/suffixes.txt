@@ -1,5 +1,6 @@
 # Each line is one suffix, in all of its forms. When two lines of verse end in the same suffix, it
-# is set aside before they are compared. A particle such as "mi" is matched as a whole word too.
+# is set aside before they are compared. If they are listed, the particles da, de, mı, mi, mu, mü,
+# mısın, misin, musun and müsün count as suffixes when they are written apart too.
 
 # Plural and possessive
 lar ler

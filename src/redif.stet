@@ -1,0 +1,105 @@
+// Finds what two lines repeat at their ends (redif): first whole words, and then suffixes.
+import graph
+import ./suffixes { Cut, Suffixes }
+import ./words { Word }
+
+// What's set aside from one line: its last `words` words, and `letters` of the word before them.
+// The two lines' redifs may differ in both, as gönül-de and gül de do.
+pub data Redif { words: Size, letters: Size }
+
+pub fn Redif.word(self, line: [Word]) -> read Word { line[line.size - 1 - @words] }
+
+// What's left of that word. It's empty if the whole line is set aside.
+pub fn Redif.stem(self, line: [Word]) -> [Char] {
+  if @words == line.size { return [] }
+  spelling = @word(line).letters
+  spelling[..spelling.size - @letters]
+}
+
+// Sets aside all but the first `kept` letters of the stem.
+fn Redif.keeping(self, stem: [Char], kept: Size) -> Redif {
+  if kept == 0 { return Redif { words: @words + 1, letters: 0 } }
+  Redif { words: @words, letters: @letters + stem.size - kept }
+}
+
+// One way to read the ends of two lines as words and suffixes that they share.
+pub data Reading { first: Redif, second: Redif }
+
+fn Reading.words(self) -> Int { @first.words + @second.words }
+
+fn Reading.letters(self) -> Int { @first.letters + @second.letters }
+
+// If just one word is cut, it has lost a suffix that the other line writes apart, as a particle.
+// What's left of it then counts as a whole word.
+fn Reading.leaves_whole_words(self) -> Bool { @first.letters == 0 or @second.letters == 0 }
+
+// Returns each way to take a suffix off one of the two stems. A particle only comes off whole.
+pub fn Reading.cuts(self, stem: [Char], list: Suffixes) -> List<Cut> {
+  if @leaves_whole_words() and list.particle(stem) is some(suffix) {
+    return [Cut { suffix, stem_size: 0 }]
+  }
+
+  list.cuts(stem)
+}
+
+// Returns each way to set aside one more word or suffix.
+fn Reading.next(self, a: [Word], b: [Word], list: Suffixes) -> List<Reading> {
+  x = @first.stem(a)
+  y = @second.stem(b)
+  if x.is_empty() or y.is_empty() { return [] }
+  if @leaves_whole_words() and (x == y or list.are_one_suffix(x, y)) {
+    return [Reading { first: @first.keeping(x, 0), second: @second.keeping(y, 0) }]
+  }
+
+  others = @cuts(y, list)
+  var found = List<Reading>()
+  for cut in @cuts(x, list) {
+    for other in others {
+      if other.suffix == cut.suffix {
+        first = @first.keeping(x, cut.stem_size)
+        found.push(Reading { first, second: @second.keeping(y, other.stem_size) })
+      }
+    }
+  }
+
+  found
+}
+
+const nothing = Redif { words: 0, letters: 0 }
+
+// Every reading is needed, since the longest suffix may lead nowhere: -ayım hides -lar-da-yım.
+fn readings(a: [Word], b: [Word], list: Suffixes) -> List<Reading> {
+  start = Reading { first: nothing, second: nothing }
+  graph.reachable([start], reading => reading.next(a, b, list)).into_list()
+}
+
+fn Reading.leaves_root(self, a: [Word], b: [Word], list: Suffixes) -> Bool {
+  list.is_root(@first.stem(a)) or list.is_root(@second.stem(b))
+}
+
+// Whole words come first. Then the best reading leaves a listed root and sets aside the fewest
+// letters, or if none leaves a root, sets aside the most.
+fn Reading.rank(self, a: [Word], b: [Word], list: Suffixes) -> (Int, Bool, Int) {
+  has_root = @leaves_root(a, b, list)
+  (@words(), has_root, if has_root { -@letters() } else { @letters() })
+}
+
+// Whether this reading ties with the best, leaves a root that the best cuts, or sets aside a letter
+// that the best would rhyme on. That takes a list in which one suffix's forms differ in length.
+fn Reading.disputes(self, best: Reading, a: [Word], b: [Word], list: Suffixes) -> Bool {
+  if self == best or @words() < best.words() { return false }
+  if @rank(a, b, list) == best.rank(a, b, list) { return true }
+  if best.leaves_root(a, b, list) {
+    @first.letters < best.first.letters and list.is_root(@first.stem(a))
+      or @second.letters < best.second.letters and list.is_root(@second.stem(b))
+  } else {
+    @first.letters > best.first.letters or @second.letters > best.second.letters
+  }
+}
+
+// Returns the best reading, unless another disputes it.
+pub fn find(a: [Word], b: [Word], list: Suffixes) -> Reading? {
+  all = readings(a, b, list)
+  best = all.max_by(reading => reading.rank(a, b, list)) else panic("the start is a reading")
+  if all.any(other => other.disputes(best, a, b, list)) { none } else { best }
+}
