@@ -213,3 +213,18 @@ test "a joined particle that can be cut in two ways follows the same rule" {
   expect heard_with(list, "zamanda", "duman da") == "rich -man [-da] [da]"
   expect heard_with(list, "kapısında", "yazısı da") == "rich -ısı [-nda] [da]"
 }
+
+test "the negative, the participle in -dık and -abil make no rhyme" {
+  expect heard("gelmiyor", "bakmıyor") == "none"
+  expect heard("sevdiğim", "baktığım") == "none"
+  expect heard("gelebilir", "bakabilir") == "none"
+}
+
+test "roots that end like a suffix keep their rhyme" {
+  expect heard("hevesine", "nefesine") == "full -es [-ine] [-ine]"
+  expect heard("derdim", "yurdum") == "full -rd [-im] [-um]"
+  expect heard("dostum", "postum") == "rich -ost [-um] [-um]"
+  for word in ["feryadı", "inadı", "kanadı", "muradı"] {
+    expect heard(word, "evladı") == "full -ad [-ı] [-ı]"
+  }
+}

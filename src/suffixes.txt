@@ -45,6 +45,7 @@ dık dik duk dük tık tik tuk tük
 ydı ydi ydu ydü
 mış miş muş müş
 ıyor iyor uyor üyor
+mıyor miyor muyor müyor
 acak ecek acağ eceğ
 yacak yecek yacağ yeceğ
 ar er
@@ -54,6 +55,7 @@ mam mem
 sa se
 sam sem
 malı meli
+abil ebil
 alım elim
 ayım eyim
 
@@ -69,6 +71,7 @@ yarak yerek
 ken
 an en
 yan yen
+dığ diğ duğ düğ tığ tiğ tuğ tüğ
 
 # Word building
 lı li lu lü
@@ -81,8 +84,8 @@ ca ce ça çe
 # ended in a suffix. A root with no vowel before its last letter is only recognized if it's here.
 = su de ye
 = acı ana anne ara ateş ayna baba bahar bahçe bayrak bela beden ceylan cihan çare çiçek dava deniz
-= derman dere destan deva diken diyar dua duman dünya efkar ferman fidan gece gölge güneş haber
-= hava hazan hece hülya ırmak insan ince kader kalem kara karar keder kervan kuru kuzu kuyu lale
-= leyla mavi mekan mevla mevsim mezar meydan nazar nehir nice ömür ova para pınar rüya rüzgar sabır
-= sarı sefer sevda sevgi sıla sine sultan şarkı şehir şiir tane türkü umman uyku vatan vefa yalan
-= yaman yara yayla yemin yıldız yuva yüce zalim zaman
+= derd derman dere destan deva diken diyar dost dua duman dünya efkar ferman feryad fidan gece gölge
+= güneş haber hava hazan hece heves hülya ırmak inad insan ince kader kalem kanad kara karar keder
+= kervan kuru kuzu kuyu lale leyla mavi mekan mevla mevsim mezar meydan murad nazar nefes nehir nice
+= ömür ova para pınar rüya rüzgar sabır sarı sefer sevda sevgi sıla sine sultan şarkı şehir şiir
+= tane türkü umman uyku vatan vefa yalan yaman yara yayla yemin yıldız yurd yuva yüce zalim zaman
