@@ -52,11 +52,15 @@ pub fn Suffixes.is_root(self, word: [Char]) -> Bool {
   word.size <= @longest_entry and @roots.has(word)
 }
 
+fn has_vowel(spelling: [Char]) -> Bool { spelling.any(letter => letters.is_vowel(letter)) }
+
 // Very few Turkish roots end at their first vowel, so "güler" is gül-er and not gü-ler.
 fn Suffixes.can_be_stem(self, stem: [Char]) -> Bool {
   require not stem.is_empty()
 
-  @is_root(stem) or stem[..stem.size - 1].any(letter => letters.is_vowel(letter))
+  // The end is searched first, so that a very long word isn't read from its start at every cut.
+  before = stem[..stem.size - 1]
+  @is_root(stem) or has_vowel(before.last_items(@longest_entry)) or has_vowel(before)
 }
 
 // One way to take a suffix off a word, which leaves the first `stem_size` letters.

@@ -39,3 +39,21 @@ for command in poem index poets; do "$PROGRAM" $command long > $command; done
 grep -q '4 syllables (50000 of 50000 lines)' poem
 grep -q 'Pauses:  25000+25000' poem
 grep -q -- '-ağ (full)  -larlar' poem
+
+# Very long words whose suffixes can be read in many ways: after a root, after a long run of
+# consonants, and against as many particles.
+mkdir chains
+awk 'function times(text) { for (n = 0; n < 50000; n++) printf "%s", text > file }
+BEGIN {
+  file = "chains/root.txt"
+  printf "mevsim" > file; times("imi"); printf "\nzalim" > file; times("imi")
+  file = "chains/consonants.txt"
+  times("dd"); printf "ağ" > file; times("lardayım")
+  printf "\n" > file; times("bb"); printf "ağ" > file; times("lardayım")
+  file = "chains/particles.txt"
+  printf "gönül" > file; times("de"); printf "\ngül" > file; times(" de")
+}'
+timeout 30 "$PROGRAM" poem chains > out
+grep -q -- '-im (full)  -imiimi' out
+grep -q -- '-ağ (full)  -lardayımlardayım' out
+grep -q -- '-ül (full)  de de' out
