@@ -42,8 +42,24 @@ pub fn Reading.cuts(self, stem: [Char], list: Suffixes) -> List<Cut> {
   list.cuts(stem)
 }
 
+pub spec fn share_a_suffix(a: [Cut], b: [Cut]) -> Bool {
+  any x in a {
+    any y in b { x.suffix == y.suffix }
+  }
+}
+
 // Returns each way to set aside one more word or suffix.
-fn Reading.next(self, a: [Word], b: [Word], list: Suffixes) -> List<Reading> {
+pub fn Reading.next(self, a: [Word], b: [Word], list: Suffixes) -> List<Reading> {
+  claim if result.is_empty() {
+    not share_a_suffix(@cuts(@first.stem(a), list), @cuts(@second.stem(b), list))
+  }
+
+  // Each step sets more aside, and none cuts a root.
+  claim every next in result {
+    next.words() > @words()
+      or next.words() == @words() and next.letters() > @letters() and not @leaves_root(a, b, list)
+  }
+
   x = @first.stem(a)
   y = @second.stem(b)
   if x.is_empty() or y.is_empty() { return [] }
@@ -66,10 +82,15 @@ fn Reading.next(self, a: [Word], b: [Word], list: Suffixes) -> List<Reading> {
 }
 
 const nothing = Redif { words: 0, letters: 0 }
+const start = Reading { first: nothing, second: nothing }
 
 // Every reading is needed, since the longest suffix may lead nowhere: -ayım hides -lar-da-yım.
 fn readings(a: [Word], b: [Word], list: Suffixes) -> List<Reading> {
-  start = Reading { first: nothing, second: nothing }
+  claim result.has(start)
+  claim every reading in result {
+    every next in reading.next(a, b, list) { result.has(next) }
+  }
+
   graph.reachable([start], reading => reading.next(a, b, list)).into_list()
 }
 
@@ -88,17 +109,48 @@ fn Reading.rank(self, a: [Word], b: [Word], list: Suffixes) -> (Int, Bool, Int) 
 // that the best would rhyme on. That takes a list in which one suffix's forms differ in length.
 fn Reading.disputes(self, best: Reading, a: [Word], b: [Word], list: Suffixes) -> Bool {
   if self == best or @words() < best.words() { return false }
-  if @rank(a, b, list) == best.rank(a, b, list) { return true }
-  if best.leaves_root(a, b, list) {
-    @first.letters < best.first.letters and list.is_root(@first.stem(a))
-      or @second.letters < best.second.letters and list.is_root(@second.stem(b))
-  } else {
-    @first.letters > best.first.letters or @second.letters > best.second.letters
-  }
+  if @letters() == best.letters() and @rank(a, b, list) == best.rank(a, b, list) { return true }
+  if @first.letters < best.first.letters and list.is_root(@first.stem(a)) { return true }
+  if @second.letters < best.second.letters and list.is_root(@second.stem(b)) { return true }
+
+  goes_further = @first.letters > best.first.letters or @second.letters > best.second.letters
+  goes_further and not best.leaves_root(a, b, list)
 }
 
 // Returns the best reading, unless another disputes it.
 pub fn find(a: [Word], b: [Word], list: Suffixes) -> Reading? {
+  claim if result is some(best) { readings(a, b, list).has(best) }
+  claim if result is some(best) { best.next(a, b, list).is_empty() }
+
+  // No other reading sets aside a letter of either stem, unless one of the stems is a listed root.
+  claim if result is some(best) and not best.leaves_root(a, b, list) {
+    every other in readings(a, b, list) {
+      if other.words() >= best.words() {
+        other.first.letters <= best.first.letters and other.second.letters <= best.second.letters
+      }
+    }
+  }
+
+  // If any reading leaves a root, so does this one, and it sets aside no more letters.
+  claim if result is some(best) {
+    every other in readings(a, b, list) {
+      if other.words() >= best.words() and other.leaves_root(a, b, list) {
+        best.leaves_root(a, b, list) and best.letters() <= other.letters()
+      }
+    }
+  }
+
+  // A root that another reading leaves is never cut.
+  claim if result is some(best) {
+    every other in readings(a, b, list) {
+      if other.words() >= best.words() {
+        (best.first.letters <= other.first.letters or not list.is_root(other.first.stem(a)))
+          and (best.second.letters <= other.second.letters
+            or not list.is_root(other.second.stem(b)))
+      }
+    }
+  }
+
   all = readings(a, b, list)
   best = all.max_by(reading => reading.rank(a, b, list)) else panic("the start is a reading")
   if all.any(other => other.disputes(best, a, b, list)) { none } else { best }

@@ -2,7 +2,7 @@
 // suffixes, and the rhyme is the letters that the remaining stems end with.
 import ./letters
 import ./redif { Reading, Redif }
-import ./suffixes { Cut, Suffixes }
+import ./suffixes { Suffixes }
 import ./words { Word }
 
 // The rhyme is the last `size` letters of the stems that `reading` leaves.
@@ -29,12 +29,6 @@ fn common_tail(a: [Char], b: [Char]) -> Size {
   size
 }
 
-spec fn share_a_suffix(a: [Cut], b: [Cut]) -> Bool {
-  any x in a {
-    any y in b { x.suffix == y.suffix }
-  }
-}
-
 fn Rhyme.lies_in_suffix(self, stem: [Char], list: Suffixes) -> Bool {
   @reading.cuts(stem, list).any(cut => stem.size - cut.stem_size >= @size)
 }
@@ -51,11 +45,13 @@ pub fn compare(a: [Word], b: [Word], list: Suffixes) -> Echo? {
 
   // No suffix that the two have in common is left on the stems that rhyme.
   claim if result is some(:rhyme(Rhyme { reading, .. })) {
-    not share_a_suffix(
-      reading.cuts(reading.first.stem(a), list),
-      reading.cuts(reading.second.stem(b), list),
-    )
+    x = reading.cuts(reading.first.stem(a), list)
+    y = reading.cuts(reading.second.stem(b), list)
+    if reading.next(a, b, list) returns more { more.is_empty() and not redif.share_a_suffix(x, y) }
   }
+
+  // So what's claimed of `redif.find` holds of every rhyme.
+  claim if result is some(:rhyme(found)) { redif.find(a, b, list) == found.reading }
 
   reading = try redif.find(a, b, list)
   first = reading.first.stem(a)

@@ -69,6 +69,7 @@ pub data Cut { suffix: Int, stem_size: Size }
 // Returns each way to take one listed suffix off a word, longest suffix first.
 pub fn Suffixes.cuts(self, word: [Char]) -> List<Cut> {
   claim every cut in result { 0 < cut.stem_size < word.size }
+  claim if @is_root(word) { result.is_empty() }
 
   var found = List<Cut>()
   if @is_root(word) { return found }
