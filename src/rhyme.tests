@@ -228,3 +228,35 @@ test "roots that end like a suffix keep their rhyme" {
     expect heard(word, "evladı") == "full -ad [-ı] [-ı]"
   }
 }
+
+table Piece | text: Str {
+  space     | " "
+  gul       | "gül"
+  zalim     | "zalim"
+  de        | "de"
+  de_apart  | " de"
+  mi        | "mi"
+  mi_apart  | " mi"
+  i         | "i"
+  n         | "n"
+  sin       | "sin"
+}
+
+type Pieces = List<Piece> where it.size <= 5
+
+test "a rhyme doesn't depend on which line comes first" (x: Pieces, y: Pieces, both: Pieces) {
+  a = "ol" + (x + both).map(piece => piece.text).join("")
+  b = "el" + (y + both).map(piece => piece.text).join("")
+  for list in [usual, suffixes.parse("de nde\ni mi\nin n sin\nmisin\n= zalim gül")] {
+    mirrored = compare(words.split(b), words.split(a), list).map(echo => {
+      :rhyme(found) = echo else return echo
+      Reading { first, second } = found.reading
+      :rhyme(Rhyme { ..found, reading: Reading { first: second, second: first } })
+    })
+
+    expect compare(words.split(a), words.split(b), list) == mirrored
+  }
+}
+
+// So the built-in list's readings never dispute each other.
+expect listed.all(forms => forms.all(form => form.char_count() == forms[0].char_count()))
