@@ -251,3 +251,160 @@ test "each poem is in the index once, and in its own poet's profile" (circle: Ci
     expect totals.join(";") == expected.join(";")
   })
 }
+
+// Returns the report on a poem.
+fn poem_report_of(verse: Str, options: Str = "") -> Text {
+  write_file("a.txt", verse)
+  result = run_command("poem a.txt{options}")
+  expect (result.exit_code, result.stderr) == (0, "")
+  result.stdout
+}
+
+test "suffixes in a row don't reach the scheme" with scenarios {
+  verse = "Bu gece dağlardayım\nYarın hep yollardayım\n"
+  expected = """
+    (untitled), by (unknown poet) [a.txt]
+      Meter:   7 syllables (2 of 2 lines)
+      Pauses:  3+4 (2 of 2 lines)
+      Scheme:  ab
+      Form:    other metered verse
+
+      Line  Syllables  Verse                       Rhyme  Redif
+         1          7  Bu gece | dağlardayım    a
+         2          7  Yarın hep | yollardayım  b
+
+    """
+  with_tool(() => { expect poem_report_of(verse) == expected })
+}
+
+test "the redif is every suffix that's shared" with scenarios {
+  verse = "Sonu gelmez bir yoldayım\nSorma bana ne haldeyim\nBekliyorum kapısında\nGüller açmış bahçesinde\n"
+  expected = """
+    (untitled), by (unknown poet) [a.txt]
+      Meter:   8 syllables (4 of 4 lines)
+      Pauses:  4+4 (4 of 4 lines)
+      Scheme:  aabc
+      Form:    other metered verse
+
+      Line  Syllables  Verse                          Rhyme      Redif
+         1          8  Sonu gelmez | bir yoldayım  a  -l (half)  -dayım
+         2          8  Sorma bana | ne haldeyim    a  -l (half)  -deyim
+         3          8  Bekliyorum | kapısında      b
+         4          8  Güller açmış | bahçesinde   c
+
+    """
+  with_tool(() => { expect poem_report_of(verse) == expected })
+}
+
+test "a particle and a suffix don't reach the scheme" with scenarios {
+  verse = "Yıllarca bekledim seni\nGiden bir daha gelir mi\nYalnız kaldım koca evde\nAğlıyorum artık ben de\n"
+  expected = """
+    (untitled), by (unknown poet) [a.txt]
+      Meter:   8 syllables (4 of 4 lines)
+      Pauses:  none (too few lines agree)
+      Scheme:  abcd
+      Form:    other metered verse
+
+      Line  Syllables  Verse                       Rhyme  Redif
+         1          8  Yıllarca bekledim seni   a
+         2          8  Giden bir daha gelir mi  b
+         3          8  Yalnız kaldım koca evde  c
+         4          8  Ağlıyorum artık ben de   d
+
+    """
+  with_tool(() => { expect poem_report_of(verse) == expected })
+}
+
+test "a particle isn't cut to make a rhyme" with scenarios {
+  verse = "Beni koyup gidersin\nBir daha gelir misin\n"
+  expected = """
+    (untitled), by (unknown poet) [a.txt]
+      Meter:   7 syllables (2 of 2 lines)
+      Pauses:  4+3 or 3+4 (2 of 2 lines)
+      Scheme:  ab
+      Form:    other metered verse
+
+      Line  Syllables  Verse                      Rhyme  Redif
+         1          7  Beni koyup | gidersin   a
+         2          7  Bir daha | gelir misin  b
+
+    """
+  with_tool(() => { expect poem_report_of(verse) == expected })
+}
+
+test "each line's redif is shown as it's written" with scenarios {
+  verse = "Bu dert bende kalırmı\nGiden geri gelir mi\nAteş yanar gönülde\nSolar bir gün o gül de\n"
+  expected = """
+    (untitled), by (unknown poet) [a.txt]
+      Meter:   7 syllables (4 of 4 lines)
+      Pauses:  4+3 (4 of 4 lines)
+      Scheme:  aabb
+      Form:    rhymed couplets (aa bb)
+
+      Line  Syllables  Verse                        Rhyme       Redif
+         1          7  Bu dert bende | kalırmı   a  -l (half)   -ırmı
+         2          7  Giden geri | gelir mi     a  -l (half)   -ir mi
+         3          7  Ateş yanar | gönülde      b  -ül (full)  -de
+         4          7  Solar bir gün | o gül de  b  -ül (full)  de
+
+    """
+  with_tool(() => { expect poem_report_of(verse) == expected })
+}
+
+test "a listed root is shown whole" with scenarios {
+  verse = "Geçti gülün mevsimi\nUnutmadım zalimi\nKandım bir hevesine\nHasretim nefesine\n"
+  expected = """
+    (untitled), by (unknown poet) [a.txt]
+      Meter:   7 syllables (4 of 4 lines)
+      Pauses:  4+3 or 3+4 (4 of 4 lines)
+      Scheme:  aabb
+      Form:    rhymed couplets (aa bb)
+
+      Line  Syllables  Verse                     Rhyme       Redif
+         1          7  Geçti gülün | mevsimi  a  -im (full)  -i
+         2          7  Unutmadım | zalimi     a  -im (full)  -i
+         3          7  Kandım bir | hevesine  b  -es (full)  -ine
+         4          7  Hasretim | nefesine    b  -es (full)  -ine
+
+    """
+  with_tool(() => { expect poem_report_of(verse) == expected })
+}
+
+test "the negative doesn't rhyme, but a word like a suffix does" with scenarios {
+  verse = "Artık mektup gelmiyor\nYüzüme hiç bakmıyor\nAteşimde sen de yan\nDayan yüreğim dayan\n"
+  expected = """
+    (untitled), by (unknown poet) [a.txt]
+      Meter:   7 syllables (4 of 4 lines)
+      Pauses:  none (too few lines agree)
+      Scheme:  abcc
+      Form:    other metered verse
+
+      Line  Syllables  Verse                     Rhyme        Redif
+         1          7  Artık mektup gelmiyor  a
+         2          7  Yüzüme hiç bakmıyor    b
+         3          7  Ateşimde sen de yan    c  -yan (rich)
+         4          7  Dayan yüreğim dayan    c  -yan (rich)
+
+    """
+  with_tool(() => { expect poem_report_of(verse) == expected })
+}
+
+test "a root in the circle's own list is kept" with scenarios {
+  verse = "Eremedim muradına\nYenik düştüm inadına\n"
+  expected = """
+    (untitled), by (unknown poet) [a.txt]
+      Meter:   8 syllables (2 of 2 lines)
+      Pauses:  4+4 (2 of 2 lines)
+      Scheme:  aa
+      Form:    rhymed couplets (aa bb)
+
+      Line  Syllables  Verse                      Rhyme       Redif
+         1          8  Eremedim | muradına     a  -ad (full)  -ına
+         2          8  Yenik düştüm | inadına  a  -ad (full)  -ına
+
+    """
+  with_tool(() => {
+    write_file("ekler", "a e\nın in\nına ine\ndın din\n= murad\n")
+    expect poem_report_of(verse, " --suffixes ekler") == expected
+  })
+}
