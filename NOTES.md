@@ -1,13 +1,13 @@
 # Notes
 
 ## Open questions about the spec
-- **What is the required share?** The spec gives no figure. It is 80%, and `--share` changes it.
-- **How does a file name its poet and title?** The spec doesn't say. A file is one poem, with
-  optional `Şair:` and `Başlık:` lines. A title or a signature with no label is counted as verse.
-- **Who lists the suffixes?** A list is built in, and `--suffixes` replaces it. The circle should
-  read it over, since it decides what counts as a rhyme.
-- **Is a suffix set aside when only one of two lines has it?** No. As with the traditional redif,
-  both must have it. So "dağlar" rhymes with "bahar", and not with "bağda".
+- **What if the readings of two lines' ends disagree?** That takes a list of your own in which one
+  suffix's forms differ in length. Two readings can then tie, or the one that README.md's rule takes
+  can cut a root that another leaves, or rhyme on a letter that another sets aside. Such lines get
+  no rhyme, which keeps rules 7 to 9.
+- **Is a likeness that spans several suffixes a rhyme, if the lines don't share them?** It is. Only
+  a likeness within one suffix or particle of each line is ruled out, so "gelmelisin" rhymes with
+  "gelir misin" on -isin.
 
 ## Rules that must always hold
 1. A line has one syllable for each of its vowels.
@@ -18,13 +18,17 @@
 5. Repeated words and listed suffixes never pass for a rhyme.
 6. No poem is lost or counted twice: it is in the index once, and in its own poet's profile, or
    else I am told why its file was left out.
+7. Letters that can be read as shared listed suffixes, however many in a row, never count toward a
+   rhyme, unless they belong to a listed root in one of the lines.
+8. A listed root is never cut into when setting aside shared suffixes could leave it whole.
+9. Whether two lines rhyme, and on what, doesn't depend on which comes first.
 
 ## Other rules
 Reading
 - Hidden files and folders, and links to folders, are passed over in a folder. A file that's reached
   twice is read once.
 - A file is left out if it isn't UTF-8, has no verse, or gives a second title or poet. A label may
-  be on any line.
+  be on any line. A title or a signature with no label is counted as verse.
 - A line with no vowel, such as `* * *` or `2.`, counts as blank. In a double-spaced poem, it takes
   a wider gap to begin a stanza.
 - Words end at spaces and at `, . ; : ! ? … — /`, and not at an apostrophe or a hyphen. Digits have
@@ -39,8 +43,16 @@ Pauses
   and 4+4+3, and then any split in two whose parts have at least two syllables.
 
 Rhyme
+- A suffix is set aside only when both lines have it. So "dağlar" rhymes with "bahar" and not with
+  "bağda", and "sevda" rhymes with "o da". A word that's only spelled like a suffix, and is no
+  particle, rhymes like any other: "yan" with "dayan".
 - The forms of one suffix, such as -lar and -ler, count as the same. A likeness that lies wholly
   within two different suffixes is no rhyme.
+- A suffix that's joined in one line and a particle in the other counts as a repeated word, and is
+  shown as each line writes it. So "o gülde" after "o gül de" is a refrain. It comes off any word
+  but a listed root, so against "gelir mi", "kalemi" is read as kale-mi.
+- A word never rhymes with itself, even where one line loses a particle from it, so "bahçede" and
+  "bahçede de" don't rhyme.
 - Lines that share only a redif get different letters. A whole line that comes again keeps its
   letter, as a refrain. A pun on one spelling (cinas) counts as a repeated word.
 - A line takes the letter of its strongest match among the six lines before it in its stanza, or

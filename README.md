@@ -45,8 +45,18 @@ What two lines repeat at their ends (the redif) is set aside: first whole words,
 suffixes. The rhyme is the letters that the remaining stems end with. One letter is a half rhyme
 (yarım), two are a full one (tam), and more are a rich one (zengin).
 
-There's no dictionary, so a word that only looks as if it had a suffix may be cut too short. Add it
-to the roots in a list of your own. The built-in list explains the format.
+An ending can often be read as shared suffixes in several ways. If any reading leaves a listed root
+in either line, the one of those that sets aside the fewest letters is taken (mevsim-i, zalim-i).
+Otherwise it's the reading that sets aside the most (yol-da-yım, hal-de-yim).
+
+The particles da, de, mı, mi, mu, mü, mısın, misin, musun and müsün are suffixes even when they're
+written apart, if the list in use has them. A particle is never cut, and it's set aside with the
+same suffix joined to the other line's word, so "gönülde" and "gül de" rhyme on -ül. A likeness that
+lies wholly within a particle, and within a particle or a suffix of the other line, is no rhyme.
+
+There's no dictionary, so a root that isn't listed may lose letters that only look like a suffix.
+Listing it mends that: add it to the roots in a list of your own. The built-in list explains the
+format.
 
     tmp/main suffixes > tmp/ekler.txt
     tmp/main index samples --suffixes tmp/ekler.txt
@@ -58,11 +68,19 @@ Proved, for a poem that has been read into lines, words and letters:
   two do, and no other count is as common. Its exceptions are exactly the other lines.
 - The pauses found in a line fall between words, after the syllables that their pattern gives.
 - A rhyme is at the end of both stems, in two words that differ, and the stems have no suffix in
-  common that could still come off. Looking suffixes up in the list, and that no rhyme is missed,
-  are only tested.
+  common that could still come off.
+- Among the readings that set aside as many whole words, the one behind a rhyme follows the rule
+  above. No other sets aside a letter of the rhyme, unless one of the stems is a listed root, and no
+  root that another leaves is cut. Those two are checked on every call, and lines that fail the
+  check get no rhyme (see NOTES.md).
+
+Looking up suffixes, roots and particles in the list is only tested. So are the rules for particles,
+that no rhyme is missed, and that the order of two lines doesn't matter.
 
 The function that reads one letter is also proved to take İ and i as i, and I and ı as ı.
 
 Only tested: the rest of reading a file, which pause pattern is chosen, schemes, forms, rankings,
 the printed reports, and that each poem is in the index once and in its own poet's profile. The
-tests include 2,000 poems in one run, which takes under a second.
+tests include 2,000 poems in one run, which takes under a second, and words of 150,000 letters. With
+a list in which one suffix's forms differ in length, such as "a aa", a word made of thousands of
+them takes time and memory by the square of its length.
