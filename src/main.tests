@@ -408,3 +408,54 @@ test "a root in the circle's own list is kept" with scenarios {
     expect poem_report_of(verse, " --suffixes ekler") == expected
   })
 }
+
+test "a question with an ending doesn't reach the scheme" with scenarios {
+  verse = "Beni yine sever miydin\nGece gündüz arar mıydın\n"
+  expected = """
+    (untitled), by (unknown poet) [a.txt]
+      Meter:   8 syllables (2 of 2 lines)
+      Pauses:  4+4 (2 of 2 lines)
+      Scheme:  ab
+      Form:    other metered verse
+
+      Line  Syllables  Verse                         Rhyme  Redif
+         1          8  Beni yine | sever miydin   a
+         2          8  Gece gündüz | arar mıydın  b
+
+    """
+  with_tool(() => { expect poem_report_of(verse) == expected })
+}
+
+test "a question with an ending is shown as the redif" with scenarios {
+  verse = "Bahçede açan gül müdür\nTatlı söyleyen dil midir\n"
+  expected = """
+    (untitled), by (unknown poet) [a.txt]
+      Meter:   8 syllables (2 of 2 lines)
+      Pauses:  5+3 (2 of 2 lines)
+      Scheme:  aa
+      Form:    rhymed couplets (aa bb)
+
+      Line  Syllables  Verse                          Rhyme      Redif
+         1          8  Bahçede açan | gül müdür    a  -l (half)  müdür
+         2          8  Tatlı söyleyen | dil midir  a  -l (half)  midir
+
+    """
+  with_tool(() => { expect poem_report_of(verse) == expected })
+}
+
+test "a question with an ending may be joined in one line" with scenarios {
+  verse = "Bu dert bende kalırmıydı\nGiden geri gelir miydi\n"
+  expected = """
+    (untitled), by (unknown poet) [a.txt]
+      Meter:   8 syllables (2 of 2 lines)
+      Pauses:  4+4 (2 of 2 lines)
+      Scheme:  aa
+      Form:    rhymed couplets (aa bb)
+
+      Line  Syllables  Verse                          Rhyme      Redif
+         1          8  Bu dert bende | kalırmıydı  a  -l (half)  -ırmıydı
+         2          8  Giden geri | gelir miydi    a  -l (half)  -ir miydi
+
+    """
+  with_tool(() => { expect poem_report_of(verse) == expected })
+}

@@ -155,6 +155,13 @@ test "a word that's only like a suffix still rhymes" {
   expect heard("sevda", "o da") == "full -da [] []"
 }
 
+test "a question with an ending is a particle" {
+  expect heard("sever miydin", "arar mıydın") == "none"
+  expect heard("gül müdür", "dil midir") == "half -l [müdür] [midir]"
+  expect heard("kalırmıydı", "gelir miydi") == "half -l [-ırmıydı] [-ir miydi]"
+  expect heard("yeni müdür", "bu gündür") == "none"
+}
+
 const particles: List<List<Text>> = [
   ["da", "de"],
   ["mı", "mi", "mu", "mü"],
