@@ -162,11 +162,27 @@ test "a question with an ending is a particle" {
   expect heard("yeni müdür", "bu gündür") == "none"
 }
 
-const particles: List<List<Text>> = [
-  ["da", "de"],
-  ["mı", "mi", "mu", "mü"],
-  ["mısın", "misin", "musun", "müsün"],
-]
+// Spells an ending with each of the four vowels that its ı stands for.
+fn in_harmony(ending: Str) -> List<Text> {
+  ["ı", "i", "u", "ü"].map(vowel => ending.replace("ı", vowel))
+}
+
+// The question takes every person of "to be", in the present and the past.
+const questions: List<List<Text>> = [
+  "", "yım", "sın", "dır", "yız", "sınız", "ydım", "ydın", "ydı", "ydık", "ydınız", "ymış",
+].map(ending => in_harmony("mı{ending}"))
+
+const particles: List<List<Text>> = questions + [["da", "de"]]
+
+test "a particle is set aside whole with any of its forms" {
+  forms = each(particles)
+  for x in forms {
+    for y in forms {
+      expect heard("gül {x}", "dil {y}") == "half -l [{x}] [{y}]"
+      expect heard("gül{x}", "dil {y}") == "half -l [-{x}] [{y}]"
+    }
+  }
+}
 
 test "no particle rhymes with any suffix or particle" {
   particle = each(particles.flat_map(forms => forms))
