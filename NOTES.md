@@ -22,6 +22,7 @@
    rhyme, unless they belong to a listed root in one of the lines.
 8. A listed root is never cut into when setting aside shared suffixes could leave it whole.
 9. Whether two lines rhyme, and on what, doesn't depend on which comes first.
+10. A particle is never cut to make a rhyme.
 
 ## Other rules
 Reading

@@ -49,10 +49,15 @@ An ending can often be read as shared suffixes in several ways. If any reading l
 in either line, the one of those that sets aside the fewest letters is taken (mevsim-i, zalim-i).
 Otherwise it's the reading that sets aside the most (yol-da-yım, hal-de-yim).
 
-The particles da, de, mı, mi, mu, mü, mısın, misin, musun and müsün are suffixes even when they're
-written apart, if the list in use has them. A particle is never cut, and it's set aside with the
-same suffix joined to the other line's word, so "gönülde" and "gül de" rhyme on -ül. A likeness that
-lies wholly within a particle, and within a particle or a suffix of the other line, is no rhyme.
+Particles are suffixes even when they're written apart, if the list in use has them. They are da and
+de, and these questions, each in four forms such as mıydı, miydi, muydu and müydü:
+
+    mı mısın mıyım mıyız mısınız mıdır mıydı mıydım mıydın mıydık mıydınız mıymış
+
+So "müdür" is always taken for the question, never for the noun. A particle is never cut, and it's
+set aside with the same suffix joined to the other line's word, so "gönülde" and "gül de" rhyme on
+-ül. A likeness that lies wholly within a particle, and within a particle or a suffix of the other
+line, is no rhyme.
 
 There's no dictionary, so a root that isn't listed may lose letters that only look like a suffix.
 Listing it mends that: add it to the roots in a list of your own. The built-in list explains the

@@ -228,6 +228,7 @@ test "a particle is only one if the list has it" {
   list = suffixes.parse("a e\nı i")
   expect heard_with(list, "evde", "ben de") == "full -de [] []"
   expect heard_with(list, "seni", "gelir mi") == "half -i [] []"
+  expect heard_with(list, "sever miydi", "arar mıydı") == "full -yd [-i] [-ı]"
 }
 
 test "a joined particle that can be cut in two ways follows the same rule" {

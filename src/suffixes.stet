@@ -93,10 +93,26 @@ pub fn Suffixes.are_one_suffix(self, a: [Char], b: [Char]) -> Bool {
 }
 
 // The suffixes that Turkish writes apart. Other words, such as "yan", are only spelled like one.
-const particles: List<List<Char>> =
-  "da de mı mi mu mü mısın misin musun müsün".words().map(word => word.char_list())
+const particle_text = """
+  da de
+  mı mi mu mü
+  mısın misin musun müsün
+  mıyım miyim muyum müyüm
+  mıyız miyiz muyuz müyüz
+  mısınız misiniz musunuz müsünüz
+  mıdır midir mudur müdür
+  mıydı miydi muydu müydü
+  mıydım miydim muydum müydüm
+  mıydın miydin muydun müydün
+  mıydık miydik muyduk müydük
+  mıydınız miydiniz muydunuz müydünüz
+  mıymış miymiş muymuş müymüş
+  """
+
+const particles: Set<List<Char>> = Set.of(particle_text.words().map(word => word.char_list()))
 
 // Returns the suffix that a whole word is, if it's a particle and the list has it.
 pub fn Suffixes.particle(self, word: [Char]) -> Int? {
-  if particles.any(particle => particle == word) { @spelled_as(word) } else { none }
+  suffix = try @spelled_as(word)
+  if particles.has(word) { suffix } else { none }
 }

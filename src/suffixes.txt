@@ -1,6 +1,7 @@
 # Each line is one suffix, in all of its forms. When two lines of verse end in the same suffix, it
-# is set aside before they are compared. If they are listed, the particles da, de, mı, mi, mu, mü,
-# mısın, misin, musun and müsün count as suffixes when they are written apart too.
+# is set aside before they are compared. If they are listed, the particles count as suffixes when
+# they are written apart too. They are da and de, and the four forms each of mı, mısın, mıyım,
+# mıyız, mısınız, mıdır, mıydı, mıydım, mıydın, mıydık, mıydınız and mıymış.
 
 # Plural and possessive
 lar ler
@@ -36,6 +37,16 @@ sınız siniz sunuz sünüz
 dır dir dur dür tır tir tur tür
 mı mi mu mü
 mısın misin musun müsün
+mıyım miyim muyum müyüm
+mıyız miyiz muyuz müyüz
+mısınız misiniz musunuz müsünüz
+mıdır midir mudur müdür
+mıydı miydi muydu müydü
+mıydım miydim muydum müydüm
+mıydın miydin muydun müydün
+mıydık miydik muyduk müydük
+mıydınız miydiniz muydunuz müydünüz
+mıymış miymiş muymuş müymüş
 
 # Tenses and moods
 dı di du dü tı ti tu tü
