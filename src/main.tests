@@ -459,3 +459,39 @@ test "a question with an ending may be joined in one line" with scenarios {
     """
   with_tool(() => { expect poem_report_of(verse) == expected })
 }
+
+test "a particle and suffixes in a row don't reach the scheme" with scenarios {
+  verse = "Bu dünyada dost var mıdır\nYarin dili ne tatlıdır\nArtık geri gelmelisin\nÇağırsam da döner misin\n"
+  expected = """
+    (untitled), by (unknown poet) [a.txt]
+      Meter:   8 syllables (4 of 4 lines)
+      Pauses:  4+4 (4 of 4 lines)
+      Scheme:  abcd
+      Form:    other metered verse
+
+      Line  Syllables  Verse                           Rhyme  Redif
+         1          8  Bu dünyada | dost var mıdır  a
+         2          8  Yarin dili | ne tatlıdır     b
+         3          8  Artık geri | gelmelisin      c
+         4          8  Çağırsam da | döner misin    d
+
+    """
+  with_tool(() => { expect poem_report_of(verse) == expected })
+}
+
+test "a likeness that reaches past the suffixes rhymes with a particle" with scenarios {
+  verse = "Yola çıkıp gider miyim\nEski püskü bütün giyim\n"
+  expected = """
+    (untitled), by (unknown poet) [a.txt]
+      Meter:   8 syllables (2 of 2 lines)
+      Pauses:  4+4 (2 of 2 lines)
+      Scheme:  aa
+      Form:    rhymed couplets (aa bb)
+
+      Line  Syllables  Verse                        Rhyme         Redif
+         1          8  Yola çıkıp | gider miyim  a  -iyim (rich)
+         2          8  Eski püskü | bütün giyim  a  -iyim (rich)
+
+    """
+  with_tool(() => { expect poem_report_of(verse) == expected })
+}

@@ -194,6 +194,17 @@ test "no particle rhymes with any suffix or particle" {
   }
 }
 
+test "a particle makes no rhyme with several suffixes in a row" {
+  expect heard("gelmelisin", "döner misin") == "none"
+  expect heard("var mıdır", "tatlıdır") == "none"
+  expect heard("var mıdır da", "tatlıdırda") == "none"
+}
+
+test "a likeness that reaches past the suffixes rhymes with a particle" {
+  expect heard("gider miyim", "giyim") == "rich -iyim [] []"
+  expect heard("gül midir", "sevgidir") == "rich -idir [] []"
+}
+
 // Returns the kind and the sound, without the redifs.
 fn sound_of(first: Str, second: Str) -> Text { heard(first, second).cut('[').0 }
 
