@@ -194,6 +194,42 @@ test "no particle rhymes with any suffix or particle" {
   }
 }
 
+const listed_forms: List<Text> = listed.flat_map(forms => forms)
+
+// Whether a text is nothing but built-in suffixes in a row.
+fn is_chain(text: Str) -> Bool {
+  text.is_empty()
+    or listed_forms.any(form => text.strip_prefix(form) is some(rest) and is_chain(rest))
+}
+
+// Returns each ending of a word, apart from the whole of it.
+fn tails(word: Str) -> List<Text> {
+  spelling = word.char_list()
+  List.filled_by(spelling.size - 1, at => letters.to_text(spelling[at + 1..]))
+}
+
+// No suffix has a v or an f, so none reaches into these stems.
+test "a particle's ending rhymes exactly when it isn't suffixes in the other word" {
+  particle = each(particles.flat_map(forms => forms))
+  for tail in tails(particle) {
+    expected = if is_chain(tail) { "none" } else { "-{tail}" }
+    for found in [heard("saf {particle}", "sev{tail}"), heard("sev{tail}", "saf {particle}")] {
+      expect (found.words().get(1) else found) == expected
+    }
+  }
+}
+
+// The first suffix of the row may hold just part of the likeness, as in gel-meli-sin.
+test "no particle rhymes with any row of suffixes that ends like it" {
+  particle = each(particles.flat_map(forms => forms))
+  for tail in tails(particle).filter(ending => is_chain(ending)) {
+    for form in listed_forms {
+      expect heard("saf {particle}", "sev{form}{tail}") == "none"
+      expect heard("sev{form}{tail}", "saf {particle}") == "none"
+    }
+  }
+}
+
 test "a particle makes no rhyme with several suffixes in a row" {
   expect heard("gelmelisin", "döner misin") == "none"
   expect heard("var mıdır", "tatlıdır") == "none"
