@@ -5,9 +5,6 @@
   suffix's forms differ in length. Two readings can then tie, or the one that README.md's rule takes
   can cut a root that another leaves, or rhyme on a letter that another sets aside. Such lines get
   no rhyme, which keeps rules 7 to 9.
-- **Is a likeness that spans several suffixes a rhyme, if the lines don't share them?** It is. Only
-  a likeness within one suffix or particle of each line is ruled out, so "gelmelisin" rhymes with
-  "gelir misin" on -isin.
 
 ## Rules that must always hold
 1. A line has one syllable for each of its vowels.
@@ -23,6 +20,8 @@
 8. A listed root is never cut into when setting aside shared suffixes could leave it whole.
 9. Whether two lines rhyme, and on what, doesn't depend on which comes first.
 10. A particle is never cut to make a rhyme.
+11. Letters that lie within a particle in one line, and within a particle or listed suffixes in the
+    other, are never a rhyme by themselves.
 
 ## Other rules
 Reading

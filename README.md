@@ -56,8 +56,9 @@ de, and these questions, each in four forms such as mıydı, miydi, muydu and m�
 
 So "müdür" is always taken for the question, never for the noun. A particle is never cut, and it's
 set aside with the same suffix joined to the other line's word, so "gönülde" and "gül de" rhyme on
--ül. A likeness that lies wholly within a particle, and within a particle or a suffix of the other
-line, is no rhyme.
+-ül. A likeness that lies wholly within a particle is no rhyme if it also lies within a particle of
+the other line, or within suffixes that could come off its word, one or several in a row (var mıdır,
+tat-lı-dır). One that reaches past them rhymes, as "gider miyim" and "giyim" do on -iyim.
 
 There's no dictionary, so a root that isn't listed may lose letters that only look like a suffix.
 Listing it mends that: add it to the roots in a list of your own. The built-in list explains the

@@ -33,12 +33,14 @@ fn Reading.letters(self) -> Int { @first.letters + @second.letters }
 // What's left of it then counts as a whole word.
 fn Reading.leaves_whole_words(self) -> Bool { @first.letters == 0 or @second.letters == 0 }
 
+// Returns the suffix that one of the two stems is, if it's a whole word and a particle.
+pub fn Reading.particle(self, stem: [Char], list: Suffixes) -> Int? {
+  if @leaves_whole_words() { list.particle(stem) } else { none }
+}
+
 // Returns each way to take a suffix off one of the two stems. A particle only comes off whole.
 pub fn Reading.cuts(self, stem: [Char], list: Suffixes) -> List<Cut> {
-  if @leaves_whole_words() and list.particle(stem) is some(suffix) {
-    return [Cut { suffix, stem_size: 0 }]
-  }
-
+  if @particle(stem, list) is some(suffix) { return [Cut { suffix, stem_size: 0 }] }
   list.cuts(stem)
 }
 

@@ -29,8 +29,11 @@ fn common_tail(a: [Char], b: [Char]) -> Size {
   size
 }
 
-fn Rhyme.lies_in_suffix(self, stem: [Char], list: Suffixes) -> Bool {
+// Whether the likeness lies within one suffix of `stem`, or within several if `other` is a
+// particle.
+fn Rhyme.lies_in_suffixes(self, stem: [Char], other: [Char], list: Suffixes) -> Bool {
   @reading.cuts(stem, list).any(cut => stem.size - cut.stem_size >= @size)
+    or @reading.particle(other, list) is not none and list.cover(stem, @size)
 }
 
 pub fn compare(a: [Word], b: [Word], list: Suffixes) -> Echo? {
@@ -64,9 +67,11 @@ pub fn compare(a: [Word], b: [Word], list: Suffixes) -> Echo? {
   // A particle can leave one word with two stems, as in "bahçe-de" and "bahçede de".
   if reading.first.word(a).letters == reading.second.word(b).letters { return none }
 
-  // Two different suffixes may end alike, as in dağ-lar and gel-ir, or sen-i and the particle mi.
-  // That's no rhyme either.
-  if found.lies_in_suffix(first, list) and found.lies_in_suffix(second, list) { return none }
+  // Different suffixes may end alike, as in dağ-lar and gel-ir, or tat-lı-dır and the particle
+  // mıdır. That's no rhyme either.
+  if found.lies_in_suffixes(first, second, list) and found.lies_in_suffixes(second, first, list) {
+    return none
+  }
 
   :rhyme(found)
 }

@@ -82,6 +82,13 @@ pub fn Suffixes.cuts(self, word: [Char]) -> List<Cut> {
   found
 }
 
+// Whether a word's last `count` letters lie within suffixes that could come off it, one or several
+// in a row. Every row is tried, so `count` should be small.
+pub fn Suffixes.cover(self, word: [Char], count: Int) -> Bool {
+  count <= 0
+    or @cuts(word).any(cut => @cover(word[..cut.stem_size], count - (word.size - cut.stem_size)))
+}
+
 // The size is tested first, so that a very long word isn't hashed again after each cut.
 fn Suffixes.spelled_as(self, word: [Char]) -> Int? {
   if word.size <= @longest_entry { @forms.get(word) } else { none }

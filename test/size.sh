@@ -41,7 +41,7 @@ grep -q 'Pauses:  25000+25000' poem
 grep -q -- '-ağ (full)  -larlar' poem
 
 # Very long words whose suffixes can be read in many ways: after a root, after a long run of
-# consonants, and against as many particles.
+# consonants, and against as many particles or just one.
 mkdir chains
 awk 'function times(text) { for (n = 0; n < 50000; n++) printf "%s", text > file }
 BEGIN {
@@ -52,8 +52,11 @@ BEGIN {
   printf "\n" > file; times("bb"); printf "ağ" > file; times("lardayım")
   file = "chains/particles.txt"
   printf "gönül" > file; times("de"); printf "\ngül" > file; times(" de")
+  file = "chains/question.txt"
+  times("dd"); printf "ağ" > file; times("lısın"); printf "ız\nvar mısınız" > file
 }'
 timeout 30 "$PROGRAM" poem chains > out
 grep -q -- '-im (full)  -imiimi' out
 grep -q -- '-ağ (full)  -lardayımlardayım' out
 grep -q -- '-ül (full)  de de' out
+grep -q 'var mısınız  *b$' out
