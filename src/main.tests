@@ -495,3 +495,42 @@ test "a likeness that reaches past the suffixes rhymes with a particle" with sce
     """
   with_tool(() => { expect poem_report_of(verse) == expected })
 }
+
+test "the conditional and the past of a wish don't rhyme" with scenarios {
+  verse =
+    "Keşke seni sevseydim\nYüzüne bir baksaydım\nBir gün çıkıp da gelsen\nHep yanımda sen kalsan\n"
+  expected = """
+    (untitled), by (unknown poet) [a.txt]
+      Meter:   7 syllables (4 of 4 lines)
+      Pauses:  4+3 (4 of 4 lines)
+      Scheme:  abcc
+      Form:    other metered verse
+
+      Line  Syllables  Verse                         Rhyme      Redif
+         1          7  Keşke seni | sevseydim     a
+         2          7  Yüzüne bir | baksaydım     b
+         3          7  Bir gün çıkıp | da gelsen  c  -l (half)  -sen
+         4          7  Hep yanımda | sen kalsan   c  -l (half)  -san
+
+    """
+  with_tool(() => { expect poem_report_of(verse) == expected })
+}
+
+test "-ki is set aside, and a root that ends like -san is kept" with scenarios {
+  verse = "Bir ateştir gözündeki\nBir hançerdir sözündeki\nMevlam eyler bize ihsan\nSensiz her bir günüm noksan\n"
+  expected = """
+    (untitled), by (unknown poet) [a.txt]
+      Meter:   8 syllables (4 of 4 lines)
+      Pauses:  4+4 (4 of 4 lines)
+      Scheme:  aabb
+      Form:    rhymed couplets (aa bb)
+
+      Line  Syllables  Verse                             Rhyme        Redif
+         1          8  Bir ateştir | gözündeki        a  -öz (full)   -ündeki
+         2          8  Bir hançerdir | sözündeki      a  -öz (full)   -ündeki
+         3          8  Mevlam eyler | bize ihsan      b  -san (rich)
+         4          8  Sensiz her bir | günüm noksan  b  -san (rich)
+
+    """
+  with_tool(() => { expect poem_report_of(verse) == expected })
+}

@@ -291,10 +291,20 @@ test "the negative, the participle in -dık and -abil make no rhyme" {
   expect heard("gelebilir", "bakabilir") == "none"
 }
 
+test "the conditional, the past of a wish and -ki make no rhyme" {
+  expect heard("sevseydim", "baksaydım") == "none"
+  expect heard("gelsen", "kalsan") == "half -l [-sen] [-san]"
+  expect heard("gözündeki", "sözündeki") == "full -öz [-ündeki] [-ündeki]"
+}
+
 test "roots that end like a suffix keep their rhyme" {
   expect heard("hevesine", "nefesine") == "full -es [-ine] [-ine]"
   expect heard("derdim", "yurdum") == "full -rd [-im] [-um]"
   expect heard("dostum", "postum") == "rich -ost [-um] [-um]"
+  expect heard("ihsan", "baksan") == "rich -san [] []"
+  expect heard("noksan", "yatsan") == "rich -san [] []"
+  expect heard("tutsak", "kalsak") == "rich -sak [] []"
+  expect heard("yüksek", "gelsek") == "rich -sek [] []"
   for word in ["feryadı", "inadı", "kanadı", "muradı"] {
     expect heard(word, "evladı") == "full -ad [-ı] [-ı]"
   }
