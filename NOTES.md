@@ -1,10 +1,8 @@
 # Notes
 
 ## Open questions about the spec
-- **What if the readings of two lines' ends disagree?** That takes a list of your own in which one
-  suffix's forms differ in length. Two readings can then tie, or the one that README.md's rule takes
-  can cut a root that another leaves, or rhyme on a letter that another sets aside. Such lines get
-  no rhyme, which keeps rules 7 to 9.
+- **Should the built-in list have -ysa and -yse?** It doesn't, so "hastaysa" rhymes with "yoldaysa"
+  on -ay.
 
 ## Rules that must always hold
 1. A line has one syllable for each of its vowels.
@@ -48,6 +46,10 @@ Rhyme
   particle, rhymes like any other: "yan" with "dayan".
 - The forms of one suffix, such as -lar and -ler, count as the same. A likeness that lies wholly
   within two different suffixes is no rhyme.
+- Lines whose readings disagree get no rhyme, which keeps rules 7 to 9. That takes a list of your
+  own in which one suffix's forms differ in length. Two readings can then tie, or the one that
+  README.md's rule takes can cut a root that another leaves, or rhyme on a letter that another sets
+  aside.
 - A suffix that's joined in one line and a particle in the other counts as a repeated word, and is
   shown as each line writes it. So "o gülde" after "o gül de" is a refrain. It comes off any word
   but a listed root, so against "gelir mi", "kalemi" is read as kale-mi.

@@ -297,6 +297,26 @@ test "the conditional, the past of a wish and -ki make no rhyme" {
   expect heard("gözündeki", "sözündeki") == "full -öz [-ündeki] [-ündeki]"
 }
 
+// These endings come from the grammar and not from the list, so that they show what it lacks.
+// They leave out -ysa, which is an open question in NOTES.md.
+fn everyday_endings() -> List<Text> {
+  short_persons = ["m", "n", "", "k", "nız", "lar"]
+  long_persons = ["ım", "sın", "", "ız", "sınız", "lar"]
+  past = short_persons.map(person => "dı{person}") + long_persons.map(person => "mış{person}")
+  wish = short_persons.map(person => "sa{person}")
+  to_be = past.map(ending => "y{ending}") + ["yken"]
+  after_vowel = ["sa", "malı", "makta", "da", "ında"].flat_map(mood => to_be.map(be => mood + be))
+  past + wish + after_vowel + ["mayın", "mayınız", "daki", "ındaki", "larındakiler", "dakini"]
+}
+
+test "whatever everyday ending two words have, they rhyme as their stems do" {
+  for back in everyday_endings() {
+    front = back.replace("a", "e").replace("ı", "i")
+    expect heard("kal{back}", "gel{front}") == "half -l [-{back}] [-{front}]"
+    expect heard("bak{back}", "sev{front}") == "none"
+  }
+}
+
 test "roots that end like a suffix keep their rhyme" {
   expect heard("hevesine", "nefesine") == "full -es [-ine] [-ine]"
   expect heard("derdim", "yurdum") == "full -rd [-im] [-um]"
