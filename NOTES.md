@@ -1,8 +1,13 @@
 # Notes
 
 ## Open questions about the spec
-- **Should the built-in list have -ysa and -yse?** It doesn't, so "hastaysa" rhymes with "yoldaysa"
-  on -ay.
+- **Should the built-in list have -ysa and -nı?** It doesn't, so "hastaysa" rhymes with "yoldaysa"
+  on -ay, and "daldakini" with "evdekini" on -k.
+- **Is "mıydılar" a particle?** It isn't, so it's cut like any other word, and "var mıydılar" rhymes
+  with "gelir miydiler" on -y.
+- **Should two words that are forms of one suffix count as a repeated word, if they're no
+  particles?** They do, so "sen" and "san", "yün" and "yun" or "ten" and "tan" are set aside, and
+  don't rhyme with each other.
 
 ## Rules that must always hold
 1. A line has one syllable for each of its vowels.
@@ -43,7 +48,7 @@ Pauses
 Rhyme
 - A suffix is set aside only when both lines have it. So "dağlar" rhymes with "bahar" and not with
   "bağda", and "sevda" rhymes with "o da". A word that's only spelled like a suffix, and is no
-  particle, rhymes like any other: "yan" with "dayan".
+  particle, rhymes with any word but another form of that suffix: "yan" with "dayan".
 - The forms of one suffix, such as -lar and -ler, count as the same. A likeness that lies wholly
   within two different suffixes is no rhyme.
 - Lines whose readings disagree get no rhyme, which keeps rules 7 to 9. That takes a list of your

@@ -153,6 +153,8 @@ test "a particle is set aside with the same suffix joined to a word" {
 test "a word that's only like a suffix still rhymes" {
   expect heard("sen de yan", "dayan") == "rich -yan [] []"
   expect heard("sevda", "o da") == "full -da [] []"
+  expect heard("yalnız sen", "gelsen") == "rich -sen [] []"
+  expect heard("dedim ki", "gözündeki") == "full -ki [] []"
 }
 
 test "a question with an ending is a particle" {
@@ -160,6 +162,11 @@ test "a question with an ending is a particle" {
   expect heard("gül müdür", "dil midir") == "half -l [müdür] [midir]"
   expect heard("kalırmıydı", "gelir miydi") == "half -l [-ırmıydı] [-ir miydi]"
   expect heard("yeni müdür", "bu gündür") == "none"
+}
+
+test "two words that are forms of one suffix count as a repeated word" {
+  expect heard("gel yan", "kal yen") == "half -l [yan] [yen]"
+  expect heard("gel sen", "kal san") == "half -l [sen] [san]"
 }
 
 // Spells an ending with each of the four vowels that its ı stands for.
@@ -298,7 +305,7 @@ test "the conditional, the past of a wish and -ki make no rhyme" {
 }
 
 // These endings come from the grammar and not from the list, so that they show what it lacks.
-// They leave out -ysa, which is an open question in NOTES.md.
+// They leave out -ysa and -nı, which are an open question in NOTES.md.
 fn everyday_endings() -> List<Text> {
   short_persons = ["m", "n", "", "k", "nız", "lar"]
   long_persons = ["ım", "sın", "", "ız", "sınız", "lar"]
@@ -306,7 +313,7 @@ fn everyday_endings() -> List<Text> {
   wish = short_persons.map(person => "sa{person}")
   to_be = past.map(ending => "y{ending}") + ["yken"]
   after_vowel = ["sa", "malı", "makta", "da", "ında"].flat_map(mood => to_be.map(be => mood + be))
-  past + wish + after_vowel + ["mayın", "mayınız", "daki", "ındaki", "larındakiler", "dakini"]
+  past + wish + after_vowel + ["mayın", "mayınız", "daki", "ındaki", "larındakiler"]
 }
 
 test "whatever everyday ending two words have, they rhyme as their stems do" {

@@ -54,7 +54,11 @@ dım dim dum düm tım tim tum tüm
 dın din dun dün tın tin tun tün
 dık dik duk dük tık tik tuk tük
 ydı ydi ydu ydü
+ydım ydim ydum ydüm
+ydın ydin ydun ydün
+ydık ydik yduk ydük
 mış miş muş müş
+ymış ymiş ymuş ymüş
 ıyor iyor uyor üyor
 mıyor miyor muyor müyor
 acak ecek acağ eceğ
@@ -65,10 +69,13 @@ maz mez
 mam mem
 sa se
 sam sem
+san sen
+sak sek
 malı meli
 abil ebil
 alım elim
 ayım eyim
+yın yin yun yün
 
 # Verbal nouns, participles and adverbs
 ma me
@@ -80,6 +87,7 @@ arak erek
 yarak yerek
 ınca ince unca ünce
 ken
+yken
 an en
 yan yen
 dığ diğ duğ düğ tığ tiğ tuğ tüğ
@@ -90,13 +98,15 @@ sız siz suz süz
 lık lik luk lük lığ liğ luğ lüğ
 cı ci cu cü çı çi çu çü
 ca ce ça çe
+ki
 
 # A line that begins with = lists roots, which are never cut. Most of these only look as if they
 # ended in a suffix. A root with no vowel before its last letter is only recognized if it's here.
 = su de ye
 = acı ana anne ara ateş ayna baba bahar bahçe bayrak bela beden ceylan cihan çare çiçek dava deniz
 = derd derman dere destan deva diken diyar dost dua duman dünya efkar ferman feryad fidan gece gölge
-= güneş haber hava hazan hece heves hülya ırmak inad insan ince kader kalem kanad kara karar keder
-= kervan kuru kuzu kuyu lale leyla mavi mekan mevla mevsim mezar meydan murad nazar nefes nehir nice
-= ömür ova para pınar rüya rüzgar sabır sarı sefer sevda sevgi sıla sine sultan şarkı şehir şiir
-= tane türkü umman uyku vatan vefa yalan yaman yara yayla yemin yıldız yurd yuva yüce zalim zaman
+= güneş haber hava hazan hece heves hülya ırmak ihsan inad insan ince kader kalem kanad kara karar
+= keder kervan kuru kuzu kuyu lale leyla mavi mekan mevla mevsim mezar meydan murad nazar nefes
+= nehir nice noksan ömür ova para pınar rüya rüzgar sabır sarı sefer sevda sevgi sıla sine sultan
+= şarkı şehir şiir tane tutsak türkü umman uyku vatan vefa yalan yaman yara yayla yemin yıldız yurd
+= yuva yüce yüksek zalim zaman
