@@ -79,9 +79,12 @@ Proved, for a poem that has been read into lines, words and letters:
   above. No other sets aside a letter of the rhyme, unless one of the stems is a listed root, and no
   root that another leaves is cut. Those two are checked on every call, and lines that fail the
   check get no rhyme (see NOTES.md).
+- A word that's a particle is never cut to make a rhyme. It never rhymes with another such word, or
+  with letters that were found to lie within suffixes.
 
-Looking up suffixes, roots and particles in the list is only tested. So are the rules for particles,
-that no rhyme is missed, and that the order of two lines doesn't matter.
+Looking up suffixes, roots and particles in the list is only tested, and so is finding the suffixes
+that could come off a word in a row. So are the rules for a particle that's joined to a word, that
+no rhyme is missed, and that the order of two lines doesn't matter.
 
 The function that reads one letter is also proved to take İ and i as i, and I and ı as ı.
 

@@ -50,6 +50,16 @@ pub spec fn share_a_suffix(a: [Cut], b: [Cut]) -> Bool {
   }
 }
 
+// Whether no letters are set aside from a word that's a particle, unless all of it is.
+pub spec fn Redif.spares_particle(self, line: [Word], list: Suffixes) -> Bool {
+  @letters == 0
+    or @words < line.size and list.particle(line[line.size - 1 - @words].letters) is none
+}
+
+pub spec fn Reading.spares_particles(self, a: [Word], b: [Word], list: Suffixes) -> Bool {
+  @first.spares_particle(a, list) and @second.spares_particle(b, list)
+}
+
 // Returns each way to set aside one more word or suffix.
 pub fn Reading.next(self, a: [Word], b: [Word], list: Suffixes) -> List<Reading> {
   claim if result.is_empty() {
@@ -60,6 +70,10 @@ pub fn Reading.next(self, a: [Word], b: [Word], list: Suffixes) -> List<Reading>
   claim every next in result {
     next.words() > @words()
       or next.words() == @words() and next.letters() > @letters() and not @leaves_root(a, b, list)
+  }
+
+  claim if @spares_particles(a, b, list) {
+    every next in result { next.spares_particles(a, b, list) }
   }
 
   x = @first.stem(a)
@@ -89,6 +103,7 @@ const start = Reading { first: nothing, second: nothing }
 // Every reading is needed, since the longest suffix may lead nowhere: -ayım hides -lar-da-yım.
 fn readings(a: [Word], b: [Word], list: Suffixes) -> List<Reading> {
   claim result.has(start)
+  claim every reading in result { reading.spares_particles(a, b, list) }
   claim every reading in result {
     every next in reading.next(a, b, list) { result.has(next) }
   }

@@ -53,6 +53,18 @@ pub fn compare(a: [Word], b: [Word], list: Suffixes) -> Echo? {
     if reading.next(a, b, list) returns more { more.is_empty() and not redif.share_a_suffix(x, y) }
   }
 
+  // A particle is never cut.
+  claim if result is some(:rhyme(found)) { found.reading.spares_particles(a, b, list) }
+
+  // No rhyme is between two particles, or between one and letters that suffixes cover.
+  claim if result is some(:rhyme(Rhyme { reading, size })) {
+    (x, y) = (reading.first.stem(a), reading.second.stem(b))
+    x_is_particle = list.particle(reading.first.word(a).letters) is not none
+    y_is_particle = list.particle(reading.second.word(b).letters) is not none
+    not (x_is_particle and (y_is_particle or list.cover(y, size)))
+      and not (y_is_particle and list.cover(x, size))
+  }
+
   // So what's claimed of `redif.find` holds of every rhyme.
   claim if result is some(:rhyme(found)) { redif.find(a, b, list) == found.reading }
 
