@@ -7,6 +7,14 @@ pub const built_in_text: [u8] = embed "suffixes.txt"
 
 // `forms` gives the line of the list that each form is on, which identifies its suffix.
 pub type Suffixes { forms: Map<List<Char>, Int>, roots: Set<List<Char>>, longest_entry: Size }
+  // So a lookup that's skipped for a longer word misses nothing.
+  claim every form, _ in @forms { form.size <= @longest_entry }
+  claim every root in @roots { root.size <= @longest_entry }
+
+// The claims read the list through these two, which take no shortcuts.
+pub spec fn Suffixes.lists_root(self, word: [Char]) -> Bool { @roots.has(word) }
+
+pub spec fn Suffixes.listed_suffix(self, form: [Char]) -> Int? { @forms.get(form) }
 
 pub type Problem = not_utf8 | not_letters(line_number: Int) | listed_twice(line_number: Int)
 
@@ -49,14 +57,22 @@ pub fn built_in() -> Suffixes {
 }
 
 pub fn Suffixes.is_root(self, word: [Char]) -> Bool {
+  claim result == @lists_root(word)
+
   word.size <= @longest_entry and @roots.has(word)
 }
 
 fn has_vowel(spelling: [Char]) -> Bool { spelling.any(letter => letters.is_vowel(letter)) }
 
 // Very few Turkish roots end at their first vowel, so "güler" is gül-er and not gü-ler.
+pub spec fn Suffixes.is_stem(self, stem: [Char]) -> Bool {
+  @lists_root(stem)
+    or any at in 0..stem.size - 1 { stem[at] is 'a' | 'e' | 'ı' | 'i' | 'o' | 'ö' | 'u' | 'ü' }
+}
+
 fn Suffixes.can_be_stem(self, stem: [Char]) -> Bool {
   require not stem.is_empty()
+  claim result == @is_stem(stem)
 
   // The end is searched first, so that a very long word isn't read from its start at every cut.
   before = stem[..stem.size - 1]
@@ -66,14 +82,30 @@ fn Suffixes.can_be_stem(self, stem: [Char]) -> Bool {
 // One way to take a suffix off a word, which leaves the first `stem_size` letters.
 pub data Cut { suffix: Int, stem_size: Size }
 
+// Whether the word is a stem and then a listed form of this suffix, and is no listed root itself.
+pub spec fn Suffixes.allows(self, word: [Char], suffix: Int, stem_size: Int) -> Bool {
+  0 < stem_size < word.size
+    and @listed_suffix(word[stem_size..]) == suffix
+    and @is_stem(word[..stem_size])
+    and not @lists_root(word)
+}
+
 // Returns each way to take one listed suffix off a word, longest suffix first.
 pub fn Suffixes.cuts(self, word: [Char]) -> List<Cut> {
   claim every cut in result { 0 < cut.stem_size < word.size }
   claim if @is_root(word) { result.is_empty() }
+  claim every cut in result { @allows(word, cut.suffix, cut.stem_size) }
+  claim every kept in 1..word.size {
+    if @listed_suffix(word[kept..]) is some(suffix) and @allows(word, suffix, kept) {
+      result.has(Cut { suffix, stem_size: kept })
+    }
+  }
 
   var found = List<Cut>()
   if @is_root(word) { return found }
   for stem_size in max(word.size - @longest_entry, 1)..word.size {
+    invariant every cut in found { @allows(word, cut.suffix, cut.stem_size) }
+
     if @forms.get(word[stem_size..]) is some(suffix) and @can_be_stem(word[..stem_size]) {
       found.push(Cut { suffix, stem_size })
     }
@@ -83,10 +115,27 @@ pub fn Suffixes.cuts(self, word: [Char]) -> List<Cut> {
 }
 
 // Whether a word's last `count` letters lie within suffixes that could come off it, one or several
-// in a row. Every row is tried, so `count` should be small.
+// in a row.
+pub spec fn Suffixes.ends_in_suffixes(self, word: [Char], count: Int) -> Bool {
+  decreases word.size
+
+  count <= 0 or any kept in 1..word.size {
+    @listed_suffix(word[kept..]) is some(suffix)
+      and @allows(word, suffix, kept)
+      and @ends_in_suffixes(word[..kept], count - (word.size - kept))
+  }
+}
+
+// Every row of suffixes is tried, so `count` should be small.
 pub fn Suffixes.cover(self, word: [Char], count: Int) -> Bool {
-  count <= 0
-    or @cuts(word).any(cut => @cover(word[..cut.stem_size], count - (word.size - cut.stem_size)))
+  claim result == @ends_in_suffixes(word, count)
+
+  if count <= 0 { return true }
+  for cut in @cuts(word) {
+    if @cover(word[..cut.stem_size], count - (word.size - cut.stem_size)) { return true }
+  }
+
+  false
 }
 
 // The size is tested first, so that a very long word isn't hashed again after each cut.
@@ -96,6 +145,8 @@ fn Suffixes.spelled_as(self, word: [Char]) -> Int? {
 
 // Whether two whole words are forms of one suffix, as the particles "mı" and "mi" are.
 pub fn Suffixes.are_one_suffix(self, a: [Char], b: [Char]) -> Bool {
+  claim result == (@listed_suffix(a) is not none and @listed_suffix(a) == @listed_suffix(b))
+
   @spelled_as(a) is some(suffix) and @spelled_as(b) == suffix
 }
 
@@ -118,8 +169,14 @@ const particle_text = """
 
 const particles: Set<List<Char>> = Set.of(particle_text.words().map(word => word.char_list()))
 
-// Returns the suffix that a whole word is, if it's a particle and the list has it.
+// The suffix that a whole word is, if it's a particle and the list has it.
+pub spec fn Suffixes.listed_particle(self, word: [Char]) -> Int? {
+  if particles.has(word) { @listed_suffix(word) } else { none }
+}
+
 pub fn Suffixes.particle(self, word: [Char]) -> Int? {
+  claim result == @listed_particle(word)
+
   suffix = try @spelled_as(word)
   if particles.has(word) { suffix } else { none }
 }

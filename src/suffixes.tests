@@ -28,3 +28,50 @@ test "a mistake in a list is refused by line" {
   expect parse("\n- lar") fails Problem.not_letters(2)
   expect parse([0xfd]) fails Problem.not_utf8
 }
+
+// With so few spellings, lines often have one in common.
+table Entry | written: Str | spelling: Str {
+  a         | "a"          | "a"
+  dotless   | "-I"         | "ı"
+  dotted    | "İ"          | "i"
+  lar       | "-lâr"       | "lar"
+  longest   | "LARIMIZDAN" | "larımızdan"
+}
+
+data Row { has_roots: Bool, entries: List<Entry>, has_commas: Bool, comment: Entry? }
+
+fn Row.text(self) -> Text {
+  entries = @entries.map(entry => entry.written).join(if @has_commas { "," } else { " " })
+  comment = if @comment is some(entry) { " # {entry.written}" } else { "" }
+  (if @has_roots { "= " } else { "" }) + entries + comment
+}
+
+test "a list has just the suffixes and roots that its text gives" (rows: List<Row>) {
+  var forms = Map<List<Char>, Int>(), roots = Set<List<Char>>(), text = ""
+  for at, row in rows {
+    text.add(row.text() + "\n")
+    for entry in row.entries {
+      spelling = entry.spelling.char_list()
+      if row.has_roots {
+        roots.add(spelling)
+      } else if forms.get(spelling) is some(line) and line < at {
+        expect parse(text) fails Problem.listed_twice(at + 1)
+        return
+      } else {
+        forms[spelling] = at
+      }
+    }
+
+    list = parse(text)
+    expect list.forms == forms and list.roots == roots
+  }
+}
+
+test "the particles are those that README.md names, and the built-in list has them" {
+  questions = "mı mısın mıyım mıyız mısınız mıdır mıydı mıydım mıydın mıydık mıydınız mıymış"
+  named = ["ı", "i", "u", "ü"].map(vowel => questions.replace("ı", vowel)).join(" ") + " da de"
+  expect particles == Set.of(named.words().map(word => word.char_list()))
+
+  list = built_in()
+  expect particles.all(word => list.particle(word) is not none)
+}
