@@ -1,5 +1,6 @@
 // Finds what two lines repeat at their ends (redif): first whole words, and then suffixes.
-import graph
+part reading_rules, proofs/redif
+
 import ./suffixes { Cut, Suffixes }
 import ./words { Word }
 
@@ -11,6 +12,8 @@ pub fn Redif.word(self, line: [Word]) -> read Word { line[line.size - 1 - @words
 
 // What's left of that word. It's empty if the whole line is set aside.
 pub fn Redif.stem(self, line: [Word]) -> [Char] {
+  claim result == @leaves(line)
+
   if @words == line.size { return [] }
   spelling = @word(line).letters
   spelling[..spelling.size - @letters]
@@ -18,6 +21,8 @@ pub fn Redif.stem(self, line: [Word]) -> [Char] {
 
 // Sets aside all but the first `kept` letters of the stem.
 fn Redif.keeping(self, stem: [Char], kept: Size) -> Redif {
+  claim if kept < stem.size { @kept_by(result, stem) == kept }
+
   if kept == 0 { return Redif { words: @words + 1, letters: 0 } }
   Redif { words: @words, letters: @letters + stem.size - kept }
 }
@@ -40,6 +45,13 @@ pub fn Reading.particle(self, stem: [Char], list: Suffixes) -> Int? {
 
 // Returns each way to take a suffix off one of the two stems. A particle only comes off whole.
 pub fn Reading.cuts(self, stem: [Char], list: Suffixes) -> List<Cut> {
+  claim every cut in result { @suffix_after(stem, cut.stem_size, list) == cut.suffix }
+  claim every kept in 0..=stem.size {
+    if @suffix_after(stem, kept, list) is some(suffix) {
+      result.has(Cut { suffix, stem_size: kept })
+    }
+  }
+
   if @particle(stem, list) is some(suffix) { return [Cut { suffix, stem_size: 0 }] }
   list.cuts(stem)
 }
@@ -76,6 +88,11 @@ pub fn Reading.next(self, a: [Word], b: [Word], list: Suffixes) -> List<Reading>
     every next in result { next.spares_particles(a, b, list) }
   }
 
+  claim every next in result { @leads_to(next, a, b, list) }
+  claim every next: Reading {
+    if @leads_to(next, a, b, list) { result.has(next) }
+  }
+
   x = @first.stem(a)
   y = @second.stem(b)
   if x.is_empty() or y.is_empty() { return [] }
@@ -83,14 +100,30 @@ pub fn Reading.next(self, a: [Word], b: [Word], list: Suffixes) -> List<Reading>
     return [Reading { first: @first.keeping(x, 0), second: @second.keeping(y, 0) }]
   }
 
-  others = @cuts(y, list)
-  var found = List<Reading>()
-  for cut in @cuts(x, list) {
-    for other in others {
-      if other.suffix == cut.suffix {
-        first = @first.keeping(x, cut.stem_size)
-        found.push(Reading { first, second: @second.keeping(y, other.stem_size) })
+  shared_cuts(@cuts(x, list), @cuts(y, list))
+    .map(((m, n)) => Reading { first: @first.keeping(x, m), second: @second.keeping(y, n) })
+}
+
+// Returns the sizes of the two stems, for each way to cut the same suffix from both words.
+fn shared_cuts(cuts: [Cut], others: [Cut]) -> List<(Size, Size)> {
+  claim every (m, n) in result {
+    any cut in cuts {
+      any other in others {
+        cut.suffix == other.suffix and (m, n) == (cut.stem_size, other.stem_size)
       }
+    }
+  }
+
+  claim every cut in cuts {
+    every other in others {
+      if cut.suffix == other.suffix { result.has((cut.stem_size, other.stem_size)) }
+    }
+  }
+
+  var found = List<(Size, Size)>()
+  for cut in cuts {
+    for other in others {
+      if other.suffix == cut.suffix { found.push((cut.stem_size, other.stem_size)) }
     }
   }
 
@@ -108,7 +141,40 @@ fn readings(a: [Word], b: [Word], list: Suffixes) -> List<Reading> {
     every next in reading.next(a, b, list) { result.has(next) }
   }
 
-  graph.reachable([start], reading => reading.next(a, b, list)).into_list()
+  claim every reading: Reading { result.has(reading) == reading.is_possible(a, b, list) }
+
+  var seen = Set.of([start]), done = 0
+  while done < seen.size {
+    invariant done <= seen.size and seen.has(start)
+    invariant every reading in seen {
+      reading.is_possible(a, b, list) and reading.spares_particles(a, b, list)
+    }
+
+    invariant every at in 0..done {
+      every next: Reading {
+        if seen.keys()[at].leads_to(next, a, b, list) { seen.has(next) }
+      }
+    }
+
+    last = seen.key_at(done)
+    more = last.next(a, b, list)
+    prove every next in more { next.is_possible(a, b, list) } by {
+      proof one_step_further(last, next, a, b, list)
+    }
+
+    seen.extend(more)
+    done += 1
+  }
+
+  found = seen.into_list()
+  prove is_closed(found, a, b, list)
+  prove every reading: Reading {
+    if reading.is_possible(a, b, list) { found.has(reading) }
+  } by {
+    proof possible_is_found(found, reading, a, b, list)
+  }
+
+  found
 }
 
 fn Reading.leaves_root(self, a: [Word], b: [Word], list: Suffixes) -> Bool {
@@ -136,6 +202,7 @@ fn Reading.disputes(self, best: Reading, a: [Word], b: [Word], list: Suffixes) -
 
 // Returns the best reading, unless another disputes it.
 pub fn find(a: [Word], b: [Word], list: Suffixes) -> Reading? {
+  claim every reading: Reading { (result == reading) == reading.is_best(a, b, list) }
   claim if result is some(best) { readings(a, b, list).has(best) }
   claim if result is some(best) { best.next(a, b, list).is_empty() }
 
