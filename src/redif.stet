@@ -203,6 +203,9 @@ fn Reading.disputes(self, best: Reading, a: [Word], b: [Word], list: Suffixes) -
 // Returns the best reading, unless another disputes it.
 pub fn find(a: [Word], b: [Word], list: Suffixes) -> Reading? {
   claim every reading: Reading { (result == reading) == reading.is_best(a, b, list) }
+
+  // It takes an unusual list for readings to dispute each other.
+  claim if list.is_even() { result is not none }
   claim if result is some(best) { readings(a, b, list).has(best) }
   claim if result is some(best) { best.next(a, b, list).is_empty() }
 
@@ -237,5 +240,13 @@ pub fn find(a: [Word], b: [Word], list: Suffixes) -> Reading? {
 
   all = readings(a, b, list)
   best = all.max_by(reading => reading.rank(a, b, list)) else panic("the start is a reading")
+  prove if list.is_even() {
+    every other in all { other.is_in_step_with(best) }
+  } by {
+    prove every other in all { other.is_in_step_with(best) } by {
+      proof even_list_keeps_step(other, best, a, b, list)
+    }
+  }
+
   if all.any(other => other.disputes(best, a, b, list)) { none } else { best }
 }

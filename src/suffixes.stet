@@ -16,6 +16,15 @@ pub spec fn Suffixes.lists_root(self, word: [Char]) -> Bool { @roots.has(word) }
 
 pub spec fn Suffixes.listed_suffix(self, form: [Char]) -> Int? { @forms.get(form) }
 
+// Whether each suffix's forms are all of one length, as in the built-in list.
+pub spec fn Suffixes.is_even(self) -> Bool {
+  every x, suffix in @forms {
+    every y, other in @forms {
+      if suffix == other { x.size == y.size }
+    }
+  }
+}
+
 pub type Problem = not_utf8 | not_letters(line_number: Int) | listed_twice(line_number: Int)
 
 pub fn Problem.message(self) -> Text {

@@ -31,3 +31,97 @@ proof fn possible_is_found(
     possible_is_found(found, last, a, b, list)
   }
 }
+
+// With an even list, each step takes as many letters from one line as from the other. So readings
+// that set aside as many words differ only in how far they go, and the rank tells them apart.
+spec fn Reading.is_in_step_with(self, other: Reading) -> Bool {
+  @first.words + @second.words != other.first.words + other.second.words
+    or @first.words == other.first.words
+      and @first.letters - other.first.letters == @second.letters - other.second.letters
+}
+
+// How many letters a line's last `count` words have.
+spec fn letters_in_last(line: [Word], count: Int) -> Int {
+  if count <= 0 or count > line.size { return 0 }
+  letters_in_last(line, count - 1) + line[line.size - count].letters.size
+}
+
+spec fn Redif.length(self, line: [Word]) -> Int { letters_in_last(line, @words) + @letters }
+
+// Whether the redif is within the line, and every word that it reaches has letters.
+spec fn Redif.fits(self, line: [Word]) -> Bool {
+  @words <= line.size
+    and (@letters == 0
+      or @words < line.size and @letters < line[line.size - 1 - @words].letters.size)
+    and every at in line.size - @words..line.size { line[at].letters.size > 0 }
+}
+
+proof fn one_step_in_line(last: Redif, next: Redif, line: [Word], kept: Int) {
+  require last.fits(line), last.leaves(line).size > 0, last.kept_by(next, last.leaves(line)) == kept
+  claim next.fits(line) and next.length(line) == last.length(line) + last.leaves(line).size - kept
+}
+
+proof fn forms_match(list: Suffixes, x: [Char], y: [Char]) {
+  require list.is_even()
+  claim if list.listed_suffix(x) is not none and list.listed_suffix(x) == list.listed_suffix(y) {
+    x.size == y.size
+  }
+}
+
+spec fn Reading.is_level(self, a: [Word], b: [Word]) -> Bool {
+  @first.fits(a) and @second.fits(b) and @first.length(a) == @second.length(b)
+}
+
+proof fn step_is_level(last: Reading, next: Reading, a: [Word], b: [Word], list: Suffixes) {
+  require list.is_even(), last.is_level(a, b), last.leads_to(next, a, b, list)
+  claim next.is_level(a, b)
+
+  (x, y) = (last.first.leaves(a), last.second.leaves(b))
+  if last.first.kept_by(next.first, x) is some(m)
+      and last.second.kept_by(next.second, y) is some(n) {
+    one_step_in_line(last.first, next.first, a, m)
+    one_step_in_line(last.second, next.second, b, n)
+    forms_match(list, x, y)
+    forms_match(list, x[m..], y[n..])
+    prove x.size - m == y.size - n
+  }
+}
+
+proof fn possible_is_level(reading: Reading, a: [Word], b: [Word], list: Suffixes) {
+  require list.is_even(), reading.is_possible(a, b, list)
+  claim reading.is_level(a, b)
+  decreases (reading.first.words, reading.first.letters)
+
+  prove every last: Reading {
+    if last.is_possible(a, b, list) and last.leads_to(reading, a, b, list) {
+      reading.is_level(a, b)
+    }
+  } by {
+    possible_is_level(last, a, b, list)
+    step_is_level(last, reading, a, b, list)
+  }
+}
+
+proof fn more_words_have_more_letters(line: [Word], few: Int, many: Int) {
+  require 0 <= few <= many <= line.size
+  claim letters_in_last(line, few) <= letters_in_last(line, many)
+}
+
+proof fn more_words_are_longer(x: Redif, y: Redif, line: [Word]) {
+  require x.fits(line), y.fits(line)
+  claim if x.words < y.words { x.length(line) < y.length(line) }
+
+  if x.words < y.words { more_words_have_more_letters(line, x.words + 1, y.words) }
+}
+
+proof fn even_list_keeps_step(x: Reading, y: Reading, a: [Word], b: [Word], list: Suffixes) {
+  require list.is_even(), x.is_possible(a, b, list), y.is_possible(a, b, list)
+  claim x.is_in_step_with(y)
+
+  possible_is_level(x, a, b, list)
+  possible_is_level(y, a, b, list)
+  more_words_are_longer(x.first, y.first, a)
+  more_words_are_longer(y.first, x.first, a)
+  more_words_are_longer(x.second, y.second, b)
+  more_words_are_longer(y.second, x.second, b)
+}
