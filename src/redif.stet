@@ -131,7 +131,7 @@ fn shared_cuts(cuts: [Cut], others: [Cut]) -> List<(Size, Size)> {
 }
 
 const nothing = Redif { words: 0, letters: 0 }
-const start = Reading { first: nothing, second: nothing }
+pub const start = Reading { first: nothing, second: nothing }
 
 // Every reading is needed, since the longest suffix may lead nowhere: -ayım hides -lar-da-yım.
 fn readings(a: [Word], b: [Word], list: Suffixes) -> List<Reading> {

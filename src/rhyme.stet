@@ -22,21 +22,64 @@ table kind_of(size: Size) -> Kind {
 
 pub fn Rhyme.kind(self) -> Kind { kind_of(@size) }
 
+// Whether two stems end in the same `size` letters, and no more.
+pub spec fn end_alike(x: [Char], y: [Char], size: Int) -> Bool {
+  0 <= size <= min(x.size, y.size)
+    and (every back in 1..=size { x[x.size - back] == y[y.size - back] })
+    and (size == min(x.size, y.size) or x[x.size - 1 - size] != y[y.size - 1 - size])
+}
+
+// Whether the likeness lies within one suffix of `stem`, or within several if `other` is a
+// particle.
+pub spec fn Rhyme.is_only_suffixes(self, stem: [Char], other: [Char], list: Suffixes) -> Bool {
+  Reading { first, second } = @reading
+  (any kept in 0..=stem.size - @size { @reading.suffix_after(stem, kept, list) is not none })
+    or (first.letters == 0 or second.letters == 0)
+      and list.listed_particle(other) is not none
+      and list.ends_in_suffixes(stem, @size)
+}
+
+// The whole rule for a rhyme.
+pub spec fn Rhyme.is_heard_in(self, a: [Word], b: [Word], list: Suffixes) -> Bool {
+  Reading { first, second } = @reading
+  (x, y) = (first.leaves(a), second.leaves(b))
+  @reading.is_best(a, b, list)
+    and @size >= 1
+    and end_alike(x, y, @size)
+    and a[a.size - 1 - first.words].letters != b[b.size - 1 - second.words].letters
+    and not (@is_only_suffixes(x, y, list) and @is_only_suffixes(y, x, list))
+}
+
+// Whether the best reading sets aside all of both lines.
+pub spec fn is_refrain(a: [Word], b: [Word], list: Suffixes) -> Bool {
+  any reading: Reading {
+    reading.is_best(a, b, list)
+      and reading.first.leaves(a).size == 0
+      and reading.second.leaves(b).size == 0
+  }
+}
+
 // Counts the letters at the end of `a` that match those at the end of `b`.
 fn common_tail(a: [Char], b: [Char]) -> Size {
+  claim end_alike(a, b, result)
+
   var size = 0
   while size < min(a.size, b.size) and a[a.size - 1 - size] == b[b.size - 1 - size] { size += 1 }
   size
 }
 
-// Whether the likeness lies within one suffix of `stem`, or within several if `other` is a
-// particle.
 fn Rhyme.lies_in_suffixes(self, stem: [Char], other: [Char], list: Suffixes) -> Bool {
+  claim result == @is_only_suffixes(stem, other, list)
+
   @reading.cuts(stem, list).any(cut => stem.size - cut.stem_size >= @size)
     or @reading.particle(other, list) is not none and list.cover(stem, @size)
 }
 
 pub fn compare(a: [Word], b: [Word], list: Suffixes) -> Echo? {
+  // No rhyme or refrain is missed, and none is made up.
+  claim every found: Rhyme { (result == :rhyme(found)) == found.is_heard_in(a, b, list) }
+  claim (result == :refrain) == is_refrain(a, b, list)
+
   // A word never rhymes by being repeated, and the rhyme is really there in both lines.
   claim if result is some(:rhyme(found)) {
     Reading { first, second } = found.reading
@@ -86,6 +129,21 @@ pub fn compare(a: [Word], b: [Word], list: Suffixes) -> Echo? {
   }
 
   :rhyme(found)
+}
+
+// The rule is never so strict that it loses a plain rhyme. Two different last words that end in the
+// same letter rhyme, if the first doesn't end in a listed suffix.
+pub proof fn bare_words_rhyme(a: [Word], b: [Word], x: [Char], y: [Char], list: Suffixes) {
+  require a.last()?.letters == x, b.last()?.letters == y
+  require x != y, x.size > 0, x.last() == y.last()
+  require every kept in 0..x.size { list.listed_suffix(x[kept..]) is none }
+  claim if compare(a, b, list) returns echo {
+    echo is some(:rhyme(found)) and found.reading == redif.start
+  }
+
+  redif.nothing_to_set_aside(a, b, list)
+  spec size = common_tail(x, y)
+  prove Rhyme { reading: redif.start, size }.is_heard_in(a, b, list)
 }
 
 // One line's side of a rhyme: the word that carries it, its sound and what was set aside after it.

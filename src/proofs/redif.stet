@@ -125,3 +125,14 @@ proof fn even_list_keeps_step(x: Reading, y: Reading, a: [Word], b: [Word], list
   more_words_are_longer(x.second, y.second, b)
   more_words_are_longer(y.second, x.second, b)
 }
+
+pub proof fn nothing_to_set_aside(a: [Word], b: [Word], list: Suffixes) {
+  require every next: Reading { not start.leads_to(next, a, b, list) }
+  claim start.is_best(a, b, list)
+
+  prove every other: Reading {
+    if other.is_possible(a, b, list) { other == start }
+  } by {
+    possible_is_found([start], other, a, b, list)
+  }
+}
