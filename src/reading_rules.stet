@@ -84,3 +84,6 @@ pub spec fn Reading.is_best(self, a: [Word], b: [Word], list: Suffixes) -> Bool 
     if other != self and other.is_possible(a, b, list) { @beats(other, a, b, list) }
   }
 }
+
+// The same reading, of the lines in the other order.
+pub spec fn Reading.mirrored(self) -> Reading { Reading { first: @second, second: @first } }

@@ -136,3 +136,39 @@ pub proof fn nothing_to_set_aside(a: [Word], b: [Word], list: Suffixes) {
     possible_is_found([start], other, a, b, list)
   }
 }
+
+proof fn step_mirrors(last: Reading, next: Reading, a: [Word], b: [Word], list: Suffixes) {
+  require last.leads_to(next, a, b, list)
+  claim last.mirrored().leads_to(next.mirrored(), b, a, list)
+}
+
+proof fn possible_mirrors(reading: Reading, a: [Word], b: [Word], list: Suffixes) {
+  require reading.is_possible(a, b, list)
+  claim reading.mirrored().is_possible(b, a, list)
+  decreases (reading.first.words, reading.first.letters)
+
+  prove every last: Reading {
+    if last.is_possible(a, b, list) and last.leads_to(reading, a, b, list) {
+      reading.mirrored().is_possible(b, a, list)
+    }
+  } by {
+    possible_mirrors(last, a, b, list)
+    step_mirrors(last, reading, a, b, list)
+    one_step_further(last.mirrored(), reading.mirrored(), b, a, list)
+  }
+}
+
+pub proof fn best_mirrors(best: Reading, a: [Word], b: [Word], list: Suffixes) {
+  require best.is_best(a, b, list)
+  claim best.mirrored().is_best(b, a, list)
+
+  possible_mirrors(best, a, b, list)
+  prove every other: Reading {
+    if other != best.mirrored() and other.is_possible(b, a, list) {
+      best.mirrored().beats(other, b, a, list)
+    }
+  } by {
+    possible_mirrors(other, b, a, list)
+    prove best.beats(other.mirrored(), a, b, list)
+  }
+}
