@@ -1,5 +1,7 @@
 // The Turkish alphabet. Unicode's default case rules pair I with i, so all text is compared through
 // this module and never through `unicode.lower`.
+part proofs/letters
+
 import unicode
 
 const alphabet: List<Char> = "abcçdefgğhıijklmnoöpqrsştuüvwxyz".char_list()
@@ -22,8 +24,11 @@ fn plain(c: Char) -> Char? {
   if alphabet.has(small) { small } else { unicode.nfd("{small}").char_list()[0] }
 }
 
+// Joins each letter with the marks that were typed after it.
+pub fn characters(text: Str) -> List<Char> { unicode.nfc(text).char_list() }
+
 // Returns the plain letters of a text, and leaves out everything else.
-pub fn of(text: Str) -> List<Char> { unicode.nfc(text).char_list().filter_map(c => plain(c)) }
+pub fn of(text: Str) -> List<Char> { characters(text).filter_map(c => plain(c)) }
 
 pub fn to_text(letters: [Char]) -> Text {
   var text = ""
@@ -31,8 +36,11 @@ pub fn to_text(letters: [Char]) -> Text {
   text
 }
 
+const word_gap = 0
+
 // Digits come before the alphabet, and other scripts after it.
 fn rank(c: Char) -> Int? {
+  if c.is_space() or c == '.' { return word_gap }
   if c.is_digit() { return Int(c) }
   letter = try plain(c)
   Int('9') + 1 + (alphabet.find(letter) else alphabet.size + Int(letter))
@@ -41,8 +49,52 @@ fn rank(c: Char) -> Int? {
 // Returns a key that sorts names word by word in Turkish order. Names have the same key if they
 // differ only in case, punctuation or accents that aren't part of the alphabet.
 pub fn name_key(name: Str) -> List<List<Int>> {
-  unicode
-    .split_where(unicode.nfc(name), c => c.is_space() or c == '.')
-    .map(word => word.char_list().filter_map(c => rank(c)))
-    .filter(word => not word.is_empty())
+  words_of(characters(name).filter_map(c => rank(c)))
+}
+
+fn words_of(ranks: [Int]) -> List<List<Int>> {
+  claim result.flat_map(word => word) == ranks.filter(n => n != word_gap)
+
+  proof words_keep_ranks(ranks)
+  ranks.split_where(n => n == word_gap).filter(word => not word.is_empty()).map(word => copy word)
+}
+
+pub spec fn is_dotted(c: Char) -> Bool { c is 'i' | 'İ' }
+
+pub spec fn is_dotless(c: Char) -> Bool { c is 'ı' | 'I' }
+
+// Whether two texts are the same but for which of i, İ, ı and I stands in each place.
+pub spec fn differ_only_in_i(x: [Char], y: [Char]) -> Bool {
+  x.size == y.size and every at, c in x {
+    c == y[at] or (is_dotted(c) or is_dotless(c)) and (is_dotted(y[at]) or is_dotless(y[at]))
+  }
+}
+
+pub spec fn dots_agree(x: [Char], y: [Char]) -> Bool {
+  x.size == y.size and every at, c in x { is_dotted(c) == is_dotted(y[at]) }
+}
+
+// In a word, the dot always matters and the case never does.
+pub proof fn only_dots_tell_words_apart(a: Str, b: Str) {
+  claim if of(a) returns p and of(b) returns q and differ_only_in_i(characters(a), characters(b)) {
+    (p == q) == dots_agree(characters(a), characters(b))
+  }
+
+  if characters(a) returns x and characters(b) returns y and differ_only_in_i(x, y) {
+    kept_in_step(x, y, c => plain(c))
+  }
+}
+
+// The same goes for a poet's name.
+pub proof fn only_dots_tell_names_apart(a: Str, b: Str) {
+  claim if name_key(a) returns p
+      and name_key(b) returns q
+      and differ_only_in_i(characters(a), characters(b)) {
+    (p == q) == dots_agree(characters(a), characters(b))
+  }
+
+  if characters(a) returns x and characters(b) returns y and differ_only_in_i(x, y) {
+    kept_in_step(x, y, c => rank(c))
+    gaps_in_step(x, y, c => rank(c))
+  }
 }

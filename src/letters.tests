@@ -27,3 +27,16 @@ test "names sort in Turkish order" {
   ]
   expect names.reversed().sorted_by(name => name_key(name)) == names
 }
+
+// The proofs say nothing of the other characters. Above these codes, no letter has a case.
+test "no other character is read as ı, and only an accented i is read as i" {
+  var as_dotless = "", as_dotted = ""
+  for code in 0..0x20000 {
+    c = Char.of(u32(code)) else continue
+    if plain(c) == 'ı' { as_dotless.push_char(c) }
+    if plain(c) == 'i' { as_dotted.push_char(c) }
+  }
+
+  expect as_dotless == "Iı"
+  expect as_dotted == "iÌÍÎÏìíîïĨĩĪīĬĭĮįİǏǐȈȉȊȋḬḭḮḯỈỉỊị"
+}

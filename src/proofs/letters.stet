@@ -1,0 +1,50 @@
+// Lemmas for the claims on dotted and dotless i.
+part of letters
+
+// If `f` leaves out the same places of two lists, any difference in what it keeps shows.
+proof fn kept_in_step<T: Exact>(x: [Char], y: [Char], f: fn(Char) -> T?) {
+  require x.size == y.size, every at, c in x { (f(c) is none) == (f(y[at]) is none) }
+  claim x.filter_map(f).size == y.filter_map(f).size
+  claim identical(x.filter_map(f), y.filter_map(f))
+    == every at, c in x { identical(f(c), f(y[at])) }
+  decreases x.size
+
+  if x.size > 0 { kept_in_step(x[..x.size - 1], y[..y.size - 1], f) }
+}
+
+// The same, once the gaps between words are taken out too.
+proof fn gaps_in_step(x: [Char], y: [Char], f: fn(Char) -> Int?) {
+  require x.size == y.size
+  require every at, c in x {
+    (f(c) is none) == (f(y[at]) is none) and (f(c) == word_gap) == (f(y[at]) == word_gap)
+  }
+
+  claim x.filter_map(f).filter(n => n != word_gap).size
+    == y.filter_map(f).filter(n => n != word_gap).size
+  claim if x.filter_map(f).filter(n => n != word_gap)
+      == y.filter_map(f).filter(n => n != word_gap) {
+    every at, c in x { f(c) == f(y[at]) }
+  }
+
+  decreases x.size
+
+  if x.size > 0 { gaps_in_step(x[..x.size - 1], y[..y.size - 1], f) }
+}
+
+proof fn words_keep_ranks(ranks: [Int]) {
+  claim ranks.split_where(n => n == word_gap).flat_map(word => word)
+    == ranks.filter(n => n != word_gap)
+  claim ranks.split_where(n => n == word_gap).filter(word => word.size > 0).flat_map(word => word)
+    == ranks.filter(n => n != word_gap)
+  decreases ranks.size
+
+  filter_flat_map(ranks.split_where(n => n == word_gap), word => word.size > 0, word => word)
+  if ranks.find_where(n => n == word_gap) is some(end) {
+    words_keep_ranks(ranks[end + 1..])
+    flat_map_join([ranks[..end]], ranks[end + 1..].split_where(n => n == word_gap), word => word)
+    prove ranks == ranks[..end] + [word_gap] + ranks[end + 1..]
+    filter_all(ranks[..end], n => n != word_gap)
+  } else {
+    filter_all(ranks, n => n != word_gap)
+  }
+}
