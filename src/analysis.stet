@@ -6,6 +6,7 @@ import ./poem { Line, Poem }
 import ./rhyme { Ending, Kind }
 import ./scheme { Scheme }
 import ./suffixes { Suffixes }
+import ./words
 
 pub data Settings { share: Share, suffixes: Suffixes }
 
@@ -57,11 +58,25 @@ pub fn Analysis.pairs(self) -> List<Pair> {
 
 // A line that breaks the meter has no pauses, since its syllables don't line up with the others'.
 pub fn Meter.pauses_in(self, line: Line) -> List<Int>? {
+  claim (result is not none)
+    == (words.vowels_in(line.words) == @syllables and pauses.fits_one_of(line.words, @patterns))
+
+  // Each pause is between two words, where one of the poem's patterns has it.
+  claim if result is some(found) {
+    any pattern in @patterns { pauses.are_places(found, line.words, pattern) }
+  }
+
   if line.syllables() == @syllables { pauses.first_places(line.words, @patterns) } else { none }
 }
 
 // Returns the lines that keep the meter, but have a word across one of its pauses.
 pub fn Meter.pause_exceptions(self, lines: [Line]) -> List<Line> {
+  claim result == lines.filter(
+    line => @patterns.size > 0
+      and words.vowels_in(line.words) == @syllables
+      and not pauses.fits_one_of(line.words, @patterns)
+  )
+
   if @patterns.is_empty() { return [] }
   lines.filter(line => line.syllables() == @syllables and @pauses_in(line) is none)
 }

@@ -33,15 +33,41 @@ const customary: List<Pattern> = [
 // Folk poets move freely between the two patterns of a pair within one poem.
 const mixed: List<List<Pattern>> = [[[4, 3], [3, 4]], [[4, 4], [5, 3]], [[6, 5], [4, 4, 3]]]
 
+// Whether one word ends and another begins after this many syllables.
+pub spec fn has_break(line: [Word], syllables: Int) -> Bool {
+  any at in 1..line.size { words.vowels_in(line[..at]) == syllables }
+}
+
+pub spec fn fits(line: [Word], pattern: [Int]) -> Bool {
+  every parts in 1..pattern.size { has_break(line, pattern[..parts].sum()) }
+}
+
+pub spec fn fits_one_of(line: [Word], patterns: [Pattern]) -> Bool {
+  any pattern in patterns { fits(line, pattern) }
+}
+
+pub spec fn fitting(lines: [List<Word>], patterns: [Pattern]) -> Int {
+  lines.count(line => fits_one_of(line, patterns))
+}
+
+// Whether each of the pattern's pauses is between two words, and `found` says before which.
+pub spec fn are_places(found: [Int], line: [Word], pattern: [Int]) -> Bool {
+  found.size == pattern.size - 1 and every i, at in found {
+    0 < at < line.size and words.vowels_in(line[..at]) == pattern[..i + 1].sum()
+  }
+}
+
 // Returns how many words come before a pause after this many syllables, if a word ends there.
 fn word_break(line: [Word], syllables: Int) -> Int? {
   claim if result is some(at) {
-    0 < at < line.size and words.syllables(line[..at]) == syllables
+    0 < at < line.size and words.vowels_in(line[..at]) == syllables
   }
 
   claim if result is none {
-    every at in 1..line.size { words.syllables(line[..at]) != syllables }
+    every at in 1..line.size { words.vowels_in(line[..at]) != syllables }
   }
+
+  claim (result is not none) == has_break(line, syllables)
 
   var total = 0
   for at, word in line {
@@ -54,11 +80,8 @@ fn word_break(line: [Word], syllables: Int) -> Int? {
 
 // Returns the position of the word that follows each pause, or none if a pause would cut a word.
 pub fn places(line: [Word], pattern: Pattern) -> List<Int>? {
-  claim if result is some(found) {
-    found.size == pattern.size - 1 and every i, at in found {
-      0 < at < line.size and words.syllables(line[..at]) == pattern[..i + 1].sum()
-    }
-  }
+  claim (result is not none) == fits(line, pattern)
+  claim if result is some(found) { are_places(found, line, pattern) }
 
   var found = List<Int>(), total = 0
   for i in 0..pattern.size - 1 {
@@ -71,8 +94,11 @@ pub fn places(line: [Word], pattern: Pattern) -> List<Int>? {
 
 // Returns the places of the first of these patterns that the line allows.
 pub fn first_places(line: [Word], patterns: [Pattern]) -> List<Int>? {
+  claim (result is not none) == fits_one_of(line, patterns)
   claim if result is some(found) {
-    any pattern in patterns { places(line, pattern) == found }
+    any pattern in patterns {
+      places(line, pattern) == found and are_places(found, line, pattern)
+    }
   }
 
   for pattern in patterns {
@@ -83,6 +109,8 @@ pub fn first_places(line: [Word], patterns: [Pattern]) -> List<Int>? {
 }
 
 fn lines_that_fit(lines: [List<Word>], patterns: [Pattern]) -> Size {
+  claim result == fitting(lines, patterns)
+
   lines.count(line => first_places(line, patterns) is not none)
 }
 

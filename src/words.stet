@@ -10,7 +10,15 @@ pub fn Word.syllables(self) -> Int {
   @letters.count(letter => letters.is_vowel(letter))
 }
 
-pub fn syllables(words: [Word]) -> Int { words.sum(word => word.syllables()) }
+pub spec fn vowels_in(words: [Word]) -> Int {
+  words.sum(word => word.letters.count(c => c is 'a' | 'e' | 'i' | 'o' | 'u' | 'ı' | 'ö' | 'ü'))
+}
+
+pub fn syllables(words: [Word]) -> Int {
+  claim result == vowels_in(words)
+
+  words.sum(word => word.syllables())
+}
 
 // Whatever isn't listed here stays inside its word, as in Ankara'ya and gül-i.
 fn ends_word(c: Char) -> Bool {
