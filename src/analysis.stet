@@ -27,6 +27,18 @@ fn meter_of(lines: [Line], share: Share) -> Meter? {
     }
   }
 
+  // The pauses are judged on the lines that keep the meter, and on no others.
+  claim if result is some(found) {
+    keeping =
+      lines.filter(line => words.vowels_in(line.words) == found.syllables).map(line => line.words)
+    if found.patterns.is_empty() {
+      not pauses.have_regular_pause(keeping, found.syllables, share)
+    } else {
+      pauses.have_regular_pause(keeping, found.syllables, share)
+        and pauses.fitting(keeping, found.patterns) * 100 >= keeping.size * share
+    }
+  }
+
   counts = lines.map(line => line.syllables())
   syllables = try meter.find(counts, share)
   regular = lines.filter(line => line.syllables() == syllables).map(line => line.words)
@@ -38,6 +50,9 @@ fn meter_of(lines: [Line], share: Share) -> Meter? {
 }
 
 pub fn analyze(file: Str, take poem: Poem, settings: Settings) -> Analysis {
+  claim result.file == file and result.poem == poem
+  claim result.meter == meter_of(poem.lines, settings.share)
+
   measured = meter_of(poem.lines, settings.share)
   rhymed = scheme.find(poem, settings.suffixes)
   named = form.classify(poem, rhymed.letters, measured?.syllables)

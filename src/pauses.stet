@@ -50,6 +50,14 @@ pub spec fn fitting(lines: [List<Word>], patterns: [Pattern]) -> Int {
   lines.count(line => fits_one_of(line, patterns))
 }
 
+pub spec fn splitting(lines: [List<Word>], first: Int) -> Int {
+  lines.count(line => has_break(line, first))
+}
+
+pub spec fn all_keep(lines: [List<Word>], syllables: Int) -> Bool {
+  every line in lines { words.vowels_in(line) == syllables }
+}
+
 // Whether each of the pattern's pauses is between two words, and `found` says before which.
 pub spec fn are_places(found: [Int], line: [Word], pattern: [Int]) -> Bool {
   found.size == pattern.size - 1 and every i, at in found {
@@ -114,26 +122,97 @@ fn lines_that_fit(lines: [List<Word>], patterns: [Pattern]) -> Size {
   lines.count(line => first_places(line, patterns) is not none)
 }
 
+// Adds one for each number of syllables after which the line could be split.
+fn count_breaks(edit breaks: Map<Int, Int>, line: [Word], syllables: Int) {
+  claim every first, _ in breaks { (old breaks).has(first) or 2 <= first <= syllables - 2 }
+  claim if words.vowels_in(line) == syllables {
+    every first in 2..syllables - 1 {
+      (breaks.get(first) else 0)
+        == ((old breaks).get(first) else 0) + if has_break(line, first) { 1 } else { 0 }
+    }
+  }
+
+  var total = 0
+  for at, word in line {
+    invariant total == words.vowels_in(line[..at])
+    invariant every end in 0..=at { words.vowels_in(line[..end]) <= total }
+    invariant every first, _ in breaks { (old breaks).has(first) or 2 <= first <= syllables - 2 }
+    invariant every first in 2..syllables - 1 {
+      (breaks.get(first) else 0)
+        == ((old breaks).get(first) else 0)
+          + if any end in 1..=at { words.vowels_in(line[..end]) == first } { 1 } else { 0 }
+    }
+
+    total += word.syllables()
+    if word.syllables() > 0 and 2 <= total <= syllables - 2 { breaks.get_or_insert(total, 0) += 1 }
+  }
+}
+
 // Returns the split in two that most lines allow, and of equals the most even. A part of one
 // syllable is too short to be heard as one.
 fn commonest_split(lines: [List<Word>], syllables: Int) -> Pattern? {
-  var breaks = Map<Int, Int>()
-  for line in lines {
-    var total = 0
-    for word in line {
-      total += word.syllables()
-      if word.syllables() > 0 and 2 <= total <= syllables - 2 { breaks.increment(total) }
+  claim if result is some(split) {
+    split.size == 2 and split[0] >= 2 and split[1] >= 2 and split[0] + split[1] == syllables
+  }
+
+  claim if all_keep(lines, syllables) {
+    every first in 2..syllables - 1 {
+      splitting(lines, first) <= if result is some(split) { splitting(lines, split[0]) } else { 0 }
     }
+  }
+
+  var breaks = Map<Int, Int>()
+  for done, line in lines {
+    invariant every first, _ in breaks { 2 <= first <= syllables - 2 }
+    invariant if all_keep(lines, syllables) {
+      every first in 2..syllables - 1 {
+        (breaks.get(first) else 0) == splitting(lines[..done], first)
+      }
+    }
+
+    count_breaks(edit breaks, line, syllables)
   }
 
   first = try breaks.keys().max_by(at => (breaks[at], -(2 * at - syllables).abs(), at))
   [first, syllables - first]
 }
 
+// Whether enough lines fit a customary pattern, a customary mix, or a split in two.
+pub spec fn have_regular_pause(lines: [List<Word>], syllables: Int, share: Int) -> Bool {
+  needed = lines.size * share
+  (any pattern in customary {
+    pattern.sum() == syllables and fitting(lines, [pattern]) * 100 >= needed
+  })
+    or (any pair in mixed {
+      pair[0].sum() == syllables and fitting(lines, pair) * 100 >= needed
+    })
+    or any first in 2..syllables - 1 { splitting(lines, first) * 100 >= needed }
+}
+
+proof fn split_fits(lines: [List<Word>], split: Pattern) {
+  require split.size == 2
+  claim fitting(lines, [split]) == splitting(lines, split[0])
+
+  prove every line in lines { fits_one_of(line, [split]) == has_break(line, split[0]) }
+}
+
 // Returns the poem's pattern, or two if it mixes them, or none if its pauses aren't regular.
 // `lines` are those that keep the meter, which has this many syllables.
 pub fn find(lines: [List<Word>], syllables: Int, share: Share) -> List<Pattern> {
-  claim result.is_empty() or lines_that_fit(lines, result) * 100 >= lines.size * share
+  claim result.is_empty() or fitting(lines, result) * 100 >= lines.size * share
+  claim every pattern in result { pattern.sum() == syllables }
+  claim if lines.size > 0 and all_keep(lines, syllables) {
+    result.is_empty() == not have_regular_pause(lines, syllables, share)
+  }
+
+  // If enough lines fit a customary pattern, the one that most of them fit is taken.
+  claim every pattern in customary {
+    if pattern.sum() == syllables and fitting(lines, [pattern]) * 100 >= lines.size * share {
+      result.size == 1
+        and customary.has(result[0])
+        and fitting(lines, result) >= fitting(lines, [pattern])
+    }
+  }
 
   var choices = List<List<Pattern>>()
   usual = customary.filter(pattern => pattern.sum() == syllables)
@@ -142,7 +221,11 @@ pub fn find(lines: [List<Word>], syllables: Int, share: Share) -> List<Pattern> 
   }
 
   choices.append(mixed.filter(pair => pair[0].sum() == syllables))
-  if commonest_split(lines, syllables) is some(split) { choices.push([split]) }
+  if commonest_split(lines, syllables) is some(split) {
+    proof split_fits(lines, split)
+    choices.push([split])
+  }
+
   for choice in choices {
     if share.is_met(lines_that_fit(lines, choice), lines.size) { return choice }
   }
