@@ -22,8 +22,10 @@ fn row(poem: Analysis) -> List<Text> {
 }
 
 // Within a form, poems are listed by meter, with those that have none last, and then by title.
-fn section(form: Form, poems: [Analysis]) -> Text {
-  ordered = poems.sorted_by(
+fn in_order(poems: [Analysis]) -> List<Analysis> {
+  claim is_permutation(result, poems)
+
+  poems.sorted_by(
     poem => (
       poem.meter is none,
       poem.meter?.syllables else 0,
@@ -31,17 +33,50 @@ fn section(form: Form, poems: [Analysis]) -> Text {
       copy poem.file,
     )
   )
+}
+
+data Section { form: Form, poems: List<Analysis> }
+
+fn sections(poems: [Analysis]) -> List<Section> {
+  // No poem is lost or listed twice, and each is under its own form.
+  claim every poem: Analysis {
+    result.sum(section => section.poems.count_of(poem)) == poems.count_of(poem)
+  }
+
+  claim every section in result {
+    section.poems.size > 0 and every poem in section.poems { poem.form == section.form }
+  }
+
+  var found = List<Section>()
+  for done, form in Form.all {
+    invariant every poem: Analysis {
+      found.sum(section => section.poems.count_of(poem))
+        == if Int(poem.form) < done { poems.count_of(poem) } else { 0 }
+    }
+
+    invariant every section in found {
+      section.poems.size > 0 and every poem in section.poems { poem.form == section.form }
+    }
+
+    members = in_order(poems.filter(poem => poem.form == form))
+    prove every poem: Analysis {
+      members.count_of(poem) == if poem.form == form { poems.count_of(poem) } else { 0 }
+    }
+
+    if not members.is_empty() { found.push(Section { form, poems: members }) }
+  }
+
+  found
+}
+
+fn Section.text(self) -> Text {
   var rows: List<List<Text>> = [["Title", "Poet", "Meter", "Scheme", "File", "Lines off the meter"]]
-  rows.append(ordered.map(row))
-  "\n{form.title}: {poems.size.with_noun("poem")}\n" + layout.columns(rows)
+  rows.append(@poems.map(row))
+  "\n{@form.title}: {@poems.size.with_noun("poem")}\n" + layout.columns(rows)
 }
 
 pub fn render(poems: [Analysis], top: Top) -> Text {
   var text = "INDEX OF FORMS ({poems.size.with_noun("poem")})\n"
-  by_form = poems.group_by(poem => poem.form)
-  for form in Form.all {
-    if by_form.get(form) is some(members) { text.add(section(form, members)) }
-  }
-
+  for section in sections(poems) { text.add(section.text()) }
   text + "\nFAVORITE RHYMES\n\n" + favorites.rhymes(poems, top)
 }

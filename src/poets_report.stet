@@ -57,8 +57,43 @@ fn profile(poems: [Analysis], top: Top) -> Text {
   heading + layout.columns(rows) + "\n" + favorites.rhymes(poems, top)
 }
 
-// The poems that name no poet come last.
+// Poems have one poet if they have one key. Those that name no poet come last.
+type PoetKey = (Bool, List<List<Int>>)
+
+fn poet_key(poem: Analysis) -> PoetKey {
+  claim result.0 == (poem.poem.poet is none)
+  claim result.1 == if poem.poem.poet is some(name) { letters.name_key(name) } else { [] }
+
+  name = poem.poem.poet else return (true, [])
+  (false, letters.name_key(name))
+}
+
+// Returns the poems of each profile.
+fn by_poet(poems: [Analysis]) -> List<(PoetKey, List<Analysis>)> {
+  // No poem is lost or counted twice.
+  claim every poem in poems {
+    result.sum(((_, own)) => own.count_of(poem)) == poems.count_of(poem)
+  }
+
+  // A profile has all of one poet's poems, and nobody else's.
+  claim every (key, own) in result {
+    own.size > 0 and own == poems.filter(poem => poet_key(poem) == key)
+  }
+
+  groups = poems.group_by(poem => poet_key(poem))
+  spec entries = groups.entry_list()
+  prove every poem in poems {
+    entries.sum(entry => entry.value.count_of(poem)) == poems.count_of(poem)
+  } by {
+    proof sum_by_groups(poems, one => poet_key(one), groups, one => if one == poem { 1 } else { 0 })
+  }
+
+  var found = groups.into_list()
+  prove found == entries.map(entry => (entry.key, entry.value))
+  found.sort_by(((key, _)) => copy key)
+  found
+}
+
 pub fn render(poems: [Analysis], top: Top) -> Text {
-  by_poet = poems.group_by(poem => (poem.poem.poet is none, letters.name_key(poem.poet())))
-  by_poet.keys().sorted().map(key => profile(by_poet[key], top)).join("\n")
+  by_poet(poems).map(((_, own)) => profile(own, top)).join("\n")
 }
