@@ -9,10 +9,25 @@ pub type Collection {
   pub readonly problems: List<Text>,
   seen: Set<(Int, Int)>,
 }
+  // No file gives two poems, and one that gives none has a problem.
+  claim @poems.size <= @seen.size <= @poems.size + @problems.size
+  claim every method {
+    (old @poems).is_prefix_of(@poems) and (old @problems).is_prefix_of(@problems)
+  }
 
 pub fn Collection.new() -> Collection { Collection { poems: [], problems: [], seen: Set() } }
 
 fn Collection.add_file(edit self, path: Path, stat: io.Stat, settings: Settings) {
+  // A new file becomes a poem under its own name, or else a problem.
+  claim @seen.has((stat.device, stat.inode))
+  claim if (old @seen).has((stat.device, stat.inode)) {
+    identical(self, old self)
+  } else {
+    @poems.size + @problems.size == old @poems.size + old @problems.size + 1
+  }
+
+  claim every poem in @poems[old @poems.size..] { poem.file == path.display() }
+
   // A file is read once, even if it's named twice or is also in a folder that was named.
   if @seen.has((stat.device, stat.inode)) { return }
   @seen.add((stat.device, stat.inode))
