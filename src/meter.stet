@@ -38,6 +38,7 @@ fn lines_with(counts: [Int], syllables: Int) -> Size { counts.count(count => cou
 pub fn exceptions(counts: [Int], syllables: Int) -> List<Int> {
   claim every at in result { 0 <= at < counts.size }
   claim every at, count in counts { result.has(at) == (count != syllables) }
+  claim result.size == counts.count(count => count != syllables)
 
   var found = List<Int>()
   for at, count in counts {

@@ -50,9 +50,19 @@ pub fn text_lines(bytes: [u8]) -> List<Text>? {
   text.lines().map(line => copy unicode.trim(line))
 }
 
+// Whether each of this many lines is in one stanza. The reports print a poem by its stanzas.
+pub spec fn divide(stanzas: [Stanza], lines: Int) -> Bool {
+  stanzas.size > 0
+    and stanzas[0].start == 0
+    and stanzas[stanzas.size - 1].end == lines
+    and every at in 1..stanzas.size { stanzas[at - 1].end == stanzas[at].start }
+}
+
 // `gaps` has the number of blank lines before each line of verse. A stanza begins after a gap
 // that's wider than the narrowest one, so a double-spaced poem keeps its stanzas.
 fn stanzas_of(gaps: [Int]) -> List<Stanza> {
+  claim divide(result, gaps.size)
+
   narrowest = gaps[1..].min()
   var stanzas = List<Stanza>(), start = 0
   for at in 1..gaps.size {
@@ -66,10 +76,41 @@ fn stanzas_of(gaps: [Int]) -> List<Stanza> {
   stanzas
 }
 
+spec fn is_verse(text: Str) -> Bool {
+  not text.starts_with("#") and labeled(text) is none and words.vowels_in(words.split(text)) > 0
+}
+
 pub fn parse(bytes: [u8]) -> Poem {
+  // A line's number is where its words are in the file, and no line is taken twice.
+  claim if succeeds {
+    text_lines(bytes) is some(texts) and every line in result.lines {
+      1 <= line.number <= texts.size and line.words == words.split(texts[line.number - 1])
+    }
+  }
+
+  claim if succeeds {
+    every at in 1..result.lines.size { result.lines[at - 1].number < result.lines[at].number }
+  }
+
+  // Only notes, labels and lines with no vowel are left out.
+  claim if succeeds and text_lines(bytes) is some(texts) {
+    every at, text in texts {
+      is_verse(text) == result.lines.any(line => line.number == at + 1)
+    }
+  }
+
+  claim if succeeds { divide(result.stanzas, result.lines.size) }
+
   texts = text_lines(bytes) else fail Problem.not_utf8
   var labels = Map<Label, Text>(), lines = List<Line>(), gaps = List<Int>(), gap = 0
   for at, text in texts {
+    invariant every line in lines { 1 <= line.number <= at and is_verse(texts[line.number - 1]) }
+    invariant every done in 0..at {
+      if is_verse(texts[done]) {
+        any line in lines { line.number == done + 1 }
+      }
+    }
+
     if text.starts_with("#") { continue }
     if labeled(text) is some((label, value)) {
       if value.is_empty() { continue }

@@ -38,3 +38,28 @@ test "the words spell out the line" (line: Text) {
   expect found.is_empty() or found.map(word => word.text).join("") == line
   expect found.all(word => not word.letters.is_empty())
 }
+
+// Each of these is one word, whatever it has inside.
+table Spelling | text: Str           | letters: Str {
+  plain        | "Gel"               | "gel"
+  apostrophe   | "İzmir'e"           | "izmire"
+  curly        | "N’OLUR"            | "nolur"
+  hyphen       | "gül-i"             | "güli"
+  soft_hyphen  | "KI\u{ad}RIK"       | "kırık"
+  loose_marks  | "I\u{307}s\u{327}e" | "işe"
+  quoted       | "(“yâr”)"           | "yar"
+  digit        | "3'te"              | "te"
+}
+
+const word_ends: List<Char> = " \t\u{a0},.;:!?…—/".char_list()
+
+test "a line is split between its words and nowhere else" (picks: List<(Spelling, u8, Bool)>) {
+  texts = picks.map(((word, end, has_space)) => {
+    "{word.text}{word_ends[Int(end) % word_ends.size]}{if has_space { " " } else { "" }}"
+  })
+
+  found = split(texts.join(""))
+  expect found.map(word => copy word.text) == texts
+  expect found.map(word => copy word.letters)
+    == picks.map(((word, _, _)) => word.letters.char_list())
+}
