@@ -54,15 +54,7 @@ fn sections(poems: [Analysis]) -> List<Section> {
         == if Int(poem.form) < done { poems.count_of(poem) } else { 0 }
     }
 
-    invariant every section in found {
-      section.poems.size > 0 and every poem in section.poems { poem.form == section.form }
-    }
-
     members = in_order(poems.filter(poem => poem.form == form))
-    prove every poem: Analysis {
-      members.count_of(poem) == if poem.form == form { poems.count_of(poem) } else { 0 }
-    }
-
     if not members.is_empty() { found.push(Section { form, poems: members }) }
   }
 

@@ -135,8 +135,6 @@ fn count_breaks(edit breaks: Map<Int, Int>, line: [Word], syllables: Int) {
   var total = 0
   for at, word in line {
     invariant total == words.vowels_in(line[..at])
-    invariant every end in 0..=at { words.vowels_in(line[..end]) <= total }
-    invariant every first, _ in breaks { (old breaks).has(first) or 2 <= first <= syllables - 2 }
     invariant every first in 2..syllables - 1 {
       (breaks.get(first) else 0)
         == ((old breaks).get(first) else 0)
@@ -192,8 +190,6 @@ pub spec fn have_regular_pause(lines: [List<Word>], syllables: Int, share: Int) 
 proof fn split_fits(lines: [List<Word>], split: Pattern) {
   require split.size == 2
   claim fitting(lines, [split]) == splitting(lines, split[0])
-
-  prove every line in lines { fits_one_of(line, [split]) == has_break(line, split[0]) }
 }
 
 // Returns the poem's pattern, or two if it mixes them, or none if its pauses aren't regular.

@@ -85,6 +85,7 @@ fn by_poet(poems: [Analysis]) -> List<(PoetKey, List<Analysis>)> {
   prove every poem in poems {
     entries.sum(entry => entry.value.count_of(poem)) == poems.count_of(poem)
   } by {
+    // Counting a poem is a sum, which can be taken group by group.
     proof sum_by_groups(poems, one => poet_key(one), groups, one => if one == poem { 1 } else { 0 })
   }
 

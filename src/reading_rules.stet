@@ -79,6 +79,7 @@ pub spec fn Reading.beats(self, other: Reading, a: [Word], b: [Word], list: Suff
   }
 }
 
+// At most one reading is the best. If they dispute each other, none is.
 pub spec fn Reading.is_best(self, a: [Word], b: [Word], list: Suffixes) -> Bool {
   @is_possible(a, b, list) and every other: Reading {
     if other != self and other.is_possible(a, b, list) { @beats(other, a, b, list) }

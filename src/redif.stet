@@ -206,6 +206,7 @@ pub fn find(a: [Word], b: [Word], list: Suffixes) -> Reading? {
 
   // It takes an unusual list for readings to dispute each other.
   claim if list.is_even() { result is not none }
+
   claim if result is some(best) { readings(a, b, list).has(best) }
   claim if result is some(best) { best.next(a, b, list).is_empty() }
 

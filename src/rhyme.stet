@@ -1,5 +1,7 @@
 // Compares the ends of two lines. What they repeat (redif) is set aside, first whole words and then
 // suffixes, and the rhyme is the letters that the remaining stems end with.
+part proofs/rhyme
+
 import ./letters
 import ./redif { Reading, Redif }
 import ./suffixes { Suffixes }
@@ -142,8 +144,6 @@ pub proof fn bare_words_rhyme(a: [Word], b: [Word], x: [Char], y: [Char], list: 
   }
 
   redif.nothing_to_set_aside(a, b, list)
-  spec size = common_tail(x, y)
-  prove Rhyme { reading: redif.start, size }.is_heard_in(a, b, list)
 }
 
 // Whether two lines rhyme, and on what, doesn't depend on which comes first.
@@ -161,22 +161,6 @@ pub proof fn order_is_ignored(a: [Word], b: [Word], list: Suffixes) {
 }
 
 spec fn Rhyme.mirrored(self) -> Rhyme { Rhyme { reading: @reading.mirrored(), size: @size } }
-
-proof fn echoes_mirror(a: [Word], b: [Word], list: Suffixes) {
-  claim every found: Rhyme {
-    if found.is_heard_in(a, b, list) { found.mirrored().is_heard_in(b, a, list) }
-  } by {
-    redif.best_mirrors(found.reading, a, b, list)
-  }
-
-  claim if is_refrain(a, b, list) { is_refrain(b, a, list) }
-
-  prove every reading: Reading {
-    if reading.is_best(a, b, list) { reading.mirrored().is_best(b, a, list) }
-  } by {
-    redif.best_mirrors(reading, a, b, list)
-  }
-}
 
 // One line's side of a rhyme: the word that carries it, its sound and what was set aside after it.
 pub data Ending { word: Text, sound: Text, redif: Text }

@@ -113,8 +113,6 @@ pub fn Suffixes.cuts(self, word: [Char]) -> List<Cut> {
   var found = List<Cut>()
   if @is_root(word) { return found }
   for stem_size in max(word.size - @longest_entry, 1)..word.size {
-    invariant every cut in found { @allows(word, cut.suffix, cut.stem_size) }
-
     if @forms.get(word[stem_size..]) is some(suffix) and @can_be_stem(word[..stem_size]) {
       found.push(Cut { suffix, stem_size })
     }

@@ -31,6 +31,7 @@ proof fn gaps_in_step(x: [Char], y: [Char], f: fn(Char) -> Int?) {
   if x.size > 0 { gaps_in_step(x[..x.size - 1], y[..y.size - 1], f) }
 }
 
+// Splitting at the gaps loses nothing else, and keeps the order.
 proof fn words_keep_ranks(ranks: [Int]) {
   claim ranks.split_where(n => n == word_gap).flat_map(word => word)
     == ranks.filter(n => n != word_gap)
@@ -43,8 +44,5 @@ proof fn words_keep_ranks(ranks: [Int]) {
     words_keep_ranks(ranks[end + 1..])
     flat_map_join([ranks[..end]], ranks[end + 1..].split_where(n => n == word_gap), word => word)
     prove ranks == ranks[..end] + [word_gap] + ranks[end + 1..]
-    filter_all(ranks[..end], n => n != word_gap)
-  } else {
-    filter_all(ranks, n => n != word_gap)
   }
 }

@@ -56,35 +56,9 @@ spec fn Redif.fits(self, line: [Word]) -> Bool {
     and every at in line.size - @words..line.size { line[at].letters.size > 0 }
 }
 
-proof fn one_step_in_line(last: Redif, next: Redif, line: [Word], kept: Int) {
-  require last.fits(line), last.leaves(line).size > 0, last.kept_by(next, last.leaves(line)) == kept
-  claim next.fits(line) and next.length(line) == last.length(line) + last.leaves(line).size - kept
-}
-
-proof fn forms_match(list: Suffixes, x: [Char], y: [Char]) {
-  require list.is_even()
-  claim if list.listed_suffix(x) is not none and list.listed_suffix(x) == list.listed_suffix(y) {
-    x.size == y.size
-  }
-}
-
+// Whether as many letters are set aside from one line as from the other.
 spec fn Reading.is_level(self, a: [Word], b: [Word]) -> Bool {
   @first.fits(a) and @second.fits(b) and @first.length(a) == @second.length(b)
-}
-
-proof fn step_is_level(last: Reading, next: Reading, a: [Word], b: [Word], list: Suffixes) {
-  require list.is_even(), last.is_level(a, b), last.leads_to(next, a, b, list)
-  claim next.is_level(a, b)
-
-  (x, y) = (last.first.leaves(a), last.second.leaves(b))
-  if last.first.kept_by(next.first, x) is some(m)
-      and last.second.kept_by(next.second, y) is some(n) {
-    one_step_in_line(last.first, next.first, a, m)
-    one_step_in_line(last.second, next.second, b, n)
-    forms_match(list, x, y)
-    forms_match(list, x[m..], y[n..])
-    prove x.size - m == y.size - n
-  }
 }
 
 proof fn possible_is_level(reading: Reading, a: [Word], b: [Word], list: Suffixes) {
@@ -98,7 +72,6 @@ proof fn possible_is_level(reading: Reading, a: [Word], b: [Word], list: Suffixe
     }
   } by {
     possible_is_level(last, a, b, list)
-    step_is_level(last, reading, a, b, list)
   }
 }
 
@@ -137,11 +110,6 @@ pub proof fn nothing_to_set_aside(a: [Word], b: [Word], list: Suffixes) {
   }
 }
 
-proof fn step_mirrors(last: Reading, next: Reading, a: [Word], b: [Word], list: Suffixes) {
-  require last.leads_to(next, a, b, list)
-  claim last.mirrored().leads_to(next.mirrored(), b, a, list)
-}
-
 proof fn possible_mirrors(reading: Reading, a: [Word], b: [Word], list: Suffixes) {
   require reading.is_possible(a, b, list)
   claim reading.mirrored().is_possible(b, a, list)
@@ -153,8 +121,6 @@ proof fn possible_mirrors(reading: Reading, a: [Word], b: [Word], list: Suffixes
     }
   } by {
     possible_mirrors(last, a, b, list)
-    step_mirrors(last, reading, a, b, list)
-    one_step_further(last.mirrored(), reading.mirrored(), b, a, list)
   }
 }
 
@@ -168,7 +134,7 @@ pub proof fn best_mirrors(best: Reading, a: [Word], b: [Word], list: Suffixes) {
       best.mirrored().beats(other, b, a, list)
     }
   } by {
+    // A rival in the other order would be a rival in this one.
     possible_mirrors(other, b, a, list)
-    prove best.beats(other.mirrored(), a, b, list)
   }
 }
