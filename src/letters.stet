@@ -24,11 +24,8 @@ fn plain(c: Char) -> Char? {
   if alphabet.has(small) { small } else { unicode.nfd("{small}").char_list()[0] }
 }
 
-// Joins each letter with the marks that were typed after it.
-pub fn characters(text: Str) -> List<Char> { unicode.nfc(text).char_list() }
-
 // Returns the plain letters of a text, and leaves out everything else.
-pub fn of(text: Str) -> List<Char> { characters(text).filter_map(c => plain(c)) }
+pub fn of(text: Str) -> List<Char> { unicode.nfc(text).char_list().filter_map(c => plain(c)) }
 
 pub fn to_text(letters: [Char]) -> Text {
   var text = ""
@@ -49,7 +46,7 @@ fn rank(c: Char) -> Int? {
 // Returns a key that sorts names word by word in Turkish order. Names have the same key if they
 // differ only in case, punctuation or accents that aren't part of the alphabet.
 pub fn name_key(name: Str) -> List<List<Int>> {
-  words_of(characters(name).filter_map(c => rank(c)))
+  words_of(unicode.nfc(name).char_list().filter_map(c => rank(c)))
 }
 
 fn words_of(ranks: [Int]) -> List<List<Int>> {
@@ -75,26 +72,18 @@ pub spec fn dots_agree(x: [Char], y: [Char]) -> Bool {
 }
 
 // In a word, the dot always matters and the case never does.
-pub proof fn only_dots_tell_words_apart(a: Str, b: Str) {
-  claim if of(a) returns p and of(b) returns q and differ_only_in_i(characters(a), characters(b)) {
-    (p == q) == dots_agree(characters(a), characters(b))
-  }
+pub proof fn only_dots_tell_words_apart(a: Str, b: Str, x: [Char], y: [Char]) {
+  require x == unicode.nfc(a).char_list(), y == unicode.nfc(b).char_list(), differ_only_in_i(x, y)
+  claim if of(a) returns p and of(b) returns q { (p == q) == dots_agree(x, y) }
 
-  if characters(a) returns x and characters(b) returns y and differ_only_in_i(x, y) {
-    kept_in_step(x, y, c => plain(c))
-  }
+  kept_in_step(x, y, c => plain(c))
 }
 
 // The same goes for a poet's name.
-pub proof fn only_dots_tell_names_apart(a: Str, b: Str) {
-  claim if name_key(a) returns p
-      and name_key(b) returns q
-      and differ_only_in_i(characters(a), characters(b)) {
-    (p == q) == dots_agree(characters(a), characters(b))
-  }
+pub proof fn only_dots_tell_names_apart(a: Str, b: Str, x: [Char], y: [Char]) {
+  require x == unicode.nfc(a).char_list(), y == unicode.nfc(b).char_list(), differ_only_in_i(x, y)
+  claim if name_key(a) returns p and name_key(b) returns q { (p == q) == dots_agree(x, y) }
 
-  if characters(a) returns x and characters(b) returns y and differ_only_in_i(x, y) {
-    kept_in_step(x, y, c => rank(c))
-    gaps_in_step(x, y, c => rank(c))
-  }
+  kept_in_step(x, y, c => rank(c))
+  gaps_in_step(x, y, c => rank(c))
 }

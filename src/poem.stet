@@ -6,7 +6,11 @@ import ./words { Word }
 // `number` is the line's number in its file.
 pub data Line { number: Int, words: List<Word> }
 
-pub fn Line.syllables(self) -> Int { words.syllables(@words) }
+pub fn Line.syllables(self) -> Int {
+  claim result == words.vowels_in(@words)
+
+  words.syllables(@words)
+}
 
 // The positions of a stanza's lines in `Poem.lines`, up to but not including `end`.
 pub data Stanza { start: Size, end: Size } where start < end
