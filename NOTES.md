@@ -8,6 +8,8 @@
 - **Should two words that are forms of one suffix count as a repeated word, if they're no
   particles?** They do, so "sen" and "san", "yün" and "yun" or "ten" and "tan" are set aside, and
   don't rhyme with each other.
+- **Should 3+3+3 and 4+4+5 ever be reported?** They're listed as customary, but they never are. A
+  line that fits one also fits 6+3 or 8+5, which comes first.
 
 ## Rules that must always hold
 1. A line has one syllable for each of its vowels.
@@ -36,7 +38,8 @@ Reading
   a wider gap to begin a stanza.
 - Words end at spaces and at `, . ; : ! ? … — /`, and not at an apostrophe or a hyphen. Digits have
   no syllables.
-- Accents outside the Turkish alphabet are ignored, so â, î and û are a, i and u.
+- Accents outside the Turkish alphabet are ignored, so â, î and û are a, i and u. Î and Í are the
+  capitals of î and í, so they are i too.
 - Two names are one poet if they differ only in Turkish case, punctuation or such accents.
 
 Pauses

@@ -68,28 +68,58 @@ format.
     tmp/main index samples --suffixes tmp/ekler.txt
 
 ## What's proved and what's tested
-Proved, for a poem that has been read into lines, words and letters:
-- A word has one syllable for each vowel.
-- A poem gets a meter exactly when the required share of its lines have one syllable count, at least
-  two do, and no other count is as common. Its exceptions are exactly the other lines.
-- The pauses found in a line fall between words, after the syllables that their pattern gives.
-- A rhyme is at the end of both stems, in two words that differ, and the stems have no suffix in
-  common that could still come off.
-- Among the readings that set aside as many whole words, the one behind a rhyme follows the rule
-  above. No other sets aside a letter of the rhyme, unless one of the stems is a listed root, and no
-  root that another leaves is cut. Those two are checked on every call, and lines that fail the
-  check get no rhyme (see NOTES.md).
+The proofs are about runs that finish. That the program doesn't crash is only tested.
+
+**Reading.** Proved: every line of a file that has a vowel, and is no note or label, is read once,
+under its own number, and is in one stanza. It has one syllable for each vowel in its words. Two
+words, or two poets' names, that differ only in i, İ, ı and I are the same exactly when their dots
+agree. Only tested: splitting a file into lines and a line into words, knowing a label, where
+stanzas begin, and how other letters and accents are read.
+
+**Meter.** Proved: a poem gets a meter exactly when the required share of its lines have one
+syllable count, at least two do, and no other count is as common. Its exceptions are exactly the
+other lines.
+
+**Pauses.** Proved:
+- A poem with a meter gets pauses exactly when the required share of the lines that keep it fit a
+  customary pattern, a customary mix or a split in two. That share then fits the pauses that it
+  gets.
+- If enough lines fit one customary pattern, the customary pattern that the most fit is taken.
+- A line's pauses fall between words, after the syllables that one of the poem's patterns gives.
+- The exceptions are exactly the lines that keep the meter and fit none of the poem's patterns.
+
+Only tested: which patterns are customary, how ties are broken, the choice among mixes and splits,
+and which pattern marks a line that fits both of a mix.
+
+**Rhyme.** Proved, for any two lines and any list that has been read:
+- Suffixes, rows of them, roots and particles are found exactly as the list has them.
+- Every reading that the list allows is tried. Among those that set aside the most whole words, the
+  one behind a rhyme follows the rule above. No other sets aside a letter of the rhyme, unless one
+  of the stems is a listed root, and no root that another leaves is cut.
+- Those last two are checked on every call, and lines that fail the check, or whose readings tie,
+  get no rhyme (see NOTES.md). That never happens if each suffix's forms are of one length.
+- Otherwise two lines rhyme exactly when their stems end alike, in two words that differ, and the
+  likeness isn't just suffixes or particles in both. The rhyme is all of that likeness, and the
+  stems have no suffix in common that could still come off. Two lines are a refrain exactly when all
+  of both is set aside.
+- Two different last words that end in the same letter always rhyme, if one of them doesn't end in a
+  listed suffix.
 - A word that's a particle is never cut to make a rhyme. It never rhymes with another such word, or
-  with letters that were found to lie within suffixes.
+  with letters that lie within suffixes that could come off the other word.
+- The order of the two lines doesn't matter.
 
-Looking up suffixes, roots and particles in the list is only tested, and so is finding the suffixes
-that could come off a word in a row. So are the rules for a particle that's joined to a word, that
-no rhyme is missed, and that the order of two lines doesn't matter.
+Only tested: reading a list's text, which words are particles, that the built-in list's forms are of
+one length, and that a joined particle gives the same rhyme as one that's written apart. So are the
+names half, full and rich, and which lines are compared to make a scheme.
 
-The function that reads one letter is also proved to take İ and i as i, and I and ı as ı.
+**The index and the profiles.** Proved: a file that's opened gives one poem or one reason for
+leaving it out, and nothing more if it's reached again. Each poem is in the index's lists once,
+under its form. It's in one profile's list once, with just the other poems of its poet. Only tested:
+finding the files in a folder, with links, locked files and a failing disk, and printing the lists
+and the reasons.
 
-Only tested: the rest of reading a file, which pause pattern is chosen, schemes, forms, rankings,
-the printed reports, and that each poem is in the index once and in its own poet's profile. The
-tests include 2,000 poems in one run, which takes under a second, and words of 150,000 letters. With
-a list in which one suffix's forms differ in length, such as "a aa", a word made of thousands of
-them takes time and memory by the square of its length.
+**The rest** is only tested: forms, rankings, the figures in a profile, and the printed reports,
+whose pause marks and exceptions are compared with a plain model. The tests include 2,000 poems in
+one run, which takes under a second, and words of 150,000 letters. With a list in which one suffix's
+forms differ in length, such as "a aa", a word made of thousands of them takes time and memory by
+the square of its length.
