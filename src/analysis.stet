@@ -39,6 +39,12 @@ fn meter_of(lines: [Line], share: Share) -> Meter? {
     }
   }
 
+  // So the rest of what's claimed of `pauses.find` holds of the poem.
+  claim if result is some(found) {
+    keeping = lines.filter(line => line.syllables() == found.syllables).map(line => line.words)
+    found.patterns == pauses.find(keeping, found.syllables, share)
+  }
+
   counts = lines.map(line => line.syllables())
   syllables = try meter.find(counts, share)
   regular = lines.filter(line => line.syllables() == syllables).map(line => line.words)
