@@ -337,6 +337,13 @@ test "roots that end like a suffix keep their rhyme" {
   }
 }
 
+test "a suffix after ne, bu, şu or o makes no rhyme" {
+  expect heard("nedir", "güzeldir") == "none"
+  expect heard("neydi", "hastaydı") == "none"
+  expect heard("odur", "budur") == "none"
+  expect heard("budur", "şudur") == "half -u [-dur] [-dur]"
+}
+
 table Piece | text: Str {
   space     | " "
   gul       | "gül"
