@@ -344,6 +344,19 @@ test "a suffix after ne, bu, şu or o makes no rhyme" {
   expect heard("budur", "şudur") == "half -u [-dur] [-dur]"
 }
 
+// These are the stems of everyday Turkish that end at their first vowel. They come from the grammar
+// and not from the list. A suffix may complete a longer root, as de-niz does, and then it can
+// rhyme.
+test "whatever suffixes follow a stem of one open syllable, they make no rhyme" (chain: Chain) {
+  (x, y) = spelled(chain)
+  for stem in ["bu", "şu", "o", "ne", "su", "de", "ye"] {
+    word = stem + x
+    if not roots.any(root => root.size > stem.size and word.starts_with(root)) {
+      expect heard(word, "dağ{y}") == "none"
+    }
+  }
+}
+
 table Piece | text: Str {
   space     | " "
   gul       | "gül"
