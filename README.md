@@ -60,9 +60,10 @@ set aside with the same suffix joined to the other line's word, so "gönülde" a
 the other line, or within suffixes that could come off its word, one or several in a row (var mıdır,
 tat-lı-dır). One that reaches past them rhymes, as "gider miyim" and "giyim" do on -iyim.
 
-There's no dictionary, so a root that isn't listed may lose letters that only look like a suffix.
-Listing it mends that: add it to the roots in a list of your own. The built-in list explains the
-format.
+There's no dictionary, so a root that isn't listed may lose letters that only look like a suffix. If
+it ends at its first vowel, as su does, it keeps the start of its suffix instead, which may then
+rhyme. Listing it mends either: add it to the roots in a list of your own. The built-in list
+explains the format.
 
     tmp/main suffixes > tmp/ekler.txt
     tmp/main index samples --suffixes tmp/ekler.txt

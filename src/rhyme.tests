@@ -344,6 +344,13 @@ test "a suffix after ne, bu, şu or o makes no rhyme" {
   expect heard("budur", "şudur") == "half -u [-dur] [-dur]"
 }
 
+test "a root that only begins like bu or o keeps its rhyme" {
+  expect heard("olayım", "bulayım") == "half -l [-ayım] [-ayım]"
+  expect heard("oda", "yolda") == "full -da [] []"
+  expect heard("omuz", "kolumuz") == "rich -muz [] []"
+  expect heard("oyun", "suyun") == "rich -yun [] []"
+}
+
 // These are the stems of everyday Turkish that end at their first vowel. They come from the grammar
 // and not from the list. A suffix may complete a longer root, as de-niz does, and then it can
 // rhyme.

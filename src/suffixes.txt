@@ -102,7 +102,7 @@ ki
 
 # A line that begins with = lists roots, which are never cut. Most of these only look as if they
 # ended in a suffix. A root with no vowel before its last letter is only recognized if it's here.
-= su de ye
+= bu de ne o su şu ye
 = acı ana anne ara ateş ayna baba bahar bahçe bayrak bela beden ceylan cihan çare çiçek dava deniz
 = derd derman dere destan deva diken diyar dost dua duman dünya efkar ferman feryad fidan gece gölge
 = güneş haber hava hazan hece heves hülya ırmak ihsan inad insan ince kader kalem kanad kara karar
@@ -110,3 +110,6 @@ ki
 = nehir nice noksan ömür ova para pınar rüya rüzgar sabır sarı sefer sevda sevgi sıla sine sultan
 = şarkı şehir şiir tane tutsak türkü umman uyku vatan vefa yalan yaman yara yayla yemin yıldız yurd
 = yuva yüce yüksek zalim zaman
+
+# Unless they're listed, these are read as bu or o and a suffix, as in o-la-yım and o-muz.
+= bul oda odun ol omuz otur oya oyun
