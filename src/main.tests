@@ -534,3 +534,11 @@ test "-ki is set aside, and a root that ends like -san is kept" with scenarios {
     """
   with_tool(() => { expect poem_report_of(verse) == expected })
 }
+
+test "no pause comes between a quoted word and its suffix" with scenarios {
+  with_tool(() => {
+    report = poem_report_of("Onun “ah!”ları bitmez\nBenim “of!”larım dinmez\n")
+    expect report.contains("Onun “ah!”ları | bitmez")
+    expect report.contains("Benim “of!”larım | dinmez")
+  })
+}
