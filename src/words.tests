@@ -49,6 +49,13 @@ table Spelling | text: Str           | letters: Str {
   loose_marks  | "I\u{307}s\u{327}e" | "işe"
   quoted       | "(“yâr”)"           | "yar"
   digit        | "3'te"              | "te"
+  abbreviated  | "Prof.'un"          | "profun"
+  ordinal      | "3.’sü"             | "sü"
+  modifier     | "Dr.ʼa"             | "dra"
+  exclaimed    | "“ah!”ları"         | "ahları"
+  asked        | "«kim?»ler"         | "kimler"
+  trailing_off | "(of…)un"           | "ofun"
+  straight     | "\"elveda...\"sı"   | "elvedası"
 }
 
 const word_ends: List<Char> = " \t\u{a0},.;:!?…—/".char_list()
