@@ -36,8 +36,9 @@ Reading
   be on any line. A title or a signature with no label is counted as verse.
 - A line with no vowel, such as `* * *` or `2.`, counts as blank. In a double-spaced poem, it takes
   a wider gap to begin a stanza.
-- Words end at spaces and at `, . ; : ! ? … — /`, and not at an apostrophe or a hyphen. Digits have
-  no syllables.
+- Words end at spaces and at `, . ; : ! ? … — /`, and not at an apostrophe or a hyphen. A word goes
+  on past `. ! ? …` if an apostrophe, a closing quote or `)` comes next, as in Prof.'un and
+  “ah!”ları. Digits have no syllables.
 - Accents outside the Turkish alphabet are ignored, so â, î and û are a, i and u. Î and Í are the
   capitals of î and í, so they are i too.
 - Two names are one poet if they differ only in Turkish case, punctuation or such accents.

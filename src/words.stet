@@ -25,16 +25,25 @@ fn ends_word(c: Char) -> Bool {
   c.is_space() or c is ',' | '.' | ';' | ':' | '!' | '?' | '…' | '—' | '/'
 }
 
+// A suffix can follow an abbreviation or a quotation, as in Prof.'un and “ah!”ları, so the word
+// goes on if an apostrophe or a closing mark comes right after its stop.
+fn resumes_word(previous: Char, c: Char, is_in_quotes: Bool) -> Bool {
+  previous is '.' | '!' | '?' | '…'
+    and (c is '\'' | '’' | 'ʼ' | '”' | '»' | ')' or c == '"' and is_in_quotes)
+}
+
 // Cuts a line after each run of characters that end a word.
 fn pieces(line: Str) -> List<Str> {
-  var found = List<Str>(), start = 0, at = 0, has_ended = false
+  var found = List<Str>(), start = 0, at = 0, previous: Char = ' ', is_in_quotes = false
   for c in line.chars {
-    if has_ended and not ends_word(c) {
+    has_ended = at > 0 and ends_word(previous)
+    if has_ended and not ends_word(c) and not resumes_word(previous, c, is_in_quotes) {
       found.push(line[start..at])
       start = at
     }
 
-    has_ended = ends_word(c)
+    if c == '"' { is_in_quotes = not is_in_quotes }
+    previous = c
     at += c.utf8_size()
   }
 

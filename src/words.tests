@@ -6,6 +6,7 @@ test marked {
   "geldi,gitti...yine\u{a0}o" => "geldi,|gitti...|yine\u{a0}|o"
   "- Dur, - dedi “gel!”"      => "- Dur, - |dedi |“gel!”"
   "gö\u{ad}nül gu\u{308}lü"   => "gö\u{ad}nül |gu\u{308}lü"
+  "“Gel!” dedi,'dur' dedi"    => "“Gel!” |dedi,|'dur' |dedi"
   "* * *"                     => ""
 }
 
