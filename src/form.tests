@@ -43,3 +43,7 @@ test "more than half of the groups must follow the layout" {
   expect form_for("abab cdcd efgh ijk", 8) == :other_metered
   expect form_for("aaxa bcbc dede", 7) == :crossed
 }
+
+test "tercets that only close on one rhyme are no monorhyme" {
+  expect form_for("aaa bba cca", 11) == :other_metered
+}
