@@ -47,3 +47,15 @@ test "more than half of the groups must follow the layout" {
 test "tercets that only close on one rhyme are no monorhyme" {
   expect form_for("aaa bba cca", 11) == :other_metered
 }
+
+test "in stanzas of any length, one rhyme is a monorhyme, and a new one in each is not" {
+  lines = each(2..=7)
+  stanzas = each(2..=5)
+  first = "a".repeat(lines)
+  expect form_for(List.filled(stanzas, first).join(" "), 11) == :monorhyme
+
+  // The later stanzas may close on the first one's rhyme.
+  closing = each("", "a")
+  later = ["b", "c", "d", "e"].map(own => own.repeat(lines - closing.size) + closing)
+  expect form_for("{first} {later[..stanzas - 1].join(" ")}", 11) != :monorhyme
+}
