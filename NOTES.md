@@ -74,7 +74,8 @@ Rhyme
 
 Forms
 - A poem has the form that the most of its quatrains or couplets follow, if that's more than half.
-  `--share` doesn't change this. Longer stanzas are cut into fours or twos.
+  `--share` doesn't change this. Longer stanzas are cut into fours or twos. What's left over
+  follows no form, but a last odd line counts toward a monorhyme if the line before it does too.
 - In a koşma, a semai or gazel rhyme, closing lines that only repeat their last word still count.
 - A sonnet has stanzas of 4, 4, 3 and 3 lines, more than half of which rhyme.
 - A poem with no such form is other metered verse, or free verse if it has no meter either.

@@ -41,7 +41,7 @@ fn Group.closes_like(self, other: Group) -> Bool {
 }
 
 // Cuts each stanza into groups, so that a poem typed with no blank lines still has a form. What's
-// left over is a short group, which fits no layout.
+// left over is a short group, which can only fit a monorhyme.
 fn groups_of(poem: Poem, letters: [Int], size: Size) -> List<Group> {
   var groups = List<Group>()
   for stanza in poem.stanzas {
@@ -62,7 +62,12 @@ fn Layout.fits(self, groups: [Group], at: Size) -> Bool {
   other = if at == 0 { 1 } else if self is :gazel { 0 } else { at - 1 }
   is_tied = groups.get(other) is some(partner) and group.closes_like(partner)
   match self {
-    :monorhyme => group.letters.all(letter => letter == groups[0].letters[0])
+    :monorhyme => {
+      // A line that's left over makes a couplet with the line before it.
+      opening = groups[0].letters[0]
+      is_paired = group.letters.size == 2 or at == 0 or groups[at - 1].letters.last() == opening
+      is_paired and group.letters.all(letter => letter == opening)
+    }
     :kosma => is_tied and group.letters is [a, b, c, _] and (at == 0 or a == b == c)
     :gazel => is_tied and group.letters is [a, b] and (a == b) == (at == 0)
     :mani => group.letters is [a, b, c, d] and a == b == d and a != c
