@@ -32,6 +32,12 @@ test "a rhyme is heard six lines away and no further" {
   expect scheme_of("gül, taş, saz, dağ, ok, at, ev, tül") == "abcdefgh"
 }
 
+test "a line that comes again keeps its letter" {
+  // A chorus comes back after a verse, and a refrain happens to rhyme with the line before it.
+  expect scheme_of("gül, tül / şu taş, bu baş / saz, naz / şu taş, bu baş") == "aa bb cc bb"
+  expect scheme_of("gül, tül, kül, o dağlar / yollar, bahar, pınar, o dağlar") == "aaab cccb"
+}
+
 expect [0, 25, 26, 53].map(n => letter_name(n)) == ["a", "z", "a2", "b3"]
 
 table End | text: Str {
