@@ -68,3 +68,12 @@ test "a line only takes a letter from a line that it echoes" (ends: List<(End, B
     }
   }
 }
+
+test "the same line has the same letter, wherever it is" (ends: List<(End, Bool)>) {
+  verse = ends.map(((end, closes)) => end.text + if closes { "\n\n" } else { "\n" }).join("")
+  letters = find(poem.parse("gel\n" + verse), usual).letters
+  var first_letters = Map<End, Int>()
+  for at, (end, _) in ends {
+    expect first_letters.get_or_insert(end, letters[at + 1]) == letters[at + 1]
+  }
+}
