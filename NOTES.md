@@ -64,11 +64,14 @@ Rhyme
   but a listed root, so against "gelir mi", "kalemi" is read as kale-mi.
 - A word never rhymes with itself, even where one line loses a particle from it, so "bahçede" and
   "bahçede de" don't rhyme.
-- Lines that share only a redif get different letters. A whole line that comes again keeps its
-  letter, as a refrain. A pun on one spelling (cinas) counts as a repeated word.
+- Lines that share only a redif get different letters. A pun on one spelling (cinas) counts as a
+  repeated word.
 - A line takes the letter of its strongest match among the six lines before it in its stanza, or
   else among the last six of the previous stanza. Across stanzas, a half rhyme counts only for the
   rhyme that closes them, and that rhyme is tried first.
+- Whatever the rule above says, a line that comes again word for word keeps its letter, however far
+  back it was. If its rhyme has taken a new letter since, the whole rhyme goes back to the old one,
+  provided that the line that began it rhymes with the repeated line.
 - After z, the letters are a2, b2 and so on.
 - Favorites are ranked by the poems that use them, then by uses, then in Turkish order.
 

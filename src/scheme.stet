@@ -65,6 +65,45 @@ fn link_across(
   }
 }
 
+// Returns, for each line, the position of the first one that has the same words.
+fn first_copies(lines: [Line]) -> List<Size> {
+  var seen = Map<List<List<Char>>, Size>(), firsts = List<Size>()
+  for at, line in lines {
+    firsts.push(seen.get_or_insert(line.words.map(word => copy word.letters), at))
+  }
+
+  firsts
+}
+
+// Gives a line that comes again the letter that it had, however far back that was.
+fn link_refrains(edit incoming: [Link?], lines: [Line], list: Suffixes) {
+  firsts = first_copies(lines)
+
+  // If its rhyme took a new letter since then, the whole rhyme goes back to the old one.
+  var origins = List<Size>()
+  for at, link in incoming { origins.push(origin_of(link, at, origins)) }
+  for at, origin in origins {
+    if firsts[at] < origin and incoming[origin] is none {
+      incoming[origin] = link_between(lines, firsts[at], origin, list)
+    }
+  }
+
+  // Where that wasn't enough, the line goes back alone.
+  origins.clear()
+  for at, first in firsts {
+    if first < at and origin_of(incoming[at], at, origins) != origins[first] {
+      incoming[at] = Link { earlier: first, later: at, echo: :refrain }
+    }
+
+    origins.push(origin_of(incoming[at], at, origins))
+  }
+}
+
+// The first line that has this line's letter. `origins` has that for the lines before it.
+fn origin_of(incoming: Link?, at: Size, origins: [Size]) -> Size {
+  if incoming is some(link) { origins[link.earlier] } else { at }
+}
+
 fn letters_for(incoming: [Link?]) -> List<Int> {
   var letters = List<Int>(), unused = 0
   for link in incoming {
@@ -88,6 +127,7 @@ pub fn find(poem: Poem, list: Suffixes) -> Scheme {
     }
   }
 
+  link_refrains(edit incoming, poem.lines, list)
   Scheme { letters: letters_for(incoming), links: incoming.filter_map(link => link) }
 }
 

@@ -38,6 +38,11 @@ test "a line that comes again keeps its letter" {
   expect scheme_of("gül, tül, kül, o dağlar / yollar, bahar, pınar, o dağlar") == "aaab cccb"
 }
 
+test "a line that comes again doesn't leave behind the lines that rhyme with it" {
+  expect scheme_of("şu taş, bu baş / saz, naz / o yaş, bu baş") == "aa bb aa"
+  expect scheme_of("gül, tül, ok, kül / saz, naz, ev, yaz / yol, dal, at, kül") == "aaba ccdc aaea"
+}
+
 expect [0, 25, 26, 53].map(n => letter_name(n)) == ["a", "z", "a2", "b3"]
 
 table End | text: Str {
