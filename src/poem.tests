@@ -21,6 +21,11 @@ test stanza_sizes {
   "a\n\ne\n\n\n\no\n\nu\n"   => [2, 2]
 }
 
+test "a word processor's soft line break ends a line" {
+  poem = parse("Bağa girdim üzüme\u{2028}Çubuk battı gözüme\u{b}Çubuk seni keserim\n")
+  expect poem.lines.map(line => line.syllables()) == [7, 7, 7]
+}
+
 test "a file that isn't one poem is refused" {
   expect parse("") fails Problem.no_verse
   expect parse("Başlık: Yol\n***") fails Problem.no_verse
