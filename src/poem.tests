@@ -26,6 +26,29 @@ test "a word processor's soft line break ends a line" {
   expect poem.lines.map(line => line.syllables()) == [7, 7, 7]
 }
 
+// Pasted text often has a soft break just before the real one, which makes no blank line.
+table LineEnd    | text: Str {
+  lf             | "\n"
+  cr_lf          | "\r\n"
+  cr             | "\r"
+  vertical_tab   | "\u{b}"
+  next_line      | "\u{85}"
+  line_mark      | "\u{2028}"
+  paragraph_mark | "\u{2029}"
+  soft_and_lf    | "\u{2028}\n"
+}
+
+test "a poem is the same however its lines are ended" (lines: List<(LineEnd, Bool)>) {
+  var text = "Şair: Ali\u{2028}gel", plain = "Şair: Ali\ngel"
+  for (end, begins_stanza) in lines {
+    breaks = if begins_stanza { 2 } else { 1 }
+    text.add(end.text.repeat(breaks) + " kal yâr ")
+    plain.add("\n".repeat(breaks) + "kal yâr")
+  }
+
+  expect parse(text) == parse(plain)
+}
+
 test "a file that isn't one poem is refused" {
   expect parse("") fails Problem.no_verse
   expect parse("Başlık: Yol\n***") fails Problem.no_verse
