@@ -34,6 +34,8 @@ Reading
   twice is read once.
 - A file is left out if it isn't UTF-8, has no verse, or gives a second title or poet. A label may
   be on any line. A title or a signature with no label is counted as verse.
+- A word processor's soft line break ends a line, and counts in the lines' numbers, unless it's
+  beside a real one.
 - A line with no vowel, such as `* * *` or `2.`, counts as blank. In a double-spaced poem, it takes
   a wider gap to begin a stanza.
 - Words end at spaces and at `, . ; : ! ? … — /`, and not at an apostrophe or a hyphen. A word goes

@@ -46,12 +46,19 @@ fn labeled(line: Str) -> (Label, Str)? {
   (try label_named(unicode.trim(name)), unicode.trim(try value))
 }
 
+// What a word processor puts between lines that it keeps in one paragraph, and the like.
+fn is_soft_break(c: Char) -> Bool { c is '\u{b}' | '\u{85}' | '\u{2028}' | '\u{2029}' }
+
 // Returns a file's lines, whichever system ended them.
 pub fn text_lines(bytes: [u8]) -> List<Text>? {
   // UTF-16 can pass for UTF-8, but it has zero bytes.
   if bytes.has(0) { return none }
   text = (try bytes.utf8()).replace("\r\n", "\n").replace("\r", "\n")
-  text.lines().map(line => copy unicode.trim(line))
+
+  // A soft break beside a real one is trimmed away first, so that it makes no blank line.
+  text.lines().flat_map(line => {
+    unicode.split_where(unicode.trim(line), is_soft_break).map(part => copy unicode.trim(part))
+  })
 }
 
 // Whether each of this many lines is in one stanza. The reports print a poem by its stanzas.
