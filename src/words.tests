@@ -21,6 +21,8 @@ test count {
   ""                         => 0
 }
 
+test "the i of a ligature is a syllable" { expect count("Bahçede haﬁf bir ﬁdan") == 8 }
+
 const vowels: List<Char> = "aeıioöuüâîûAEIİOÖUÜÂÎÛ".char_list()
 const others: List<Char> = "bçğşyKĞŞ7'’-,.! \t".char_list()
 
