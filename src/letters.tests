@@ -40,3 +40,18 @@ test "no other character is read as ı, and only an accented i is read as i" {
   expect as_dotless == "Iı"
   expect as_dotted == "iÌÍÎÏìíîïĨĩĪīĬĭĮįİǏǐȈȉȊȋḬḭḮḯỈỉỊị"
 }
+
+// These include the ligatures, and the wide, bold and slanted alphabets.
+test "a letter that's only drawn differently is read as the usual one" {
+  for code in 0..0x20000 {
+    c = Char.of(u32(code)) else continue
+    if unicode.category(c) is not :lowercase_letter | :uppercase_letter { continue }
+    usual = unicode.nfkc("{c}")
+    if usual.is_ascii() {
+      expect of("{c}") == of(usual)
+      expect name_key("{c}") == name_key(usual)
+    }
+  }
+}
+
+test "a symbol is no letter, even if it's drawn as some" { expect spelled("№ ™ Ⅳ") == "" }
