@@ -42,7 +42,7 @@ Reading
   on past `. ! ? …` if an apostrophe, a closing quote or `)` comes next, as in Prof.'un and
   “ah!”ları. Digits have no syllables.
 - Accents outside the Turkish alphabet are ignored, so â, î and û are a, i and u. Î and Í are the
-  capitals of î and í, so they are i too.
+  capitals of î and í, so they are i too. A ligature such as ﬁ is read as its letters.
 - Two names are one poet if they differ only in Turkish case, punctuation or such accents.
 
 Pauses

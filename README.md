@@ -75,7 +75,8 @@ The proofs are about runs that finish. That the program doesn't crash is only te
 under its own number, and is in one stanza. It has one syllable for each vowel in its words. Two
 words, or two poets' names, that differ only in i, İ, ı and I are the same exactly when their dots
 agree. Only tested: splitting a file into lines and a line into words, knowing a label, where
-stanzas begin, and how other letters and accents are read.
+stanzas begin, turning ligatures and loose marks into letters, which comes before the rule on i, and
+how other letters and accents are read.
 
 **Meter.** Proved: a poem gets a meter exactly when the required share of its lines have one
 syllable count, at least two do, and no other count is as common. Its exceptions are exactly the

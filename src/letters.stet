@@ -24,8 +24,23 @@ fn plain(c: Char) -> Char? {
   if alphabet.has(small) { small } else { unicode.nfd("{small}").char_list()[0] }
 }
 
+// Returns a text's characters, with loose marks joined to their letters, and with shapes such as
+// the ligature ﬁ as the usual letters. NFKC is kept from the rest, or it would spell out № and ™.
+pub fn characters(text: Str) -> List<Char> {
+  var usual = ""
+  for c in text.chars {
+    if Int(c) > 0x7f and unicode.category(c) is :lowercase_letter | :uppercase_letter {
+      usual.add(unicode.nfkc("{c}"))
+    } else {
+      usual.push_char(c)
+    }
+  }
+
+  unicode.nfc(usual).char_list()
+}
+
 // Returns the plain letters of a text, and leaves out everything else.
-pub fn of(text: Str) -> List<Char> { unicode.nfc(text).char_list().filter_map(c => plain(c)) }
+pub fn of(text: Str) -> List<Char> { characters(text).filter_map(c => plain(c)) }
 
 pub fn to_text(letters: [Char]) -> Text {
   var text = ""
@@ -46,7 +61,7 @@ fn rank(c: Char) -> Int? {
 // Returns a key that sorts names word by word in Turkish order. Names have the same key if they
 // differ only in case, punctuation or accents that aren't part of the alphabet.
 pub fn name_key(name: Str) -> List<List<Int>> {
-  words_of(unicode.nfc(name).char_list().filter_map(c => rank(c)))
+  words_of(characters(name).filter_map(c => rank(c)))
 }
 
 fn words_of(ranks: [Int]) -> List<List<Int>> {
@@ -73,7 +88,7 @@ pub spec fn dots_agree(x: [Char], y: [Char]) -> Bool {
 
 // In a word, the dot always matters and the case never does.
 pub proof fn only_dots_tell_words_apart(a: Str, b: Str, x: [Char], y: [Char]) {
-  require x == unicode.nfc(a).char_list(), y == unicode.nfc(b).char_list(), differ_only_in_i(x, y)
+  require x == characters(a), y == characters(b), differ_only_in_i(x, y)
   claim if of(a) returns p and of(b) returns q { (p == q) == dots_agree(x, y) }
 
   kept_in_step(x, y, c => plain(c))
@@ -81,7 +96,7 @@ pub proof fn only_dots_tell_words_apart(a: Str, b: Str, x: [Char], y: [Char]) {
 
 // The same goes for a poet's name.
 pub proof fn only_dots_tell_names_apart(a: Str, b: Str, x: [Char], y: [Char]) {
-  require x == unicode.nfc(a).char_list(), y == unicode.nfc(b).char_list(), differ_only_in_i(x, y)
+  require x == characters(a), y == characters(b), differ_only_in_i(x, y)
   claim if name_key(a) returns p and name_key(b) returns q { (p == q) == dots_agree(x, y) }
 
   kept_in_step(x, y, c => rank(c))

@@ -37,9 +37,13 @@ pub fn Problem.message(self) -> Text {
 
 // A suffix is often written with a hyphen before it.
 fn spelling_of(entry: Str) -> List<Char>? {
-  bare = unicode.nfc(entry.trim_prefix("-"))
+  bare = entry.trim_prefix("-")
   spelling = letters.of(bare)
-  if not spelling.is_empty() and spelling.size == bare.char_count() { spelling } else { none }
+  if not spelling.is_empty() and spelling.size == letters.characters(bare).size {
+    spelling
+  } else {
+    none
+  }
 }
 
 pub fn parse(bytes: [u8]) -> Suffixes {

@@ -35,6 +35,7 @@ table Entry | written: Str | spelling: Str {
   dotless   | "-I"         | "ı"
   dotted    | "İ"          | "i"
   lar       | "-lâr"       | "lar"
+  ligature  | "ﬁ"          | "fi"
   longest   | "LARIMIZDAN" | "larımızdan"
 }
 
