@@ -61,6 +61,16 @@ test "however a file is reached, it's one poem or one problem" (files: Files, fo
   }
 }
 
+test "a link to a folder is passed over, even if it's named like a poem" {
+  Fs.files["all/inner/poem.txt"] = copy "gel".bytes
+  file_details.make_symlink_below(io.Folder.open_to_edit("all"), "more.txt", "inner")
+
+  var found = Collection.new()
+  found.add("all", settings)
+  expect found.problems == []
+  expect found.poems.map(poem => copy poem.file) == ["all/inner/poem.txt"]
+}
+
 test "a folder that can't be read is named, and those beside it are still read" {
   for name in ["a", "b", "c"] { Fs.files["all/{name}/poem.txt"] = copy "gel".bytes }
   file_details.chmod("all/b", 0)
