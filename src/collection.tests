@@ -71,6 +71,19 @@ test "a link to a folder is passed over, even if it's named like a poem" {
   expect found.poems.map(poem => copy poem.file) == ["all/inner/poem.txt"]
 }
 
+test "folders and links to them add nothing, whatever they're called" {
+  folder = each("inner", "inner.txt")
+  link = each("more", "more.txt", "MORE.TXT", ".more.txt")
+  Fs.files["all/{folder}/poem.txt"] = copy "gel".bytes
+  top = io.Folder.open_to_edit("all")
+  file_details.make_symlink_below(top, link, folder)
+  file_details.make_symlink_below(top, "again-{link}", link)
+
+  var found = Collection.new()
+  found.add("all", settings)
+  expect (found.poems.size, found.problems.size) == (1, 0)
+}
+
 test "a folder that can't be read is named, and those beside it are still read" {
   for name in ["a", "b", "c"] { Fs.files["all/{name}/poem.txt"] = copy "gel".bytes }
   file_details.chmod("all/b", 0)
