@@ -59,7 +59,7 @@ fn Collection.add_folder(edit self, folder: Path, settings: Settings) {
 
     if stat.kind is :file {
       @add_file(entry.path, stat, settings)
-    } else {
+    } else if stat.kind is not :folder {
       // Reading a pipe could wait forever.
       @problems.push(io.error(entry.path, :not_file).unquoted())
     }
