@@ -1,15 +1,33 @@
 # Notes
 
 ## Open questions about the spec
-- **Should the built-in list have -ysa and -nı?** It doesn't, so "hastaysa" rhymes with "yoldaysa"
-  on -ay, and "daldakini" with "evdekini" on -k.
+- **Should the built-in list have -ysa, -nı and -m?** It doesn't, so "hastaysa" rhymes with
+  "yoldaysa" on -ay, "daldakini" with "evdekini" on -k, and "annem" with "babam" on -m.
+- **Should di- and yi- be roots?** They aren't, so their suffixes stay on, against rules 5 and 7:
+  "diyor" rhymes with "geliyor" on -iyor, and "diyen" with "söyleyen" on -y. Listing them, and -yor,
+  would put words such as "diler" at risk of being cut wrongly.
 - **Is "mıydılar" a particle?** It isn't, so it's cut like any other word, and "var mıydılar" rhymes
   with "gelir miydiler" on -y.
 - **Should two words that are forms of one suffix count as a repeated word, if they're no
   particles?** They do, so "sen" and "san", "yün" and "yun" or "ten" and "tan" are set aside, and
-  don't rhyme with each other.
+  don't rhyme with each other, while "gel sen" rhymes with "kal san" on -l. They could be taken for
+  two words instead, but so would a misspelled particle, as in "ağaç ta" and "saç da".
 - **Should 3+3+3 and 4+4+5 ever be reported?** They're listed as customary, but they never are. A
   line that fits one also fits 6+3 or 8+5, which comes first.
+- **Should a stanza's numeral, such as "II.", be passed over?** It has vowels, so it's counted as
+  verse, like a title with no label. Either can cost a short poem its meter or its form, unless it's
+  made a note with `#`.
+- **Should a file with ý, þ or ð be left out?** That's how ı, ş and ğ look once an old Windows file
+  has been converted wrongly. It's read with no warning, and each ý costs its line a syllable.
+- **Should an en dash or a bracket end a word?** Neither does, so with no space "gel–yar" is one
+  word, and rhymes with "kal–yar" on -ly. But "gül–i" would be split if a dash did.
+- **Should stanzas of five lines have a form of their own?** They're cut into twos, so
+  "aaaaa bbbba" is filed under rhymed couplets.
+- **Should a profile count -lar and -ler as one redif?** It counts each as the later line of a pair
+  spells it, and leaves out a redif that follows no rhyme.
+- **Should I be warned of what may not belong in a folder?** Two files with the same text are two
+  poems, and a suffix list or a saved report named .txt is a poem too. A name that begins with a
+  dot, such as "...ve aşk.txt", is hidden, and passed over in silence.
 
 ## Rules that must always hold
 1. A line has one syllable for each of its vowels.
@@ -31,13 +49,14 @@
 ## Other rules
 Reading
 - Hidden files and folders, and links to folders, are passed over in a folder. A file that's reached
-  twice is read once.
+  twice is read once. A link to a file outside the folder is left out, as "access is denied".
 - A file is left out if it isn't UTF-8, has no verse, or gives a second title or poet. A label may
-  be on any line. A title or a signature with no label is counted as verse.
+  be on any line. A title or a signature with no label is counted as verse. `Baslik:`, `BASLIK:`
+  and `Sair:` are labels too, but `SAIR:` and `ŞAIR:` aren't, since their I is dotless.
 - A word processor's soft line break ends a line, and counts in the lines' numbers, unless it's
   beside a real one.
 - A line with no vowel, such as `* * *` or `2.`, counts as blank. In a double-spaced poem, it takes
-  a wider gap to begin a stanza.
+  a wider gap to begin a stanza, and a note with a blank line on each side makes one.
 - Words end at spaces and at `, . ; : ! ? … — /`, and not at an apostrophe or a hyphen. A word goes
   on past `. ! ? …` if an apostrophe, a closing quote or `)` comes next, as in Prof.'un and
   “ah!”ları. Digits have no syllables.
@@ -68,9 +87,10 @@ Rhyme
   "bahçede de" don't rhyme.
 - Lines that share only a redif get different letters. A pun on one spelling (cinas) counts as a
   repeated word.
-- A line takes the letter of its strongest match among the six lines before it in its stanza, or
-  else among the last six of the previous stanza. Across stanzas, a half rhyme counts only for the
-  rhyme that closes them, and that rhyme is tried first.
+- A line takes the letter of its strongest match among the six lines before it in its stanza. If it
+  has none, and is one of its stanza's first six, the last six of the previous stanza are tried.
+  Across stanzas, a half rhyme counts only for the rhyme that closes them, and that rhyme is tried
+  first.
 - Whatever the rule above says, a line that comes again word for word keeps its letter, however far
   back it was. If its rhyme has taken a new letter since, the whole rhyme goes back to the old one,
   provided that the line that began it rhymes with the repeated line.

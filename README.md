@@ -94,7 +94,9 @@ Only tested: which patterns are customary, how ties are broken, the choice among
 and which pattern marks a line that fits both of a mix.
 
 **Rhyme.** Proved, for any two lines and any list that has been read:
-- Suffixes, rows of them, roots and particles are found exactly as the list has them.
+- Suffixes, rows of them, roots and particles are found exactly as the list has them. Here and
+  below, a suffix can only come off if it leaves a listed root, or a stem with a vowel before its
+  last letter. Any other may still rhyme, as -iyor does in "diyor".
 - Every reading that the list allows is tried. Among those that set aside the most whole words, the
   one behind a rhyme follows the rule above. No other sets aside a letter of the rhyme, unless one
   of the stems is a listed root, and no root that another leaves is cut.
@@ -112,7 +114,8 @@ and which pattern marks a line that fits both of a mix.
 
 Only tested: reading a list's text, which words are particles, that the built-in list's forms are of
 one length, and that a joined particle gives the same rhyme as one that's written apart. So are the
-names half, full and rich, and which lines are compared to make a scheme.
+names half, full and rich, which lines are compared to make a scheme, and that a line that comes
+again keeps its letter.
 
 **The index and the profiles.** Proved: a file that's opened gives one poem or one reason for
 leaving it out, and nothing more if it's reached again. Each poem is in the index's lists once,
