@@ -542,3 +542,54 @@ test "no pause comes between a quoted word and its suffix" with scenarios {
     expect report.contains("Benim “of!”larım | dinmez")
   })
 }
+
+test "the -iyor of diyor doesn't reach the scheme" with scenarios {
+  verse = "Dağdan bir atlı geliyor\nAnam bana sabret diyor\n"
+  expected = """
+    (untitled), by (unknown poet) [a.txt]
+      Meter:   8 syllables (2 of 2 lines)
+      Pauses:  4+4 or 5+3 (2 of 2 lines)
+      Scheme:  ab
+      Form:    other metered verse
+
+      Line  Syllables  Verse                         Rhyme  Redif
+         1          8  Dağdan bir atlı | geliyor  a
+         2          8  Anam bana | sabret diyor   b
+
+    """
+  with_tool(() => { expect poem_report_of(verse) == expected })
+}
+
+test "the d of diyor is a stem, and can rhyme" with scenarios {
+  verse = "Kervan gurbete gidiyor\nAnam bana sabret diyor\n"
+  expected = """
+    (untitled), by (unknown poet) [a.txt]
+      Meter:   8 syllables (2 of 2 lines)
+      Pauses:  4+4 or 5+3 (2 of 2 lines)
+      Scheme:  aa
+      Form:    rhymed couplets (aa bb)
+
+      Line  Syllables  Verse                        Rhyme      Redif
+         1          8  Kervan gurbete | gidiyor  a  -d (half)  -iyor
+         2          8  Anam bana | sabret diyor  a  -d (half)  -iyor
+
+    """
+  with_tool(() => { expect poem_report_of(verse) == expected })
+}
+
+test "the -yen of diyen doesn't reach the scheme" with scenarios {
+  verse = "Bir ben miyim yeter diyen\nHani türküler söyleyen\n"
+  expected = """
+    (untitled), by (unknown poet) [a.txt]
+      Meter:   8 syllables (2 of 2 lines)
+      Pauses:  4+4 or 5+3 (2 of 2 lines)
+      Scheme:  ab
+      Form:    other metered verse
+
+      Line  Syllables  Verse                           Rhyme  Redif
+         1          8  Bir ben miyim | yeter diyen  a
+         2          8  Hani türküler | söyleyen     b
+
+    """
+  with_tool(() => { expect poem_report_of(verse) == expected })
+}

@@ -364,6 +364,17 @@ test "whatever suffixes follow a stem of one open syllable, they make no rhyme" 
   }
 }
 
+test "a suffix after di or yi makes no rhyme" {
+  expect heard("geliyor", "diyor") == "none"
+  expect heard("diyen", "söyleyen") == "none"
+  expect heard("gidiyor", "diyor") == "half -d [-iyor] [-iyor]"
+}
+
+test "a word that only begins like di or yi keeps its rhyme" {
+  expect heard("dile", "bülbüle") == "half -l [-e] [-e]"
+  expect heard("diye", "niye") == "full -iy [-e] [-e]"
+}
+
 table Piece | text: Str {
   space     | " "
   gul       | "gül"
