@@ -375,6 +375,39 @@ test "a word that only begins like di or yi keeps its rhyme" {
   expect heard("diye", "niye") == "full -iy [-e] [-e]"
 }
 
+// Returns what's heard, which has to be the same whichever line comes first.
+fn heard_both_ways(a: Str, b: Str) -> Text {
+  expect sound_of(a, b) == sound_of(b, a)
+  heard(a, b)
+}
+
+test "whatever suffixes follow de and ye as they're spelled before a y, only the stem rhymes" (
+  chain: Chain,
+) {
+  for (x, y) in [("", ""), spelled(chain)] {
+    for stem in ["d", "y"] {
+      expect heard_both_ways("{stem}iyor{x}", "seviyor{y}") == "none"
+      expect heard_both_ways("{stem}iyor{x}", "gü{stem}üyor{y}")
+        == "half -{stem} [-iyor{x}] [-üyor{y}]"
+      for form in listed_forms.filter(one => one.starts_with("y")) {
+        expect heard_both_ways("{stem}i{form}{x}", "sev{form}{y}") == "none"
+        expect heard_both_ways("{stem}i{form}{x}", "sevo{form}{y}") == "none"
+      }
+    }
+  }
+}
+
+test "the -iyor of diyor and yiyor makes no rhyme with any other suffix" {
+  word = each("diyor", "yiyor")
+  for form in listed_forms { expect heard_both_ways(word, "sev{form}") == "none" }
+}
+
+test "diyor and yiyen lose just the suffixes that the list in use has" {
+  expect heard_with(suffixes.parse("iyor"), "diyor", "geliyor") == "none"
+  expect heard_with(suffixes.parse("yen\nen"), "yiyen", "söyleyen") == "none"
+  expect heard_with(suffixes.parse("lar"), "diyor", "geliyor") == "rich -iyor [] []"
+}
+
 table Piece | text: Str {
   space     | " "
   gul       | "gül"

@@ -12,6 +12,21 @@ test "a suffix comes off only if it leaves a stem" {
   expect stems(list, "bahar") == ""
 }
 
+test "only -iyor comes off d and y, and only what begins with y comes off di and yi" {
+  list = built_in()
+  stem = each("d", "y", "di", "yi", "g", "ni", "dı", "yı", "du")
+  for spelling, _ in list.forms {
+    form = letters.to_text(spelling)
+    comes_off = match stem {
+      "d" | "y" => form == "iyor"
+      "di" | "yi" => form.starts_with("y")
+      else => false
+    }
+
+    expect stems(list, stem + form).words().has(stem) == comes_off
+  }
+}
+
 test "a list may have hyphens, commas, capitals and comments" {
   list = parse("-LI, -lu # with\r\n\n= Ali, dolu\n")
   expect stems(list, "allı") == "al"
