@@ -3,9 +3,6 @@
 ## Open questions about the spec
 - **Should the built-in list have -ysa, -nı and -m?** It doesn't, so "hastaysa" rhymes with
   "yoldaysa" on -ay, "daldakini" with "evdekini" on -k, and "annem" with "babam" on -m.
-- **Should di- and yi- be roots?** They aren't, so their suffixes stay on, against rules 5 and 7:
-  "diyor" rhymes with "geliyor" on -iyor, and "diyen" with "söyleyen" on -y. Listing them, and -yor,
-  would put words such as "diler" at risk of being cut wrongly.
 - **Is "mıydılar" a particle?** It isn't, so it's cut like any other word, and "var mıydılar" rhymes
   with "gelir miydiler" on -y.
 - **Should two words that are forms of one suffix count as a repeated word, if they're no
@@ -35,7 +32,7 @@
 3. A poem gets a meter only when the required share of its lines agree, and then every line that
    differs is listed by its number in the file.
 4. A pause is never placed inside a word.
-5. Repeated words and listed suffixes never pass for a rhyme.
+5. Repeated words and listed suffixes never pass for a rhyme, even in diyor or yiyen.
 6. No poem is lost or counted twice: it is in the index once, and in its own poet's profile, or
    else I am told why its file was left out.
 7. Letters that can be read as shared listed suffixes, however many in a row, never count toward a

@@ -60,6 +60,10 @@ set aside with the same suffix joined to the other line's word, so "gönülde" a
 the other line, or within suffixes that could come off its word, one or several in a row (var mıdır,
 tat-lı-dır). One that reaches past them rhymes, as "gider miyim" and "giyim" do on -iyim.
 
+The verbs de and ye are spelled di and yi before a y. So -iyor comes off diyor and yiyor, and a
+suffix that begins with y comes off di and yi, if the list in use has it. Nothing else comes off
+those stems, so "dile" rhymes with "bülbüle" on -l.
+
 There's no dictionary, so a root that isn't listed may lose letters that only look like a suffix. If
 it ends at its first vowel, as su does, it keeps the start of its suffix instead, which may then
 rhyme. Listing it mends either: add it to the roots in a list of your own. The built-in list
@@ -95,8 +99,8 @@ and which pattern marks a line that fits both of a mix.
 
 **Rhyme.** Proved, for any two lines and any list that has been read:
 - Suffixes, rows of them, roots and particles are found exactly as the list has them. Here and
-  below, a suffix can only come off if it leaves a listed root, or a stem with a vowel before its
-  last letter. Any other may still rhyme, as -iyor does in "diyor".
+  below, a suffix can only come off if it leaves a listed root, a stem with a vowel before its last
+  letter, or de or ye as they're spelled in diyor and yiyen. Any other may still rhyme.
 - Every reading that the list allows is tried. Among those that set aside the most whole words, the
   one behind a rhyme follows the rule above. No other sets aside a letter of the rhyme, unless one
   of the stems is a listed root, and no root that another leaves is cut.

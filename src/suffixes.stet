@@ -92,6 +92,22 @@ fn Suffixes.can_be_stem(self, stem: [Char]) -> Bool {
   @is_root(stem) or has_vowel(before.last_items(@longest_entry)) or has_vowel(before)
 }
 
+// Whether the word is diyor or yiyor cut after one letter, or diy… or yiy… cut after two.
+pub spec fn cuts_after_de_or_ye(word: [Char], stem_size: Int) -> Bool {
+  stem_size == 1 and word is ['d' | 'y', 'i', 'y', 'o', 'r']
+    or stem_size == 2 and word is ['d' | 'y', 'i', 'y', ..]
+}
+
+// The verbs de and ye are spelled di and yi before a y, and -iyor takes that i for its own. As
+// listed roots, they would lose other suffixes too, and "dile" would be read as di-le.
+fn is_de_or_ye(stem: [Char], ending: [Char]) -> Bool {
+  match stem {
+    ['d' | 'y'] => ending is ['i', 'y', 'o', 'r']
+    ['d' | 'y', 'i'] => ending is ['y', ..]
+    else => false
+  }
+}
+
 // One way to take a suffix off a word, which leaves the first `stem_size` letters.
 pub data Cut { suffix: Int, stem_size: Size }
 
@@ -99,7 +115,7 @@ pub data Cut { suffix: Int, stem_size: Size }
 pub spec fn Suffixes.allows(self, word: [Char], suffix: Int, stem_size: Int) -> Bool {
   0 < stem_size < word.size
     and @listed_suffix(word[stem_size..]) == suffix
-    and @is_stem(word[..stem_size])
+    and (@is_stem(word[..stem_size]) or cuts_after_de_or_ye(word, stem_size))
     and not @lists_root(word)
 }
 
@@ -117,7 +133,8 @@ pub fn Suffixes.cuts(self, word: [Char]) -> List<Cut> {
   var found = List<Cut>()
   if @is_root(word) { return found }
   for stem_size in max(word.size - @longest_entry, 1)..word.size {
-    if @forms.get(word[stem_size..]) is some(suffix) and @can_be_stem(word[..stem_size]) {
+    (stem, ending) = (word[..stem_size], word[stem_size..])
+    if @forms.get(ending) is some(suffix) and (@can_be_stem(stem) or is_de_or_ye(stem, ending)) {
       found.push(Cut { suffix, stem_size })
     }
   }

@@ -102,6 +102,7 @@ ki
 
 # A line that begins with = lists roots, which are never cut. Most of these only look as if they
 # ended in a suffix. A root with no vowel before its last letter is only recognized if it's here.
+# The di and yi of diyor and yiyen need no entry.
 = bu de ne o su şu ye
 = acı ana anne ara ateş ayna baba bahar bahçe bayrak bela beden ceylan cihan çare çiçek dava deniz
 = derd derman dere destan deva diken diyar dost dua duman dünya efkar ferman feryad fidan gece gölge
