@@ -593,3 +593,34 @@ test "the -yen of diyen doesn't reach the scheme" with scenarios {
     """
   with_tool(() => { expect poem_report_of(verse) == expected })
 }
+
+test "a wrongly converted file is left out, but a note may have its letters" with scenarios {
+  verse = """
+    # Þór'a
+    Bağa girdim üzüme
+    Çubuk battı gözüme
+    Çubuk seni keserim
+    Yâr göründü gözüme
+    """
+  stdout = """
+    (untitled), by (unknown poet) [b.txt]
+      Meter:   7 syllables (4 of 4 lines)
+      Pauses:  4+3 (4 of 4 lines)
+      Scheme:  aaba
+      Form:    mani (aaxa, 7 syllables)
+
+      Line  Syllables  Verse                    Rhyme      Redif
+         2          7  Bağa girdim | üzüme   a  -z (half)  -üme
+         3          7  Çubuk battı | gözüme  a  -z (half)  -üme
+         4          7  Çubuk seni | keserim  b
+         5          7  Yâr göründü | gözüme  a  -z (half)  -üme
+
+    """
+  stderr =
+    "hece: left out a.txt: it was wrongly converted, since line 1 has ý, þ or ð for ı, ş or ğ\n"
+  with_tool(() => {
+    write_file("a.txt", "Baða girdim üzüme\nÇubuk battý gözüme\n")
+    write_file("b.txt", verse)
+    expect run_command("poem a.txt b.txt") == CommandResult { exit_code: 1, stdout, stderr }
+  })
+}
