@@ -56,3 +56,35 @@ test "a file that isn't one poem is refused" {
   expect parse([u8('k'), 0xfd, 'z']) fails Problem.not_utf8  // "kız" in Windows-1254
   expect parse([u8('a'), 0, 'l', 0]) fails Problem.not_utf8  // "al" in UTF-16
 }
+
+// Turkish text that was saved as Windows-1254 and then read as Windows-1252.
+table Garbled | text: Str {
+  dotless     | "ý"
+  s           | "þ"
+  g           | "ð"
+  dotted      | "Ý"
+  capital_s   | "Þ"
+  capital_g   | "Ð"
+  loose_mark  | "y\u{301}"
+}
+
+table Row | text: Str {
+  verse   | "Kâğıt ışığı, ÿ ŷ é đ "
+  blank   | ""
+  title   | "Başlık: Yol"
+  poet    | "Şair: Ali"
+  note    | " # "
+}
+
+test "a garbled letter anywhere but in a note is reported by its line" (
+  rows: List<(Row, Garbled?)>,
+) {
+  text = rows.map(((row, garbled)) => "{row.text}{garbled?.text else ""}\n").join("")
+  var reason = ""
+  _ = parse(text) catch e { reason = e.message() }
+  if rows.find_where(((row, garbled)) => row is not :note and garbled is not none) is some(at) {
+    expect reason.contains("wrongly converted") and reason.contains("line {at + 1} ")
+  } else {
+    expect not reason.contains("converted")
+  }
+}
