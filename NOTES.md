@@ -14,8 +14,6 @@
 - **Should a stanza's numeral, such as "II.", be passed over?** It has vowels, so it's counted as
   verse, like a title with no label. Either can cost a short poem its meter or its form, unless it's
   made a note with `#`.
-- **Should a file with ý, þ or ð be left out?** That's how ı, ş and ğ look once an old Windows file
-  has been converted wrongly. It's read with no warning, and each ý costs its line a syllable.
 - **Should an en dash or a bracket end a word?** Neither does, so with no space "gel–yar" is one
   word, and rhymes with "kal–yar" on -ly. But "gül–i" would be split if a dash did.
 - **Should stanzas of five lines have a form of their own?** They're cut into twos, so
@@ -50,6 +48,9 @@ Reading
 - A file is left out if it isn't UTF-8, has no verse, or gives a second title or poet. A label may
   be on any line. A title or a signature with no label is counted as verse. `Baslik:`, `BASLIK:`
   and `Sair:` are labels too, but `SAIR:` and `ŞAIR:` aren't, since their I is dotless.
+- A file with ý, þ, ð, Ý, Þ or Ð outside its notes is left out as wrongly converted, with the first
+  such line's number. That goes for labels too, and for a y with a loose acute accent, and it's the
+  reason that's given even if the file also has no verse or a second label.
 - A word processor's soft line break ends a line, and counts in the lines' numbers, unless it's
   beside a real one.
 - A line with no vowel, such as `* * *` or `2.`, counts as blank. In a double-spaced poem, it takes

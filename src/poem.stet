@@ -19,11 +19,17 @@ pub fn Stanza.size(self) -> Int { @end - @start }
 
 pub data Poem { title: Text?, poet: Text?, lines: List<Line>, stanzas: List<Stanza> }
 
-pub type Problem = not_utf8 | no_verse | second_label(line_number: Int)
+pub type Problem =
+  | not_utf8
+  | wrongly_converted(line_number: Int)
+  | no_verse
+  | second_label(line_number: Int)
 
 pub fn Problem.message(self) -> Text {
   match self {
     :not_utf8 => "it isn't UTF-8 text, so save it again as UTF-8"
+    :wrongly_converted(number) =>
+      "it was wrongly converted, since line {number} has ý, þ or ð for ı, ş or ğ"
     :no_verse => "it has no lines of verse"
     :second_label(number) => "line {number} gives a second title or poet, but a file holds one poem"
   }
@@ -59,6 +65,13 @@ pub fn text_lines(bytes: [u8]) -> List<Text>? {
   text.lines().flat_map(line => {
     unicode.split_where(unicode.trim(line), is_soft_break).map(part => copy unicode.trim(part))
   })
+}
+
+// These are ı, ş and ğ in an old Windows file that was taken for Western European text. A note may
+// have them, since it isn't read.
+fn is_wrongly_converted(text: Str) -> Bool {
+  not text.starts_with("#")
+    and unicode.nfc(text).chars.any(c => c is 'ý' | 'þ' | 'ð' | 'Ý' | 'Þ' | 'Ð')
 }
 
 // Whether each of this many lines is in one stanza. The reports print a poem by its stanzas.
@@ -113,6 +126,8 @@ pub fn parse(bytes: [u8]) -> Poem {
   claim if succeeds { divide(result.stanzas, result.lines.size) }
 
   texts = text_lines(bytes) else fail Problem.not_utf8
+  if texts.find_where(is_wrongly_converted) is some(at) { fail Problem.wrongly_converted(at + 1) }
+
   var labels = Map<Label, Text>(), lines = List<Line>(), gaps = List<Int>(), gap = 0
   for at, text in texts {
     invariant every line in lines { 1 <= line.number <= at and is_verse(texts[line.number - 1]) }
