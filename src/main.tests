@@ -624,3 +624,25 @@ test "a wrongly converted file is left out, but a note may have its letters" wit
     expect run_command("poem a.txt b.txt") == CommandResult { exit_code: 1, stdout, stderr }
   })
 }
+
+test "a name that begins with three dots isn't hidden" with scenarios {
+  verse = "Bağa girdim üzüme\nÇubuk battı gözüme\nÇubuk seni keserim\nYâr göründü gözüme\n"
+  stdout = """
+    INDEX OF FORMS (1 poem)
+
+    mani (aaxa, 7 syllables): 1 poem
+      Title       Poet            Meter    Scheme  File                   Lines off the meter
+      (untitled)  (unknown poet)  7 (4+3)  aaba    siirler/...ve aşk.txt
+
+    FAVORITE RHYMES
+
+      Rhyme  Poems  Pairs  Words
+      -z         1      2  gözüme, üzüme
+
+    """
+  with_tool(() => {
+    write_file("siirler/...ve aşk.txt", verse)
+    write_file("siirler/.taslak.txt", verse)
+    expect run_command("index siirler") == CommandResult { stdout }
+  })
+}
