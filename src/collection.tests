@@ -84,6 +84,18 @@ test "folders and links to them add nothing, whatever they're called" {
   expect (found.poems.size, found.problems.size) == (1, 0)
 }
 
+test "a poem is only passed over if a name on its path begins with just one dot" {
+  dots = [each(0..=3), each(0..=3), each(0..=3)]
+  rest = each("ve aşk", " .a")
+  path = "all/" + dots.map(count => ".".repeat(count) + rest).join("/") + ".txt"
+  Fs.files[path] = copy "gel".bytes
+
+  var found = Collection.new()
+  found.add("all", settings)
+  expect found.problems == []
+  expect found.poems.map(poem => copy poem.file) == if dots.has(1) { [] } else { [path] }
+}
+
 test "a folder that can't be read is named, and those beside it are still read" {
   for name in ["a", "b", "c"] { Fs.files["all/{name}/poem.txt"] = copy "gel".bytes }
   file_details.chmod("all/b", 0)

@@ -22,6 +22,15 @@ expect_exit 0 "$PROGRAM" poem şiirler
 expect_text out 'Bağa girdim | üzüme'
 [ "$(grep -c Meter: out)" = 1 ]
 
+# Names that only look like the way up to a parent folder.
+mkdir -p dots/... dots/.hidden
+for name in '...ve aşk.txt' ..txt .../a.txt .hidden/..b.txt .c.txt; do echo gel > "dots/$name"; done
+expect_exit 0 "$PROGRAM" poem dots
+expect_text out '[dots/...ve aşk.txt]'
+expect_text out '[dots/..txt]'
+expect_text out '[dots/.../a.txt]'
+[ "$(grep -c Meter: out)" = 3 ]
+
 mkfifo şiirler/pipe.txt
 ln -s gone.txt şiirler/broken.txt
 expect_exit 1 "$PROGRAM" poem şiirler
