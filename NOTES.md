@@ -21,8 +21,7 @@
 - **Should a profile count -lar and -ler as one redif?** It counts each as the later line of a pair
   spells it, and leaves out a redif that follows no rhyme.
 - **Should I be warned of what may not belong in a folder?** Two files with the same text are two
-  poems, and a suffix list or a saved report named .txt is a poem too. A name that begins with a
-  dot, such as "...ve aşk.txt", is hidden, and passed over in silence.
+  poems, and a suffix list or a saved report named .txt is a poem too.
 
 ## Rules that must always hold
 1. A line has one syllable for each of its vowels.
@@ -43,8 +42,9 @@
 
 ## Other rules
 Reading
-- Hidden files and folders, and links to folders, are passed over in a folder. A file that's reached
-  twice is read once. A link to a file outside the folder is left out, as "access is denied".
+- Hidden files and folders, and links to folders, are passed over in a folder. A name is hidden if
+  it begins with just one dot, so "...ve aşk.txt" is read. A file that's reached twice is read once.
+  A link to a file outside the folder is left out, as "access is denied".
 - A file is left out if it isn't UTF-8, has no verse, or gives a second title or poet. A label may
   be on any line. A title or a signature with no label is counted as verse. `Baslik:`, `BASLIK:`
   and `Sair:` are labels too, but `SAIR:` and `ŞAIR:` aren't, since their I is dotless.

@@ -40,8 +40,9 @@ fn Collection.add_file(edit self, path: Path, stat: io.Stat, settings: Settings)
 // Follows a link.
 fn stat_of(path: Path) -> io.Stat { io.stat(path) else fail io.error(path, :missing) }
 
+// A title may begin with an ellipsis, as "...ve aşk" does.
 fn is_hidden(relative_path: Str) -> Bool {
-  relative_path.split('/').any(name => name.starts_with("."))
+  relative_path.split('/').any(name => name.starts_with(".") and not name.starts_with(".."))
 }
 
 fn Collection.add_folder(edit self, folder: Path, settings: Settings) {
