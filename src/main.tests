@@ -646,3 +646,38 @@ test "a name that begins with three dots isn't hidden" with scenarios {
     expect run_command("index siirler") == CommandResult { stdout }
   })
 }
+
+test "two manis keep their form under Roman numerals" with scenarios {
+  verse = """
+    I.
+    Bağa girdim üzüme
+    Çubuk battı gözüme
+    Çubuk seni keserim
+    Yâr göründü gözüme
+    - II -
+    Karanfil oylum oylum
+    Geliyor selvi boylum
+    Selvi boylum gelince
+    Şen olur benim gönlüm
+    """
+  expected = """
+    (untitled), by (unknown poet) [a.txt]
+      Meter:   7 syllables (8 of 8 lines)
+      Pauses:  4+3 or 3+4 (8 of 8 lines)
+      Scheme:  aaba ccdc
+      Form:    mani (aaxa, 7 syllables)
+
+      Line  Syllables  Verse                       Rhyme        Redif
+         2          7  Bağa girdim | üzüme      a  -z (half)    -üme
+         3          7  Çubuk battı | gözüme     a  -z (half)    -üme
+         4          7  Çubuk seni | keserim     b
+         5          7  Yâr göründü | gözüme     a  -z (half)    -üme
+
+         7          7  Karanfil | oylum oylum   c  -oyl (rich)  -um
+         8          7  Geliyor | selvi boylum   c  -oyl (rich)  -um
+         9          7  Selvi boylum | gelince   d
+        10          7  Şen olur | benim gönlüm  c  -l (half)    -üm
+
+    """
+  with_tool(() => { expect poem_report_of(verse) == expected })
+}
