@@ -21,6 +21,43 @@ test stanza_sizes {
   "a\n\ne\n\n\n\no\n\nu\n"   => [2, 2]
 }
 
+// A line made of these is verse if it has both a vowel and a letter that's no Roman digit.
+table Sign   | text: Str  | is_vowel: Bool | is_other_letter: Bool {
+  one        | "I"        | true           | false
+  five       | "V"        | false          | false
+  ten        | "X"        | false          | false
+  wide_one   | "Ｉ"       | true           | false
+  marks      | " - (2). " | false          | false
+  dotted     | "İ"        | true           | true
+  loose_dot  | "I\u{307}" | true           | true
+  accented   | "Î"        | true           | true
+  small      | "i"        | true           | true
+  dotless    | "ı"        | true           | true
+  small_five | "v"        | false          | true
+  fifty      | "L"        | false          | true
+}
+
+type Signs = List<Sign> where it.size <= 4
+
+test "a line of Roman digits is read as \"2.\" is, and one with any other letter isn't" (
+  signs: Signs,
+  is_double_spaced: Bool,
+) {
+  line = signs.map(sign => sign.text).join("")
+  end = if is_double_spaced { "\n\n" } else { "\n" }
+  found = parse([line[..], "gel", "kal", line, "gül", "tül", line].join(end))
+  if signs.any(sign => sign.is_vowel) and signs.any(sign => sign.is_other_letter) {
+    expect found.lines.size == 7
+  } else {
+    expect found == parse(["2.", "gel", "kal", "2.", "gül", "tül", "2."].join(end))
+  }
+}
+
+test "a numeral may be a title, but it's no poem" {
+  expect parse("Başlık: XIV\ngel").title == "XIV"
+  expect parse("I.\nII.") fails Problem.no_verse
+}
+
 test "a word processor's soft line break ends a line" {
   poem = parse("Bağa girdim üzüme\u{2028}Çubuk battı gözüme\u{b}Çubuk seni keserim\n")
   expect poem.lines.map(line => line.syllables()) == [7, 7, 7]
