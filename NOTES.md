@@ -11,9 +11,6 @@
   two words instead, but so would a misspelled particle, as in "ağaç ta" and "saç da".
 - **Should 3+3+3 and 4+4+5 ever be reported?** They're listed as customary, but they never are. A
   line that fits one also fits 6+3 or 8+5, which comes first.
-- **Should a stanza's numeral, such as "II.", be passed over?** It has vowels, so it's counted as
-  verse, like a title with no label. Either can cost a short poem its meter or its form, unless it's
-  made a note with `#`.
 - **Should an en dash or a bracket end a word?** Neither does, so with no space "gel–yar" is one
   word, and rhymes with "kal–yar" on -ly. But "gül–i" would be split if a dash did.
 - **Should stanzas of five lines have a form of their own?** They're cut into twos, so
@@ -53,8 +50,9 @@ Reading
   reason that's given even if the file also has no verse or a second label.
 - A word processor's soft line break ends a line, and counts in the lines' numbers, unless it's
   beside a real one.
-- A line with no vowel, such as `* * *` or `2.`, counts as blank. In a double-spaced poem, it takes
-  a wider gap to begin a stanza, and a note with a blank line on each side makes one.
+- A line with no vowel, such as `* * *` or `2.`, counts as blank. So does one whose only letters are
+  the capitals I, V and X, such as `II.`, but not `ii.`, `İİ.` or `XLI.`. In a double-spaced poem,
+  it takes a wider gap to begin a stanza, and a note with a blank line on each side makes one.
 - Words end at spaces and at `, . ; : ! ? … — /`, and not at an apostrophe or a hyphen. A word goes
   on past `. ! ? …` if an apostrophe, a closing quote or `)` comes next, as in Prof.'un and
   “ah!”ları. Digits have no syllables.

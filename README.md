@@ -75,12 +75,12 @@ explains the format.
 ## What's proved and what's tested
 The proofs are about runs that finish. That the program doesn't crash is only tested.
 
-**Reading.** Proved: every line of a file that has a vowel, and is no note or label, is read once,
-under its own number, and is in one stanza. It has one syllable for each vowel in its words. Two
-words, or two poets' names, that differ only in i, İ, ı and I are the same exactly when their dots
-agree. Only tested: splitting a file into lines and a line into words, knowing a label, where
-stanzas begin, turning ligatures and loose marks into letters, which comes before the rule on i, and
-how other letters and accents are read.
+**Reading.** Proved: every line of a file that has a vowel, and is no note, label or numeral, is
+read once, under its own number, and is in one stanza. It has one syllable for each vowel in its
+words. Two words, or two poets' names, that differ only in i, İ, ı and I are the same exactly when
+their dots agree. Only tested: splitting a file into lines and a line into words, knowing a label or
+a numeral, where stanzas begin, turning ligatures and loose marks into letters, which comes before
+the rule on i, and how other letters and accents are read.
 
 **Meter.** Proved: a poem gets a meter exactly when the required share of its lines have one
 syllable count, at least two do, and no other count is as common. Its exceptions are exactly the

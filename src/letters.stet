@@ -42,6 +42,11 @@ pub fn characters(text: Str) -> List<Char> {
 // Returns the plain letters of a text, and leaves out everything else.
 pub fn of(text: Str) -> List<Char> { characters(text).filter_map(c => plain(c)) }
 
+// Whether a text has no letters but the capitals I, V and X.
+pub fn is_numeral(text: Str) -> Bool {
+  characters(text).all(c => c is 'I' | 'V' | 'X' or plain(c) is none)
+}
+
 pub fn to_text(letters: [Char]) -> Text {
   var text = ""
   for letter in letters { text.push_char(letter) }

@@ -101,7 +101,10 @@ fn stanzas_of(gaps: [Int]) -> List<Stanza> {
 }
 
 spec fn is_verse(text: Str) -> Bool {
-  not text.starts_with("#") and labeled(text) is none and words.vowels_in(words.split(text)) > 0
+  not text.starts_with("#")
+    and labeled(text) is none
+    and not letters.is_numeral(text)
+    and words.vowels_in(words.split(text)) > 0
 }
 
 pub fn parse(bytes: [u8]) -> Poem {
@@ -116,7 +119,7 @@ pub fn parse(bytes: [u8]) -> Poem {
     every at in 1..result.lines.size { result.lines[at - 1].number < result.lines[at].number }
   }
 
-  // Only notes, labels and lines with no vowel are left out.
+  // Only notes, labels, numerals and lines with no vowel are left out.
   claim if succeeds and text_lines(bytes) is some(texts) {
     every at, text in texts {
       is_verse(text) == result.lines.any(line => line.number == at + 1)
@@ -146,7 +149,7 @@ pub fn parse(bytes: [u8]) -> Poem {
     }
 
     line = Line { number: at + 1, words: words.split(text) }
-    if line.syllables() == 0 {
+    if line.syllables() == 0 or letters.is_numeral(text) {
       gap += 1
     } else {
       lines.push(line)
