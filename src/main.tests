@@ -681,3 +681,37 @@ test "two manis keep their form under Roman numerals" with scenarios {
     """
   with_tool(() => { expect poem_report_of(verse) == expected })
 }
+
+test "sen and san are two words, and rhyme" with scenarios {
+  verse = "Gönlümdeki tek güzel sen\nBeni artık sen bir el san\n"
+  expected = """
+    (untitled), by (unknown poet) [a.txt]
+      Meter:   8 syllables (2 of 2 lines)
+      Pauses:  4+4 (2 of 2 lines)
+      Scheme:  aa
+      Form:    rhymed couplets (aa bb)
+
+      Line  Syllables  Verse                           Rhyme      Redif
+         1          8  Gönlümdeki | tek güzel sen   a  -n (half)
+         2          8  Beni artık | sen bir el san  a  -n (half)
+
+    """
+  with_tool(() => { expect poem_report_of(verse) == expected })
+}
+
+test "a misspelled particle still repeats the particle" with scenarios {
+  verse = "Kurur gider şu ağaç ta\nAğarır bir gün bu saç da\n"
+  expected = """
+    (untitled), by (unknown poet) [a.txt]
+      Meter:   8 syllables (2 of 2 lines)
+      Pauses:  4+4 (2 of 2 lines)
+      Scheme:  aa
+      Form:    rhymed couplets (aa bb)
+
+      Line  Syllables  Verse                          Rhyme       Redif
+         1          8  Kurur gider | şu ağaç ta    a  -aç (full)  ta
+         2          8  Ağarır bir | gün bu saç da  a  -aç (full)  da
+
+    """
+  with_tool(() => { expect poem_report_of(verse) == expected })
+}
