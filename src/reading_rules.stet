@@ -32,11 +32,12 @@ pub spec fn Reading.suffix_after(self, stem: [Char], kept: Int, list: Suffixes) 
   }
 }
 
-// Whether the stems are whole words, and are the same word or forms of one suffix.
+// Whether the stems are whole words, and are the same word, or a particle and a form of its suffix.
 pub spec fn Reading.repeats(self, x: [Char], y: [Char], list: Suffixes) -> Bool {
   (@first.letters == 0 or @second.letters == 0)
     and (x == y
-      or list.listed_suffix(x) is not none and list.listed_suffix(x) == list.listed_suffix(y))
+      or list.listed_suffix(x) == list.listed_suffix(y)
+        and (list.listed_particle(x) is not none or list.listed_particle(y) is not none))
 }
 
 // Whether `next` sets aside one more thing that both lines have: a word, or else a suffix.

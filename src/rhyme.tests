@@ -164,9 +164,9 @@ test "a question with an ending is a particle" {
   expect heard("yeni müdür", "bu gündür") == "none"
 }
 
-test "two words that are forms of one suffix count as a repeated word" {
-  expect heard("gel yan", "kal yen") == "half -l [yan] [yen]"
-  expect heard("gel sen", "kal san") == "half -l [sen] [san]"
+test "two forms of one suffix that are no particles are two words" {
+  expect heard("gel yan", "kal yen") == "half -n [] []"
+  expect heard("gel sen", "kal san") == "half -n [] []"
 }
 
 // Spells an ending with each of the four vowels that its ı stands for.
@@ -187,6 +187,18 @@ test "a particle is set aside whole with any of its forms" {
     for y in forms {
       expect heard("gül {x}", "dil {y}") == "half -l [{x}] [{y}]"
       expect heard("gül{x}", "dil {y}") == "half -l [-{x}] [{y}]"
+    }
+  }
+}
+
+// If they're no repeated word, the words before them can't matter.
+test "two forms of a suffix are a repeated word exactly when one is a particle" {
+  forms = each(listed)
+  for x in forms {
+    for y in forms {
+      is_repeated = x == y or particles.any(apart => apart.has(x) or apart.has(y))
+      expected = if is_repeated { "full -ül [{x}] [{y}]" } else { heard("dağ {x}", "saz {y}") }
+      expect heard("gül {x}", "tül {y}") == expected
     }
   }
 }
