@@ -5,10 +5,6 @@
   "yoldaysa" on -ay, "daldakini" with "evdekini" on -k, and "annem" with "babam" on -m.
 - **Is "mıydılar" a particle?** It isn't, so it's cut like any other word, and "var mıydılar" rhymes
   with "gelir miydiler" on -y.
-- **Should two words that are forms of one suffix count as a repeated word, if they're no
-  particles?** They do, so "sen" and "san", "yün" and "yun" or "ten" and "tan" are set aside, and
-  don't rhyme with each other, while "gel sen" rhymes with "kal san" on -l. They could be taken for
-  two words instead, but so would a misspelled particle, as in "ağaç ta" and "saç da".
 - **Should 3+3+3 and 4+4+5 ever be reported?** They're listed as customary, but they never are. A
   line that fits one also fits 6+3 or 8+5, which comes first.
 - **Should an en dash or a bracket end a word?** Neither does, so with no space "gel–yar" is one
@@ -69,7 +65,9 @@ Pauses
 Rhyme
 - A suffix is set aside only when both lines have it. So "dağlar" rhymes with "bahar" and not with
   "bağda", and "sevda" rhymes with "o da". A word that's only spelled like a suffix, and is no
-  particle, rhymes with any word but another form of that suffix: "yan" with "dayan".
+  particle, rhymes like any other: "yan" with "dayan", and "sen" with "san".
+- Two different words count as repeated only if they're forms of one suffix and at least one is a
+  particle, as in "ağaç ta" and "saç da".
 - The forms of one suffix, such as -lar and -ler, count as the same. A likeness that lies wholly
   within two different suffixes is no rhyme.
 - Lines whose readings disagree get no rhyme, which keeps rules 7 to 9. That takes a list of your

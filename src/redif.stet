@@ -72,6 +72,12 @@ pub spec fn Reading.spares_particles(self, a: [Word], b: [Word], list: Suffixes)
   @first.spares_particle(a, list) and @second.spares_particle(b, list)
 }
 
+// One particle is enough, since the other may be misspelled, as in "ağaç ta" and "saç da".
+fn are_one_word(x: [Char], y: [Char], list: Suffixes) -> Bool {
+  if x == y { return true }
+  list.are_one_suffix(x, y) and (list.particle(x) is not none or list.particle(y) is not none)
+}
+
 // Returns each way to set aside one more word or suffix.
 pub fn Reading.next(self, a: [Word], b: [Word], list: Suffixes) -> List<Reading> {
   claim if result.is_empty() {
@@ -96,7 +102,7 @@ pub fn Reading.next(self, a: [Word], b: [Word], list: Suffixes) -> List<Reading>
   x = @first.stem(a)
   y = @second.stem(b)
   if x.is_empty() or y.is_empty() { return [] }
-  if @leaves_whole_words() and (x == y or list.are_one_suffix(x, y)) {
+  if @leaves_whole_words() and are_one_word(x, y, list) {
     return [Reading { first: @first.keeping(x, 0), second: @second.keeping(y, 0) }]
   }
 
