@@ -715,3 +715,37 @@ test "a misspelled particle still repeats the particle" with scenarios {
     """
   with_tool(() => { expect poem_report_of(verse) == expected })
 }
+
+test "-ysa doesn't reach the scheme" with scenarios {
+  verse = "Haber verin yâr hastaysa\nKoşup gelsin o yoldaysa\n"
+  expected = """
+    (untitled), by (unknown poet) [a.txt]
+      Meter:   8 syllables (2 of 2 lines)
+      Pauses:  4+4 (2 of 2 lines)
+      Scheme:  ab
+      Form:    other metered verse
+
+      Line  Syllables  Verse                          Rhyme  Redif
+         1          8  Haber verin | yâr hastaysa  a
+         2          8  Koşup gelsin | o yoldaysa   b
+
+    """
+  with_tool(() => { expect poem_report_of(verse) == expected })
+}
+
+test "mıydılar doesn't reach the scheme" with scenarios {
+  verse = "Onlar bana dağ mıydılar\nSıcak birer ev miydiler\n"
+  expected = """
+    (untitled), by (unknown poet) [a.txt]
+      Meter:   8 syllables (2 of 2 lines)
+      Pauses:  4+4 (2 of 2 lines)
+      Scheme:  ab
+      Form:    other metered verse
+
+      Line  Syllables  Verse                         Rhyme  Redif
+         1          8  Onlar bana | dağ mıydılar  a
+         2          8  Sıcak birer | ev miydiler  b
+
+    """
+  with_tool(() => { expect poem_report_of(verse) == expected })
+}
