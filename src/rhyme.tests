@@ -169,14 +169,17 @@ test "two forms of one suffix that are no particles are two words" {
   expect heard("gel sen", "kal san") == "half -n [] []"
 }
 
-// Spells an ending with each of the four vowels that its ı stands for.
+// Spells an ending with each of the four vowels that its ı stands for, and an a or an e to match.
 fn in_harmony(ending: Str) -> List<Text> {
-  ["ı", "i", "u", "ü"].map(vowel => ending.replace("ı", vowel))
+  [("ı", "a"), ("i", "e"), ("u", "a"), ("ü", "e")].map(
+    ((narrow, wide)) => ending.replace("ı", narrow).replace("a", wide)
+  )
 }
 
 // The question takes every person of "to be", in the present and the past.
 const questions: List<List<Text>> = [
-  "", "yım", "sın", "dır", "yız", "sınız", "ydım", "ydın", "ydı", "ydık", "ydınız", "ymış",
+  "", "yım", "sın", "dır", "yız", "sınız", "ydım", "ydın", "ydı", "ydık", "ydınız", "ydılar",
+  "ymış",
 ].map(ending => in_harmony("mı{ending}"))
 
 const particles: List<List<Text>> = questions + [["da", "de"]]
@@ -317,13 +320,13 @@ test "the conditional, the past of a wish and -ki make no rhyme" {
 }
 
 // These endings come from the grammar and not from the list, so that they show what it lacks.
-// They leave out -ysa and -nı, which are an open question in NOTES.md.
+// They leave out -nı, -ysam, -ysan and -ysak, which it's known to lack (see NOTES.md).
 fn everyday_endings() -> List<Text> {
   short_persons = ["m", "n", "", "k", "nız", "lar"]
   long_persons = ["ım", "sın", "", "ız", "sınız", "lar"]
   past = short_persons.map(person => "dı{person}") + long_persons.map(person => "mış{person}")
   wish = short_persons.map(person => "sa{person}")
-  to_be = past.map(ending => "y{ending}") + ["yken"]
+  to_be = past.map(ending => "y{ending}") + ["yken", "ysa", "ysanız", "ysalar"]
   after_vowel = ["sa", "malı", "makta", "da", "ında"].flat_map(mood => to_be.map(be => mood + be))
   past + wish + after_vowel + ["mayın", "mayınız", "daki", "ındaki", "larındakiler"]
 }

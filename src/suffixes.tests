@@ -85,7 +85,8 @@ test "a list has just the suffixes and roots that its text gives" (rows: List<Ro
 
 test "the particles are those that README.md names, and the built-in list has them" {
   questions = "mı mısın mıyım mıyız mısınız mıdır mıydı mıydım mıydın mıydık mıydınız mıymış"
-  named = ["ı", "i", "u", "ü"].map(vowel => questions.replace("ı", vowel)).join(" ") + " da de"
+  named = ["ı", "i", "u", "ü"].map(vowel => questions.replace("ı", vowel)).join(" ")
+    + " mıydılar miydiler muydular müydüler da de"
   expect particles == Set.of(named.words().map(word => word.char_list()))
 
   list = built_in()
