@@ -1,10 +1,11 @@
 # Notes
 
 ## Open questions about the spec
-- **Should the built-in list have -ysa, -nı and -m?** It doesn't, so "hastaysa" rhymes with
-  "yoldaysa" on -ay, "daldakini" with "evdekini" on -k, and "annem" with "babam" on -m.
-- **Is "mıydılar" a particle?** It isn't, so it's cut like any other word, and "var mıydılar" rhymes
-  with "gelir miydiler" on -y.
+- **Should the built-in list have -ysam, -ysan and -ysak?** It has -ysa, but not -m, -n or -k. So
+  "hastaysan" still rhymes with "yoldaysan" on -ay. Listing them would mend it, as -ydım, -ydın and
+  -ydık do for -ydı.
+- **Should the built-in list have -nı and -m?** It doesn't, so "daldakini" rhymes with "evdekini" on
+  -k, and "annem" with "babam" on -m.
 - **Should 3+3+3 and 4+4+5 ever be reported?** They're listed as customary, but they never are. A
   line that fits one also fits 6+3 or 8+5, which comes first.
 - **Should an en dash or a bracket end a word?** Neither does, so with no space "gel–yar" is one

@@ -52,7 +52,7 @@ Otherwise it's the reading that sets aside the most (yol-da-yım, hal-de-yim).
 Particles are suffixes even when they're written apart, if the list in use has them. They are da and
 de, and these questions, each in four forms such as mıydı, miydi, muydu and müydü:
 
-    mı mısın mıyım mıyız mısınız mıdır mıydı mıydım mıydın mıydık mıydınız mıymış
+    mı mısın mıyım mıyız mısınız mıdır mıydı mıydım mıydın mıydık mıydınız mıydılar mıymış
 
 So "müdür" is always taken for the question, never for the noun. A particle is never cut, and it's
 set aside with the same suffix joined to the other line's word, so "gönülde" and "gül de" rhyme on

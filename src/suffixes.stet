@@ -192,6 +192,7 @@ const particle_text = """
   mıydın miydin muydun müydün
   mıydık miydik muyduk müydük
   mıydınız miydiniz muydunuz müydünüz
+  mıydılar miydiler muydular müydüler
   mıymış miymiş muymuş müymüş
   """
 

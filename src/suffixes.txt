@@ -1,7 +1,7 @@
 # Each line is one suffix, in all of its forms. When two lines of verse end in the same suffix, it
 # is set aside before they are compared. If they are listed, the particles count as suffixes when
 # they are written apart too. They are da and de, and the four forms each of mı, mısın, mıyım,
-# mıyız, mısınız, mıdır, mıydı, mıydım, mıydın, mıydık, mıydınız and mıymış.
+# mıyız, mısınız, mıdır, mıydı, mıydım, mıydın, mıydık, mıydınız, mıydılar and mıymış.
 
 # Plural and possessive
 lar ler
@@ -46,6 +46,7 @@ mıydım miydim muydum müydüm
 mıydın miydin muydun müydün
 mıydık miydik muyduk müydük
 mıydınız miydiniz muydunuz müydünüz
+mıydılar miydiler muydular müydüler
 mıymış miymiş muymuş müymüş
 
 # Tenses and moods
@@ -71,6 +72,7 @@ sa se
 sam sem
 san sen
 sak sek
+ysa yse
 malı meli
 abil ebil
 alım elim
