@@ -749,3 +749,41 @@ test "mıydılar doesn't reach the scheme" with scenarios {
     """
   with_tool(() => { expect poem_report_of(verse) == expected })
 }
+
+test "stanzas of five lines aren't filed as couplets" with scenarios {
+  verse = """
+    Başı duman yüce dağ
+    Eteğinde yeşil bağ
+    Geçip gitti güzel çağ
+    Kandilimde bitti yağ
+    Dostlar olsun yine sağ
+
+    Uzar gider ince yol
+    Yorgun düştü iki kol
+    Gözlerimde hüzün bol
+    Kadehime yine dol
+    Örülüyor kara ağ
+    """
+  expected = """
+    (untitled), by (unknown poet) [a.txt]
+      Meter:   7 syllables (10 of 10 lines)
+      Pauses:  4+3 (10 of 10 lines)
+      Scheme:  aaaaa bbbba
+      Form:    other metered verse
+
+      Line  Syllables  Verse                        Rhyme       Redif
+         1          7  Başı duman | yüce dağ     a  -ağ (full)
+         2          7  Eteğinde | yeşil bağ      a  -ağ (full)
+         3          7  Geçip gitti | güzel çağ   a  -ağ (full)
+         4          7  Kandilimde | bitti yağ    a  -ağ (full)
+         5          7  Dostlar olsun | yine sağ  a  -ağ (full)
+
+         7          7  Uzar gider | ince yol     b  -ol (full)
+         8          7  Yorgun düştü | iki kol    b  -ol (full)
+         9          7  Gözlerimde | hüzün bol    b  -ol (full)
+        10          7  Kadehime | yine dol       b  -ol (full)
+        11          7  Örülüyor | kara ağ        a  -ağ (full)
+
+    """
+  with_tool(() => { expect poem_report_of(verse) == expected })
+}
