@@ -59,3 +59,24 @@ test "in stanzas of any length, one rhyme is a monorhyme, and a new one in each 
   later = ["b", "c", "d", "e"].map(own => own.repeat(lines - closing.size) + closing)
   expect form_for("{first} {later[..stanzas - 1].join(" ")}", 11) != :monorhyme
 }
+
+type Rhyme = a | b | c
+type Fives = List<[Rhyme; 5]> where 1 <= it.size <= 4
+
+test "however stanzas of five lines rhyme, they aren't couplets" (stanzas: Fives) {
+  scheme = stanzas.map(stanza => stanza.map(rhyme => rhyme.name).join("")).join(" ")
+  expect form_for(scheme, 11) != :couplets
+}
+
+// Every two lines have a rhyme of their own, so no other form can fit.
+test "a five-line stanza's three parts count against couplets, and no other's pairs do" {
+  sizes = [each(2..=7), each(2..=7), each(2..=7)]
+  scheme = [
+    "aabbccd".first_bytes(sizes[0]),
+    "eeffggh".first_bytes(sizes[1]),
+    "iijjkkl".first_bytes(sizes[2]),
+  ].join(" ")
+  couplets = sizes.filter(size => size != 5).sum(size => size / 2)
+  parts = sizes.sum(size => size.ceil_div(2))
+  expect form_for(scheme, 11) == if 2 * couplets > parts { :couplets } else { :other_metered }
+}
