@@ -10,8 +10,6 @@
   line that fits one also fits 6+3 or 8+5, which comes first.
 - **Should an en dash or a bracket end a word?** Neither does, so with no space "gel–yar" is one
   word, and rhymes with "kal–yar" on -ly. But "gül–i" would be split if a dash did.
-- **Should stanzas of five lines have a form of their own?** They're cut into twos, so
-  "aaaaa bbbba" is filed under rhymed couplets.
 - **Should a profile count -lar and -ler as one redif?** It counts each as the later line of a pair
   spells it, and leaves out a redif that follows no rhyme.
 - **Should I be warned of what may not belong in a folder?** Two files with the same text are two
@@ -96,6 +94,7 @@ Forms
 - A poem has the form that the most of its quatrains or couplets follow, if that's more than half.
   `--share` doesn't change this. Longer stanzas are cut into fours or twos. What's left over
   follows no form, but a last odd line counts toward a monorhyme if the line before it does too.
+- A five-line stanza is cut in the same way, but none of its three parts counts as a rhymed couplet.
 - In a koşma, a semai or gazel rhyme, closing lines that only repeat their last word still count.
 - A sonnet has stanzas of 4, 4, 3 and 3 lines, more than half of which rhyme.
 - A poem with no such form is other metered verse, or free verse if it has no meter either.

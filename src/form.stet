@@ -32,7 +32,7 @@ table Layout | size: Size | fewest: Size {
   alternate  | 4          | 1
 }
 
-data Group { letters: List<Int>, last_word: List<Char> }
+data Group { letters: List<Int>, last_word: List<Char>, stanza_size: Int }
 
 // Folk poets often carry a poem's closing lines by the repeated word alone, so that's enough here,
 // though the scheme gives such lines different letters.
@@ -48,7 +48,8 @@ fn groups_of(poem: Poem, letters: [Int], size: Size) -> List<Group> {
     for start in stanza.start..stanza.end by size {
       end = min(start + size, stanza.end)
       words = poem.lines[end - 1].words
-      groups.push(Group { letters: letters[start..end], last_word: words[words.size - 1].letters })
+      last_word = words[words.size - 1].letters
+      groups.push(Group { letters: letters[start..end], last_word, stanza_size: stanza.size() })
     }
   }
 
@@ -73,7 +74,7 @@ fn Layout.fits(self, groups: [Group], at: Size) -> Bool {
     :mani => group.letters is [a, b, c, d] and a == b == d and a != c
     :crossed => group.letters is [a, b, c, d] and a == c and b == d and a != b
     :enclosed => group.letters is [a, b, c, d] and a == d and b == c and a != b
-    :couplets => group.letters is [a, b] and a == b
+    :couplets => group.letters is [a, b] and a == b and group.stanza_size != 5
     :alternate => group.letters is [a, b, _, d] and b == d and a != b
   }
 }
