@@ -787,3 +787,54 @@ test "stanzas of five lines aren't filed as couplets" with scenarios {
     """
   with_tool(() => { expect poem_report_of(verse) == expected })
 }
+
+test "lines that all break in threes get 3+3+3" with scenarios {
+  verse = "Akşamın rengini taşıyan\nGönlümde sessizce yaşayan\n"
+  expected = """
+    (untitled), by (unknown poet) [a.txt]
+      Meter:   9 syllables (2 of 2 lines)
+      Pauses:  3+3+3 (2 of 2 lines)
+      Scheme:  ab
+      Form:    other metered verse
+
+      Line  Syllables  Verse                             Rhyme  Redif
+         1          9  Akşamın | rengini | taşıyan    a
+         2          9  Gönlümde | sessizce | yaşayan  b
+
+    """
+  with_tool(() => { expect poem_report_of(verse) == expected })
+}
+
+test "6+3 is kept where more lines fit it" with scenarios {
+  verse = "Akşamın rengini taşıyan\nBu gönlümde hâlâ yaşayan\n"
+  expected = """
+    (untitled), by (unknown poet) [a.txt]
+      Meter:   9 syllables (2 of 2 lines)
+      Pauses:  6+3 (2 of 2 lines)
+      Scheme:  ab
+      Form:    other metered verse
+
+      Line  Syllables  Verse                          Rhyme  Redif
+         1          9  Akşamın rengini | taşıyan   a
+         2          9  Bu gönlümde hâlâ | yaşayan  b
+
+    """
+  with_tool(() => { expect poem_report_of(verse) == expected })
+}
+
+test "lines that all fit 4+4+5 get it, and not 8+5" with scenarios {
+  verse = "Akşam olur sular durur susar yüce dağ\nGüneş batar kuşlar uçar ıssız kalır bağ\n"
+  expected = """
+    (untitled), by (unknown poet) [a.txt]
+      Meter:   13 syllables (2 of 2 lines)
+      Pauses:  4+4+5 (2 of 2 lines)
+      Scheme:  aa
+      Form:    rhymed couplets (aa bb)
+
+      Line  Syllables  Verse                                           Rhyme       Redif
+         1         13  Akşam olur | sular durur | susar yüce dağ    a  -ağ (full)
+         2         13  Güneş batar | kuşlar uçar | ıssız kalır bağ  a  -ağ (full)
+
+    """
+  with_tool(() => { expect poem_report_of(verse) == expected })
+}
