@@ -18,6 +18,18 @@ test "the customary pattern that most lines fit wins, and then the likelier" {
   expect found([[4, 2, 2, 3], [4, 2, 2, 3]]) == "6+5"
 }
 
+test "no customary pattern is hidden by another" {
+  pattern = each(customary)
+  expect found([pattern, pattern]) == describe([pattern])
+}
+
+test "3+3+3 and 4+4+5 only win a tie with 6+3 and 8+5" {
+  expect found([[3, 3, 3], [3, 3, 3], [6, 3]], 50) == "6+3"
+  expect found([[4, 4, 5], [4, 4, 5], [8, 5]], 50) == "8+5"
+  expect found([[3, 2, 1, 3], [3, 2, 1, 3]]) == "5+4"
+  expect found([[3, 1, 2, 3], [3, 1, 2, 3]]) == "4+5"
+}
+
 test "the common meters may mix two patterns" {
   expect found([[6, 5], [4, 4, 3]]) == "6+5 or 4+4+3"
   expect found([[4, 3], [3, 4]]) == "4+3 or 3+4"

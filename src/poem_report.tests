@@ -127,7 +127,7 @@ fn likeliest(choices: [Text], lines: [Drawn], share: Share) -> Text? {
 }
 
 fn expected_pauses(lines: [Drawn], size: Int, share: Share) -> Text? {
-  customary = "4+3 3+4 4+4 5+3 3+5 5+4 4+5 6+3 3+3+3 5+5 6+4 6+5 4+4+3 6+6 7+5 4+4+4 8+5 4+4+5 7+7"
+  customary = "4+3 3+4 4+4 5+3 3+5 5+4 4+5 3+3+3 6+3 5+5 6+4 6+5 4+4+3 6+6 7+5 4+4+4 4+4+5 8+5 7+7"
   singles = customary.words().map(one => copy one).filter(one => length(one) == size)
   all_mixes: List<Text> = ["4+3 or 3+4", "4+4 or 5+3", "6+5 or 4+4+3"]
   mixes = all_mixes.filter(mix => length(mix.cut(' ').0) == size)
@@ -203,15 +203,7 @@ test "each habit's pattern is marked in full, beside lines that break it" {
   habit = each(Habit.all)
   plans: List<Plan> = [:usual, :no_pause, :usual, :one_long, :usual]
   sketches = plans.map(plan => Sketch { plan, more_breaks: [], follows_note: plan is :one_long })
-
-  // A line that fits 3+3+3 fits 6+3 too, which comes first, and so it is with 4+4+5 and 8+5.
-  expected = match habit {
-    :nine => "6+3"
-    :thirteen => "8+5"
-    else => habit.usual
-  }
-
-  expect checked_pauses(habit, sketches, 75) == expected
+  expect checked_pauses(habit, sketches, 75) == habit.usual
 }
 
 test "in a mix, a line is marked by the first pattern that it fits" {
