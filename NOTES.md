@@ -6,8 +6,6 @@
   -ydık do for -ydı.
 - **Should the built-in list have -nı and -m?** It doesn't, so "daldakini" rhymes with "evdekini" on
   -k, and "annem" with "babam" on -m.
-- **Should 3+3+3 and 4+4+5 ever be reported?** They're listed as customary, but they never are. A
-  line that fits one also fits 6+3 or 8+5, which comes first.
 - **Should an en dash or a bracket end a word?** Neither does, so with no space "gel–yar" is one
   word, and rhymes with "kal–yar" on -ly. But "gül–i" would be split if a dash did.
 - **Should a profile count -lar and -ler as one redif?** It counts each as the later line of a pair
@@ -60,6 +58,7 @@ Pauses
   listed as exceptions. They and the lines off the meter get no marks.
 - The customary patterns are tried first. Then comes a mix of 4+3 and 3+4, of 4+4 and 5+3, or of 6+5
   and 4+4+3, and then any split in two whose parts have at least two syllables.
+- Where just as many lines fit, 3+3+3 comes before 6+3, and 4+4+5 before 8+5.
 
 Rhyme
 - A suffix is set aside only when both lines have it. So "dağlar" rhymes with "bahar" and not with

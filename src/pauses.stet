@@ -6,6 +6,7 @@ import ./words { Word }
 pub type Pattern = List<Int> where it.size >= 2
 
 // The patterns of folk verse, in order of preference. Any other split in two is tried after these.
+// A line that fits 3+3+3 also fits 6+3, so the finer pattern has to come first, or it never wins.
 const customary: List<Pattern> = [
   [4, 3],
   [3, 4],
@@ -14,8 +15,8 @@ const customary: List<Pattern> = [
   [3, 5],
   [5, 4],
   [4, 5],
-  [6, 3],
   [3, 3, 3],
+  [6, 3],
   [5, 5],
   [6, 4],
   [6, 5],
@@ -23,8 +24,8 @@ const customary: List<Pattern> = [
   [6, 6],
   [7, 5],
   [4, 4, 4],
-  [8, 5],
   [4, 4, 5],
+  [8, 5],
   [7, 7],
   [8, 7],
   [8, 8],
