@@ -78,9 +78,10 @@ The proofs are about runs that finish. That the program doesn't crash is only te
 **Reading.** Proved: every line of a file that has a vowel, and is no note, label or numeral, is
 read once, under its own number, and is in one stanza. It has one syllable for each vowel in its
 words. Two words, or two poets' names, that differ only in i, İ, ı and I are the same exactly when
-their dots agree. Only tested: splitting a file into lines and a line into words, knowing a label or
-a numeral, where stanzas begin, turning ligatures and loose marks into letters, which comes before
-the rule on i, and how other letters and accents are read.
+their dots agree. That's proved of them as they're written, once loose marks are joined and
+ligatures are spelled out as Unicode's tables say. Only tested: splitting a file into lines and a
+line into words, knowing a label or a numeral, refusing a wrongly converted file, where stanzas
+begin, which letters a ligature stands for, and how other letters and accents are read.
 
 **Meter.** Proved: a poem gets a meter exactly when the required share of its lines have one
 syllable count, at least two do, and no other count is as common. Its exceptions are exactly the

@@ -27,8 +27,12 @@ fn plain(c: Char) -> Char? {
 // Returns a text's characters, with loose marks joined to their letters, and with shapes such as
 // the ligature ﬁ as the usual letters. NFKC is kept from the rest, or it would spell out № and ™.
 pub fn characters(text: Str) -> List<Char> {
+  claim are_written_in(result, text)
+
   var usual = ""
   for c in text.chars {
+    invariant usual.bytes + spelled_out(_rest.char_list()) == spelled_out(text.char_list())
+
     if Int(c) > 0x7f and unicode.category(c) is :lowercase_letter | :uppercase_letter {
       usual.add(unicode.nfkc("{c}"))
     } else {
@@ -76,6 +80,37 @@ fn words_of(ranks: [Int]) -> List<List<Int>> {
   ranks.split_where(n => n == word_gap).filter(word => not word.is_empty()).map(word => copy word)
 }
 
+// What `unicode.nfkc` makes of one character.
+spec fn usual_shape(c: Char) -> [u8] {
+  unicode.nfc_spec(unicode.compat_decompose_spec(utf8_chars("{c}")))
+}
+
+// The wide and bold alphabets count as ligatures too.
+spec fn is_ligature(c: Char) -> Bool {
+  Int(c) > 0x7f
+    and unicode.category(c) is :lowercase_letter | :uppercase_letter
+    and usual_shape(c) != "{c}"
+}
+
+spec fn spelled_out(written: [Char]) -> [u8] {
+  written.flat_map(c => if is_ligature(c) { usual_shape(c) } else { "{c}".bytes })
+}
+
+// Whether `x` is the text as it's written, with its ligatures spelled out and its loose marks
+// joined. The claims on i start here. If they started from `characters`, it could swap ı for i.
+pub spec fn are_written_in(x: [Char], text: Str) -> Bool {
+  x.map(c => Int(u32(c))) == utf8_chars(unicode.nfc_spec(spelled_out(text.char_list())))
+}
+
+// So in a text with no ligature, the claims on i start from nothing but its standard form, NFC.
+pub proof fn only_ligatures_are_respelled(text: Str) {
+  require every c in text.char_list() { not is_ligature(c) }
+  claim are_written_in(unicode.nfc(text).char_list(), text)
+
+  spelled_as_written(text.char_list())
+  utf8_back(spelled_out(text.char_list()), text)
+}
+
 pub spec fn is_dotted(c: Char) -> Bool { c is 'i' | 'İ' }
 
 pub spec fn is_dotless(c: Char) -> Bool { c is 'ı' | 'I' }
@@ -93,17 +128,21 @@ pub spec fn dots_agree(x: [Char], y: [Char]) -> Bool {
 
 // In a word, the dot always matters and the case never does.
 pub proof fn only_dots_tell_words_apart(a: Str, b: Str, x: [Char], y: [Char]) {
-  require x == characters(a), y == characters(b), differ_only_in_i(x, y)
+  require are_written_in(x, a), are_written_in(y, b), differ_only_in_i(x, y)
   claim if of(a) returns p and of(b) returns q { (p == q) == dots_agree(x, y) }
 
+  written_is_read(x, a)
+  written_is_read(y, b)
   kept_in_step(x, y, c => plain(c))
 }
 
 // The same goes for a poet's name.
 pub proof fn only_dots_tell_names_apart(a: Str, b: Str, x: [Char], y: [Char]) {
-  require x == characters(a), y == characters(b), differ_only_in_i(x, y)
+  require are_written_in(x, a), are_written_in(y, b), differ_only_in_i(x, y)
   claim if name_key(a) returns p and name_key(b) returns q { (p == q) == dots_agree(x, y) }
 
+  written_is_read(x, a)
+  written_is_read(y, b)
   kept_in_step(x, y, c => rank(c))
   gaps_in_step(x, y, c => rank(c))
 }

@@ -28,6 +28,11 @@ test "names sort in Turkish order" {
   expect names.reversed().sorted_by(name => name_key(name)) == names
 }
 
+// The proofs take Unicode's tables as given, so this shows that they reach Turkish text.
+test "Unicode gives no Turkish letter as a ligature" {
+  for c in alphabet + "IİÇĞÖŞÜâîûÂÎÛ".char_list() { expect unicode.nfkc("{c}") == "{c}" }
+}
+
 // The proofs say nothing of the other characters. Above these codes, no letter has a case.
 test "no other character is read as ı, and only an accented i is read as i" {
   var as_dotless = "", as_dotted = ""

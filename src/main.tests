@@ -838,3 +838,15 @@ test "lines that all fit 4+4+5 get it, and not 8+5" with scenarios {
     """
   with_tool(() => { expect poem_report_of(verse) == expected })
 }
+
+test "dotted and dotless i make no full rhyme, in capitals or in a ligature" with scenarios {
+  (verse, rows) = each(
+    ("Önümde uzar sarı KIR\nElimde kalmış eski KİR\n", ["sarı KIR    a  -r", "eski KİR  a  -r"]),
+    ("Önümde uzar sarı kır\nElimde kalmış eski kir\n", ["sarı kır    a  -r", "eski kir  a  -r"]),
+    ("Gölde yüzen koca ﬁl\nYere düşen ince kıl\n", ["koca ﬁl  a  -l", "ince kıl  a  -l"]),
+  )
+  with_tool(() => {
+    report = poem_report_of(verse)
+    for row in rows { expect report.contains("| {row} (half)\n") }
+  })
+}

@@ -1,6 +1,32 @@
 // Lemmas for the claims on dotted and dotless i.
 part of letters
 
+// A text has only one list of characters, so it's the one that the code finds.
+proof fn written_is_read(x: [Char], text: Str) {
+  require are_written_in(x, text)
+  claim if characters(text) returns found { found == x }
+
+  prove if characters(text) returns found {
+    found.size == x.size and every at, c in x {
+      found.map(one => Int(u32(one)))[at] == x.map(one => Int(u32(one)))[at] and found[at] == c
+    }
+  }
+}
+
+// With no ligature, spelling out only encodes the characters again.
+proof fn spelled_as_written(written: [Char]) {
+  require every c in written { not is_ligature(c) }
+  claim is_utf8(spelled_out(written))
+  claim utf8_chars(spelled_out(written)) == written.map(c => Int(u32(c)))
+  decreases written.size
+
+  if written.size > 0 {
+    before = written[..written.size - 1]
+    spelled_as_written(before)
+    utf8_push(spelled_out(before), Int(u32(written[written.size - 1])))
+  }
+}
+
 // If `f` leaves out the same places of two lists, any difference in what it keeps shows.
 proof fn kept_in_step<T: Exact>(x: [Char], y: [Char], f: fn(Char) -> T?) {
   require x.size == y.size, every at, c in x { (f(c) is none) == (f(y[at]) is none) }
