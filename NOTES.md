@@ -4,14 +4,6 @@
 - **Should the built-in list have -ysam, -ysan and -ysak?** It has -ysa, but not -m, -n or -k. So
   "hastaysan" still rhymes with "yoldaysan" on -ay. Listing them would mend it, as -ydım, -ydın and
   -ydık do for -ydı.
-- **Should the built-in list have -nı and -m?** It doesn't, so "daldakini" rhymes with "evdekini" on
-  -k, and "annem" with "babam" on -m.
-- **Should an en dash or a bracket end a word?** Neither does, so with no space "gel–yar" is one
-  word, and rhymes with "kal–yar" on -ly. But "gül–i" would be split if a dash did.
-- **Should a profile count -lar and -ler as one redif?** It counts each as the later line of a pair
-  spells it, and leaves out a redif that follows no rhyme.
-- **Should I be warned of what may not belong in a folder?** Two files with the same text are two
-  poems, and a suffix list or a saved report named .txt is a poem too.
 
 ## Rules that must always hold
 1. A line has one syllable for each of its vowels.
@@ -35,6 +27,7 @@ Reading
 - Hidden files and folders, and links to folders, are passed over in a folder. A name is hidden if
   it begins with just one dot, so "...ve aşk.txt" is read. A file that's reached twice is read once.
   A link to a file outside the folder is left out, as "access is denied".
+- Every .txt file that's read is a poem, even a copy of another, a suffix list or a saved report.
 - A file is left out if it isn't UTF-8, has no verse, or gives a second title or poet. A label may
   be on any line. A title or a signature with no label is counted as verse. `Baslik:`, `BASLIK:`
   and `Sair:` are labels too, but `SAIR:` and `ŞAIR:` aren't, since their I is dotless.
@@ -46,9 +39,9 @@ Reading
 - A line with no vowel, such as `* * *` or `2.`, counts as blank. So does one whose only letters are
   the capitals I, V and X, such as `II.`, but not `ii.`, `İİ.` or `XLI.`. In a double-spaced poem,
   it takes a wider gap to begin a stanza, and a note with a blank line on each side makes one.
-- Words end at spaces and at `, . ; : ! ? … — /`, and not at an apostrophe or a hyphen. A word goes
-  on past `. ! ? …` if an apostrophe, a closing quote or `)` comes next, as in Prof.'un and
-  “ah!”ları. Digits have no syllables.
+- Words end at spaces and at `, . ; : ! ? … — /`, and not at an apostrophe, a hyphen, an en dash or
+  a bracket, so "gel–yar" is one word. A word goes on past `. ! ? …` if an apostrophe, a closing
+  quote or `)` comes next, as in Prof.'un and “ah!”ları. Digits have no syllables.
 - Accents outside the Turkish alphabet are ignored, so â, î and û are a, i and u. Î and Í are the
   capitals of î and í, so they are i too. A ligature such as ﬁ is read as its letters.
 - Two names are one poet if they differ only in Turkish case, punctuation or such accents.
@@ -66,6 +59,8 @@ Rhyme
   particle, rhymes like any other: "yan" with "dayan", and "sen" with "san".
 - Two different words count as repeated only if they're forms of one suffix and at least one is a
   particle, as in "ağaç ta" and "saç da".
+- -m and -nı aren't in the built-in list, since they would cut too many roots, such as akşam. So
+  "annem" rhymes with "babam" on -m, unless a list of your own has it.
 - The forms of one suffix, such as -lar and -ler, count as the same. A likeness that lies wholly
   within two different suffixes is no rhyme.
 - Lines whose readings disagree get no rhyme, which keeps rules 7 to 9. That takes a list of your
@@ -87,6 +82,8 @@ Rhyme
   back it was. If its rhyme has taken a new letter since, the whole rhyme goes back to the old one,
   provided that the line that began it rhymes with the repeated line.
 - After z, the letters are a2, b2 and so on.
+- A profile counts redifs as they're spelled, so -lar and -ler are two. It takes the later line's
+  spelling in each pair, and leaves out a redif that follows no rhyme.
 - Favorites are ranked by the poems that use them, then by uses, then in Turkish order.
 
 Forms
