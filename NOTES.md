@@ -1,9 +1,9 @@
 # Notes
 
 ## Open questions about the spec
-- **Should the built-in list have -ysam, -ysan and -ysak?** It has -ysa, but not -m, -n or -k. So
-  "hastaysan" still rhymes with "yoldaysan" on -ay. Listing them would mend it, as -ydım, -ydın and
-  -ydık do for -ydı.
+- **Should the built-in list have -ysam, -ysan, -ysak, -yalım and -yabil?** It doesn't, so their y
+  still rhymes: "hastaysan" with "yoldaysan" on -ay, and "diyelim" with "söyleyelim" on -y. Listing
+  them would mend that, but a root that only ends like one could be cut.
 
 ## Rules that must always hold
 1. A line has one syllable for each of its vowels.
