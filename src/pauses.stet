@@ -223,6 +223,11 @@ pub fn find(lines: [List<Word>], syllables: Int, share: Share) -> List<Pattern> 
     choices.push([split])
   }
 
+  // The code only tests a mix's first pattern. Without this step, the proof takes minutes.
+  prove every pair in mixed {
+    every pattern in pair { pattern.sum() == pair[0].sum() }
+  }
+
   for choice in choices {
     if share.is_met(lines_that_fit(lines, choice), lines.size) { return choice }
   }
