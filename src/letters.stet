@@ -132,7 +132,7 @@ pub proof fn only_dots_tell_words_apart(a: Str, b: Str, x: [Char], y: [Char]) {
   claim if of(a) returns p and of(b) returns q { (p == q) == dots_agree(x, y) }
 
   written_is_read(x, a)
-  written_is_read(y, b)
+  written_is_read(y, b)  // So x and y are the lists that `of` works on.
   kept_in_step(x, y, c => plain(c))
 }
 

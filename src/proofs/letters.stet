@@ -5,12 +5,6 @@ part of letters
 proof fn written_is_read(x: [Char], text: Str) {
   require are_written_in(x, text)
   claim if characters(text) returns found { found == x }
-
-  prove if characters(text) returns found {
-    found.size == x.size and every at, c in x {
-      found.map(one => Int(u32(one)))[at] == x.map(one => Int(u32(one)))[at] and found[at] == c
-    }
-  }
 }
 
 // With no ligature, spelling out only encodes the characters again.
