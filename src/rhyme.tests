@@ -388,6 +388,7 @@ test "a suffix after di or yi makes no rhyme" {
 test "a word that only begins like di or yi keeps its rhyme" {
   expect heard("dile", "bülbüle") == "half -l [-e] [-e]"
   expect heard("diye", "niye") == "full -iy [-e] [-e]"
+  expect heard("diyaraki", "sevyaraki") == "rich -yar [-aki] [-aki]"
 }
 
 // Returns what's heard, which has to be the same whichever line comes first.
@@ -405,8 +406,14 @@ test "whatever suffixes follow de and ye as they're spelled before a y, only the
       expect heard_both_ways("{stem}iyor{x}", "gü{stem}üyor{y}")
         == "half -{stem} [-iyor{x}] [-üyor{y}]"
       for form in listed_forms.filter(one => one.starts_with("y")) {
-        expect heard_both_ways("{stem}i{form}{x}", "sev{form}{y}") == "none"
-        expect heard_both_ways("{stem}i{form}{x}", "sevo{form}{y}") == "none"
+        word = "{stem}i{form}{x}"
+        if word.strip_prefix("diyar") is some(rest) and is_chain(rest) {
+          // It's also the listed root diyar with suffixes, and a root is never cut into.
+          expect heard_both_ways(word, "sevyar{rest}") == "rich -yar [-{rest}] [-{rest}]"
+        } else {
+          expect heard_both_ways(word, "sev{form}{y}") == "none"
+          expect heard_both_ways(word, "sevo{form}{y}") == "none"
+        }
       }
     }
   }
