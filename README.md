@@ -113,8 +113,8 @@ and which pattern marks a line that fits both of a mix.
   of both is set aside.
 - Two different last words that end in the same letter always rhyme, if one of them doesn't end in a
   listed suffix.
-- Two different words are set aside as repeated only if they're forms of one suffix and one is a
-  particle.
+- Once any joined particle is off, two different words are set aside as repeated only if they're
+  forms of one suffix and one is a particle.
 - A word that's a particle is never cut to make a rhyme. It never rhymes with another such word, or
   with letters that lie within suffixes that could come off the other word.
 - The order of the two lines doesn't matter.
