@@ -1,9 +1,7 @@
 # Notes
 
 ## Open questions about the spec
-- **Should the built-in list have -ysam, -ysan, -ysak, -yalım and -yabil?** It doesn't, so their y
-  still rhymes: "hastaysan" with "yoldaysan" on -ay, and "diyelim" with "söyleyelim" on -y. Listing
-  them would mend that, but a root that only ends like one could be cut.
+None.
 
 ## Rules that must always hold
 1. A line has one syllable for each of its vowels.
@@ -12,8 +10,8 @@
    differs is listed by its number in the file.
 4. A pause is never placed inside a word.
 5. Repeated words and listed suffixes never pass for a rhyme, even in diyor or yiyen.
-6. No poem is lost or counted twice: it is in the index once, and in its own poet's profile, or
-   else I am told why its file was left out.
+6. No poem is lost or counted twice, even where a file has several: it is in the index once, and in
+   just its own poet's profile, or else I am told why its file was left out.
 7. Letters that can be read as shared listed suffixes, however many in a row, never count toward a
    rhyme, unless they belong to a listed root in one of the lines.
 8. A listed root is never cut into when setting aside shared suffixes could leave it whole.
@@ -21,19 +19,25 @@
 10. A particle is never cut to make a rhyme.
 11. Letters that lie within a particle in one line, and within a particle or listed suffixes in the
     other, are never a rhyme by themselves.
+12. No line vanishes. Unless I'm told why its file was left out, each line that would be verse is
+    either in exactly one poem or listed once by `guesses`.
+13. Each poem has the meter, pauses, rhymes and form that its remaining verse would have alone in a
+    file, and line numbers are those of the file as sent.
 
 ## Other rules
 Reading
 - Hidden files and folders, and links to folders, are passed over in a folder. A name is hidden if
   it begins with just one dot, so "...ve aşk.txt" is read. A file that's reached twice is read once.
   A link to a file outside the folder is left out, as "access is denied".
-- Every .txt file that's read is a poem, even a copy of another, a suffix list or a saved report.
-- A file is left out if it isn't UTF-8, has no verse, or gives a second title or poet. A label may
-  be on any line. A title or a signature with no label is counted as verse. `Baslik:`, `BASLIK:`
-  and `Sair:` are labels too, but `SAIR:` and `ŞAIR:` aren't, since their I is dotless.
-- A file with ý, þ, ð, Ý, Þ or Ð outside its notes is left out as wrongly converted, with the first
-  such line's number. That goes for labels too, and for a y with a loose acute accent, and it's the
-  reason that's given even if the file also has no verse or a second label.
+- Every .txt file that's read is taken for poetry, even a copy of another, a suffix list or a saved
+  report.
+- A label may be on any line, and an empty one counts for nothing. `Baslik:`, `BASLIK:` and `Sair:`
+  are labels too, but `SAIR:` and `ŞAIR:` aren't, since their I is dotless.
+- Without `--as-sent`, a file is left out if it isn't UTF-8, has no verse, or gives a second title
+  or poet, and a title or a signature with no label is counted as verse.
+- Without it, a file with ý, þ, ð, Ý, Þ or Ð outside its notes is left out as wrongly converted,
+  with the first such line's number. That goes for labels too, and for a y with a loose acute
+  accent, and it's the reason that's given even if the file also has no verse or a second label.
 - A word processor's soft line break ends a line, and counts in the lines' numbers, unless it's
   beside a real one.
 - A line with no vowel, such as `* * *` or `2.`, counts as blank. So does one whose only letters are
@@ -45,6 +49,26 @@ Reading
 - Accents outside the Turkish alphabet are ignored, so â, î and û are a, i and u. Î and Í are the
   capitals of î and í, so they are i too. A ligature such as ﬁ is read as its letters.
 - Two names are one poet if they differ only in Turkish case, punctuation or such accents.
+
+Reading with `--as-sent`, or for `guesses`
+- A file with a UTF-16 byte order mark is UTF-16, and any other that isn't UTF-8 is Windows-1254.
+  It's left out if it has a zero character, half a UTF-16 character, or in Windows-1254 an Ã, Ä or Å
+  or a byte that stands for nothing. That goes for its notes too. A suffix list is always UTF-8.
+- ý, þ, ð, Ý, Þ and Ð are read and printed as ı, ş, ğ, İ, Ş and Ğ, and so is a y with a loose acute
+  accent. A file's name is printed as it is.
+- A part begins at a label that the part already has, or at a divider just below an empty line. A
+  divider may mix `-`, `=` and `_`, and have spaces around it but not in it. A line of spaces is
+  empty, but a note, an empty label or `* * *` isn't.
+- Each part with verse is a poem. The first part with a label but no verse leaves the file out, by
+  its first label's line, even if it's the only part.
+- Poems that share a file are shown by their first remaining line, as `a.txt:12`. In the index they
+  tie by the file's name, and then keep their order. One with no poet takes the file's only one.
+- A title, and a first and a last stanza of names and dates, are set aside all together or not at
+  all. Which lines are names or dates, and which stanzas are first and last, is judged by the poem
+  as it was sent, with its title's line among the "other lines".
+- A date's digit may be of any script. A name's words end where a verse's do, so "A.Işık" has two,
+  and marks before a word's first letter are passed over. They stay in the text, as in "— Ali Işık".
+- A date with no vowel, such as 12.05.2019, is blank, so `guesses` doesn't list it.
 
 Pauses
 - A pattern needs the required share of the lines that keep the meter. Those that it doesn't fit are
@@ -59,6 +83,7 @@ Rhyme
   particle, rhymes like any other: "yan" with "dayan", and "sen" with "san".
 - Two different words count as repeated only if they're forms of one suffix and at least one is a
   particle, as in "ağaç ta" and "saç da".
+- -ysam, -ysan, -ysak, -yalım and -yabil are in the built-in list, so their y doesn't rhyme.
 - -m and -nı aren't in the built-in list, since they would cut too many roots, such as akşam. So
   "annem" rhymes with "babam" on -m, unless a list of your own has it.
 - The forms of one suffix, such as -lar and -ler, count as the same. A likeness that lies wholly
