@@ -850,3 +850,42 @@ test "dotted and dotless i make no full rhyme, in capitals or in a ligature" wit
     for row in rows { expect report.contains("| {row} (half)\n") }
   })
 }
+
+test "-ysan, -yelim and -yabil don't reach the scheme, and a bare name is verse" with scenarios {
+  verse = """
+    Bugün hastaysan
+    Yarın yoldaysan
+
+    Bir söz diyelim
+    Biz söyleyelim
+
+    Başlayabilir
+    Bekleyebilir
+
+    Ali Işık
+    """
+  expected = """
+    (untitled), by (unknown poet) [a.txt]
+      Meter:   5 syllables (6 of 7 lines)
+      Pauses:  none (too few lines agree)
+      Scheme:  ab cd ef g
+      Form:    other metered verse
+
+      Line  Syllables  Verse               Rhyme  Redif
+         1          5  Bugün hastaysan  a
+         2          5  Yarın yoldaysan  b
+
+         4          5  Bir söz diyelim  c
+         5          5  Biz söyleyelim   d
+
+         7          5  Başlayabilir     e
+         8          5  Bekleyebilir     f
+
+        10          4  Ali Işık         g
+
+      Exceptions
+      line 10:  4 syllables, not 5
+
+    """
+  with_tool(() => { expect poem_report_of(verse) == expected })
+}

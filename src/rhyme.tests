@@ -320,15 +320,18 @@ test "the conditional, the past of a wish and -ki make no rhyme" {
 }
 
 // These endings come from the grammar and not from the list, so that they show what it lacks.
-// They leave out -nı, -ysam, -ysan and -ysak, which it's known to lack (see NOTES.md).
+// They leave out -nı, which it's known to lack (see NOTES.md).
 fn everyday_endings() -> List<Text> {
   short_persons = ["m", "n", "", "k", "nız", "lar"]
   long_persons = ["ım", "sın", "", "ız", "sınız", "lar"]
   past = short_persons.map(person => "dı{person}") + long_persons.map(person => "mış{person}")
   wish = short_persons.map(person => "sa{person}")
-  to_be = past.map(ending => "y{ending}") + ["yken", "ysa", "ysanız", "ysalar"]
+  to_be = (past + wish).map(ending => "y{ending}") + ["yken"]
   after_vowel = ["sa", "malı", "makta", "da", "ında"].flat_map(mood => to_be.map(be => mood + be))
-  past + wish + after_vowel + ["mayın", "mayınız", "daki", "ındaki", "larındakiler"]
+  past
+    + wish
+    + after_vowel
+    + ["mayın", "mayınız", "mayalım", "mayabilir", "daki", "ındaki", "larındakiler"]
 }
 
 test "whatever everyday ending two words have, they rhyme as their stems do" {

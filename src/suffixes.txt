@@ -73,9 +73,14 @@ sam sem
 san sen
 sak sek
 ysa yse
+ysam ysem
+ysan ysen
+ysak ysek
 malı meli
 abil ebil
+yabil yebil
 alım elim
+yalım yelim
 ayım eyim
 yın yin yun yün
 
