@@ -8,7 +8,7 @@ import ./scheme { Scheme }
 import ./suffixes { Suffixes }
 import ./words
 
-pub data Settings { share: Share, suffixes: Suffixes }
+pub data Settings { share: Share, suffixes: Suffixes, as_sent: Bool = false }
 
 // `exceptions` are positions in the poem's lines. `patterns` is empty without regular pauses.
 pub data Meter { syllables: Int, exceptions: List<Int>, patterns: List<Pattern> }

@@ -1,7 +1,8 @@
 // Reads the poems in the files and folders that the user named.
 import io
 import ./analysis { Analysis, Settings }
-import ./poem
+import ./encoding
+import ./poem { Poem }
 
 // `problems` says why each file or folder was left out. `seen` has each file's device and inode.
 pub type Collection {
@@ -16,6 +17,10 @@ pub type Collection {
   }
 
 pub fn Collection.new() -> Collection { Collection { poems: [], problems: [], seen: Set() } }
+
+fn poem_in(bytes: [u8], settings: Settings) -> Poem {
+  if settings.as_sent { poem.parse(encoding.decode(bytes)) } else { poem.parse(bytes) }
+}
 
 fn Collection.add_file(edit self, path: Path, stat: io.Stat, settings: Settings) {
   // A new file becomes a poem under its own name, or else a problem.
@@ -33,7 +38,10 @@ fn Collection.add_file(edit self, path: Path, stat: io.Stat, settings: Settings)
   @seen.add((stat.device, stat.inode))
 
   bytes = io.read(path) catch e { return @problems.push(e.unquoted()) }
-  parsed = poem.parse(bytes) catch e { return @problems.push("{path.display()}: {e.message()}") }
+  parsed = poem_in(bytes, settings) catch e {
+    return @problems.push("{path.display()}: {e.message()}")
+  }
+
   @poems.push(analysis.analyze(path.display(), parsed, settings))
 }
 

@@ -18,6 +18,7 @@ data Options {
   share: Share = 80,    // the percentage of a poem's lines that must agree
   suffixes: cli.File?,  // the suffixes to set aside, in place of the built-in list
   top: Top = 10,        // how many favorite rhymes and redifs to list
+  as_sent: Bool,        // read files as members send them, in any usual encoding
   command: Command,
 }
 
@@ -30,7 +31,11 @@ type Command =
 type Paths = List<cli.File> where it.size > 0
 
 Options is cli.Cli {
-  share as "--share PERCENT", suffixes as "--suffixes FILE", top as "--top N", command as "COMMAND"
+  share as "--share PERCENT",
+  suffixes as "--suffixes FILE",
+  top as "--top N",
+  as_sent as "--as-sent",
+  command as "COMMAND"
 }
 
 fn complain(exit_code: u8, message: Str) -> u8 {
@@ -56,7 +61,7 @@ fn suffix_list(file: cli.File?) -> Suffixes {
 // The problems come last, where a long report won't scroll them away.
 fn report_on(paths: [cli.File], options: Options, render: fn([Analysis]) -> Text) -> u8 {
   list = suffix_list(options.suffixes) catch e { return complain(2, e.message) }
-  settings = Settings { share: options.share, suffixes: list }
+  settings = Settings { share: options.share, suffixes: list, as_sent: options.as_sent }
   var found = Collection.new()
   for path in paths { found.add(path.path(), settings) }
 

@@ -889,3 +889,32 @@ test "-ysan, -yelim and -yabil don't reach the scheme, and a bare name is verse"
     """
   with_tool(() => { expect poem_report_of(verse) == expected })
 }
+
+test "--as-sent reads the old encodings, and says why a file can't be read" with scenarios {
+  stderr = """
+    hece: left out sent/cut.txt: it's damaged UTF-8 text
+    hece: left out sent/dos.txt: it isn't UTF-8, UTF-16 or Windows-1254 text
+    hece: left out sent/odd.txt: it's damaged UTF-16 text
+    hece: left out sent/zero.txt: it has a zero character, so save it again as UTF-8 text
+
+    """
+  sent: List<u8> = each(
+    concat(["k", [0xfd], "r\r\nK", [0xdd], "R"]),
+    [0xff, 0xfe, 'k', 0, 0x31, 1, 'r', 0, '\n', 0, 'K', 0, 0x30, 1, 'R', 0],
+    [0xfe, 0xff, 0, 'k', 1, 0x31, 0, 'r', 0, '\n', 0, 'K', 1, 0x30, 0, 'R'],
+    concat(["kýr\nKÝR"]),
+  )
+  command = each("poem", "index", "poets")
+  with_tool(() => {
+    write_file("sent/a.txt", "kır\nKİR")
+    stdout = run_command("{command} sent").stdout
+    write_file("sent/a.txt", sent)
+    expect run_command("{command} sent").exit_code == 1
+
+    write_file("sent/cut.txt", "dağ".bytes[..3])
+    write_file("sent/dos.txt", [u8('g'), 0x81, 'l'])
+    write_file("sent/odd.txt", [0xff, 0xfe, 'a'])
+    write_file("sent/zero.txt", [u8('a'), 0, 'l', 0])
+    expect run_command("{command} sent --as-sent") == CommandResult { exit_code: 1, stdout, stderr }
+  })
+}

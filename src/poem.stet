@@ -24,6 +24,10 @@ pub type Problem =
   | wrongly_converted(line_number: Int)
   | no_verse
   | second_label(line_number: Int)
+  | damaged_utf8
+  | damaged_utf16
+  | unknown_encoding
+  | zero_character
 
 pub fn Problem.message(self) -> Text {
   match self {
@@ -32,6 +36,10 @@ pub fn Problem.message(self) -> Text {
       "it was wrongly converted, since line {number} has ý, þ or ð for ı, ş or ğ"
     :no_verse => "it has no lines of verse"
     :second_label(number) => "line {number} gives a second title or poet, but a file holds one poem"
+    :damaged_utf8 => "it's damaged UTF-8 text"
+    :damaged_utf16 => "it's damaged UTF-16 text"
+    :unknown_encoding => "it isn't UTF-8, UTF-16 or Windows-1254 text"
+    :zero_character => "it has a zero character, so save it again as UTF-8 text"
   }
 }
 
@@ -67,12 +75,21 @@ pub fn text_lines(bytes: [u8]) -> List<Text>? {
   })
 }
 
-// These are ı, ş and ğ in an old Windows file that was taken for Western European text. A note may
-// have them, since it isn't read.
-fn is_wrongly_converted(text: Str) -> Bool {
-  not text.starts_with("#")
-    and unicode.nfc(text).chars.any(c => c is 'ý' | 'þ' | 'ð' | 'Ý' | 'Þ' | 'Ð')
+// These are ı, ş and ğ in an old Windows file that was taken for Western European text.
+pub table meant_by(garbled: Char) -> Char? {
+  'ý'  => 'ı'
+  'þ'  => 'ş'
+  'ð'  => 'ğ'
+  'Ý'  => 'İ'
+  'Þ'  => 'Ş'
+  'Ð'  => 'Ğ'
+  else => none
 }
+
+pub fn is_garbled(text: Str) -> Bool { unicode.nfc(text).chars.any(c => meant_by(c) is not none) }
+
+// A note may have garbled letters, since it isn't read.
+fn is_wrongly_converted(text: Str) -> Bool { not text.starts_with("#") and is_garbled(text) }
 
 // Whether each of this many lines is in one stanza. The reports print a poem by its stanzas.
 pub spec fn divide(stanzas: [Stanza], lines: Int) -> Bool {

@@ -1,0 +1,60 @@
+// Decodes a file in whichever encoding a member's editor saved it.
+import charset
+import unicode
+import ./poem { Problem }
+
+fn from_utf16(bytes: [u8], is_big_endian: Bool) -> Text {
+  var units = List<u16>()
+  for pair in bytes.chunks(2) {
+    unit = if is_big_endian { pair.be16(0) } else { pair.le16(0) }
+    units.push(unit else fail Problem.damaged_utf16)
+  }
+
+  // Half a surrogate pair is decoded as U+FFFD, so it doesn't come back as it was.
+  text = Text.from_utf16(units)
+  var again = List<u16>()
+  again.extend_utf16(text)
+  if again != units { fail Problem.damaged_utf16 }
+  text
+}
+
+fn from_windows_1254(bytes: [u8]) -> Text {
+  text = charset.table_for(:windows_1254).decode_strict(bytes) catch _ {
+    fail Problem.unknown_encoding
+  }
+
+  // These are the bytes that Turkish letters begin with in UTF-8.
+  if text.chars.any(c => c is 'Ã' | 'Ä' | 'Å') { fail Problem.damaged_utf8 }
+  text
+}
+
+// A byte order mark is kept, and dropped when the text is split into lines.
+fn as_written(bytes: [u8]) -> Text {
+  match bytes {
+    [0xff, 0xfe, ..] => from_utf16(bytes, is_big_endian: false)
+    [0xfe, 0xff, ..] => from_utf16(bytes, is_big_endian: true)
+    else => if bytes.utf8() is some(text) { text } else { from_windows_1254(bytes) }
+  }
+}
+
+// Only a garbled letter is joined to its loose marks, so the rest are printed as they were written.
+fn mended(text: Str) -> Text {
+  if not poem.is_garbled(text) { return text }
+  var whole = ""
+  for letter in unicode.graphemes(text) {
+    if poem.is_garbled(letter) {
+      for c in unicode.nfc(letter).chars { whole.push_char(poem.meant_by(c) else c) }
+    } else {
+      whole.add(letter)
+    }
+  }
+
+  whole
+}
+
+// Returns a file's text, with ı, ş and ğ in place of ý, þ and ð.
+pub fn decode(bytes: [u8]) -> Text {
+  text = as_written(bytes)
+  if text.has('\0') { fail Problem.zero_character }
+  mended(text)
+}
