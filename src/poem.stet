@@ -124,6 +124,50 @@ spec fn is_verse(text: Str) -> Bool {
     and words.vowels_in(words.split(text)) > 0
 }
 
+// A stretch of a file in which no label comes twice. `gaps` has the number of blank lines before
+// each line of verse, and `end` is the position in the file of the line after the stretch.
+data Part { title: Text?, poet: Text?, lines: List<Line>, gaps: List<Int>, end: Size }
+
+// Reads from `start` until a label comes again or the file ends.
+fn read_part(texts: [Text], start: Size) -> Part {
+  var labels = Map<Label, Text>(), lines = List<Line>(), gaps = List<Int>(), gap = 0
+  var end = texts.size
+  for at in start..texts.size {
+    invariant every line in lines {
+      start < line.number <= at and is_verse(texts[line.number - 1])
+    }
+
+    invariant every done in start..at {
+      if is_verse(texts[done]) {
+        any line in lines { line.number == done + 1 }
+      }
+    }
+
+    text = texts[at]
+    if text.starts_with("#") { continue }
+    if labeled(text) is some((label, value)) {
+      if value.is_empty() { continue }
+      if labels.has(label) {
+        end = at
+        break
+      }
+
+      labels[label] = unicode.words(value).join(" ")
+      continue
+    }
+
+    line = Line { number: at + 1, words: words.split(text) }
+    if line.syllables() == 0 or letters.is_numeral(text) {
+      gap += 1
+    } else {
+      lines.push(line)
+      gaps.push(replace(edit gap, 0))
+    }
+  }
+
+  Part { title: labels.get(:title), poet: labels.get(:poet), lines, gaps, end }
+}
+
 pub fn parse(bytes: [u8]) -> Poem {
   // A line's number is where its words are in the file, and no line is taken twice.
   claim if succeeds {
@@ -148,32 +192,8 @@ pub fn parse(bytes: [u8]) -> Poem {
   texts = text_lines(bytes) else fail Problem.not_utf8
   if texts.find_where(is_wrongly_converted) is some(at) { fail Problem.wrongly_converted(at + 1) }
 
-  var labels = Map<Label, Text>(), lines = List<Line>(), gaps = List<Int>(), gap = 0
-  for at, text in texts {
-    invariant every line in lines { 1 <= line.number <= at and is_verse(texts[line.number - 1]) }
-    invariant every done in 0..at {
-      if is_verse(texts[done]) {
-        any line in lines { line.number == done + 1 }
-      }
-    }
-
-    if text.starts_with("#") { continue }
-    if labeled(text) is some((label, value)) {
-      if value.is_empty() { continue }
-      if labels.has(label) { fail Problem.second_label(at + 1) }
-      labels[label] = unicode.words(value).join(" ")
-      continue
-    }
-
-    line = Line { number: at + 1, words: words.split(text) }
-    if line.syllables() == 0 or letters.is_numeral(text) {
-      gap += 1
-    } else {
-      lines.push(line)
-      gaps.push(replace(edit gap, 0))
-    }
-  }
-
-  if lines.is_empty() { fail Problem.no_verse }
-  Poem { title: labels.get(:title), poet: labels.get(:poet), lines, stanzas: stanzas_of(gaps) }
+  part = read_part(texts, 0)
+  if part.end < texts.size { fail Problem.second_label(part.end + 1) }
+  if part.lines.is_empty() { fail Problem.no_verse }
+  Poem { title: part.title, poet: part.poet, lines: part.lines, stanzas: stanzas_of(part.gaps) }
 }
