@@ -13,7 +13,15 @@ pub data Settings { share: Share, suffixes: Suffixes, as_sent: Bool = false }
 // `exceptions` are positions in the poem's lines. `patterns` is empty without regular pauses.
 pub data Meter { syllables: Int, exceptions: List<Int>, patterns: List<Pattern> }
 
-pub data Analysis { file: Text, poem: Poem, meter: Meter?, scheme: Scheme, form: Form }
+// `shares_file` is whether other poems are in the same file.
+pub data Analysis {
+  file: Text,
+  shares_file: Bool,
+  poem: Poem,
+  meter: Meter?,
+  scheme: Scheme,
+  form: Form,
+}
 
 fn meter_of(lines: [Line], share: Share) -> Meter? {
   claim result?.syllables == meter.find(lines.map(line => line.syllables()), share)
@@ -55,14 +63,19 @@ fn meter_of(lines: [Line], share: Share) -> Meter? {
   }
 }
 
-pub fn analyze(file: Str, take poem: Poem, settings: Settings) -> Analysis {
-  claim result.file == file and result.poem == poem
+pub fn analyze(
+  file: Str,
+  take poem: Poem,
+  settings: Settings,
+  shares_file: Bool = false,
+) -> Analysis {
+  claim result.file == file and result.shares_file == shares_file and result.poem == poem
   claim result.meter == meter_of(poem.lines, settings.share)
 
   measured = meter_of(poem.lines, settings.share)
   rhymed = scheme.find(poem, settings.suffixes)
   named = form.classify(poem, rhymed.letters, measured?.syllables)
-  Analysis { file, poem, meter: measured, scheme: rhymed, form: named }
+  Analysis { file, shares_file, poem, meter: measured, scheme: rhymed, form: named }
 }
 
 // Two lines that rhyme. `lines` are their positions in the poem.
@@ -100,6 +113,11 @@ pub fn Meter.pause_exceptions(self, lines: [Line]) -> List<Line> {
 
   if @patterns.is_empty() { return [] }
   lines.filter(line => line.syllables() == @syllables and @pauses_in(line) is none)
+}
+
+// The file, and the poem's first line if the file has several poems.
+pub fn Analysis.place(self) -> Text {
+  if @shares_file { "{@file}:{@poem.lines[0].number}" } else { @file }
 }
 
 pub fn Analysis.title(self) -> Str { @poem.title else "(untitled)" }

@@ -1,7 +1,7 @@
 // Reads the poems in the files and folders that the user named.
 import io
 import ./analysis { Analysis, Settings }
-import ./encoding
+import ./as_sent
 import ./poem { Poem }
 
 // `problems` says why each file or folder was left out. `seen` has each file's device and inode.
@@ -10,23 +10,27 @@ pub type Collection {
   pub readonly problems: List<Text>,
   seen: Set<(Int, Int)>,
 }
-  // No file gives two poems, and one that gives none has a problem.
-  claim @poems.size <= @seen.size <= @poems.size + @problems.size
+  // No file gives two poems unless they're shown to share it, and one that gives none has a
+  // problem.
+  claim @poems.count(poem => not poem.shares_file) <= @seen.size <= @poems.size + @problems.size
   claim every method {
     (old @poems).is_prefix_of(@poems) and (old @problems).is_prefix_of(@problems)
   }
 
 pub fn Collection.new() -> Collection { Collection { poems: [], problems: [], seen: Set() } }
 
-fn poem_in(bytes: [u8], settings: Settings) -> Poem {
-  if settings.as_sent { poem.parse(encoding.decode(bytes)) } else { poem.parse(bytes) }
+fn poems_in(bytes: [u8], settings: Settings) -> List<Poem> {
+  if settings.as_sent { as_sent.parse(bytes) } else { [poem.parse(bytes)] }
 }
 
 fn Collection.add_file(edit self, path: Path, stat: io.Stat, settings: Settings) {
-  // A new file becomes a poem under its own name, or else a problem.
+  // A new file becomes poems under its own name, or else a problem. Only one that's read as sent
+  // gives several.
   claim @seen.has((stat.device, stat.inode))
   claim if (old @seen).has((stat.device, stat.inode)) {
     identical(self, old self)
+  } else if settings.as_sent and @poems.size > old @poems.size {
+    @problems.size == old @problems.size
   } else {
     @poems.size + @problems.size == old @poems.size + old @problems.size + 1
   }
@@ -38,11 +42,14 @@ fn Collection.add_file(edit self, path: Path, stat: io.Stat, settings: Settings)
   @seen.add((stat.device, stat.inode))
 
   bytes = io.read(path) catch e { return @problems.push(e.unquoted()) }
-  parsed = poem_in(bytes, settings) catch e {
+  parsed = poems_in(bytes, settings) catch e {
     return @problems.push("{path.display()}: {e.message()}")
   }
 
-  @poems.push(analysis.analyze(path.display(), parsed, settings))
+  shares_file = parsed.size > 1
+  for one in take parsed {
+    @poems.push(analysis.analyze(path.display(), one, settings, shares_file))
+  }
 }
 
 // Follows a link.

@@ -16,12 +16,13 @@ fn row(poem: Analysis) -> List<Text> {
     poem.poet(),
     poem.measure(),
     unicode.truncate(scheme, scheme_columns),
-    poem.file,
+    poem.place(),
     exceptions.map(at => "{poem.poem.lines[at].number}").join(", "),
   ]
 }
 
 // Within a form, poems are listed by meter, with those that have none last, and then by title.
+// The sort is stable, so poems that tie keep their order in a file, which `place` wouldn't.
 fn in_order(poems: [Analysis]) -> List<Analysis> {
   claim is_permutation(result, poems)
 

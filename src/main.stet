@@ -18,7 +18,7 @@ data Options {
   share: Share = 80,    // the percentage of a poem's lines that must agree
   suffixes: cli.File?,  // the suffixes to set aside, in place of the built-in list
   top: Top = 10,        // how many favorite rhymes and redifs to list
-  as_sent: Bool,        // read files as members send them, in any usual encoding
+  as_sent: Bool,        // read files as members send them: old encodings, several poems
   command: Command,
 }
 

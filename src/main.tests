@@ -918,3 +918,16 @@ test "--as-sent reads the old encodings, and says why a file can't be read" with
     expect run_command("{command} sent --as-sent") == CommandResult { exit_code: 1, stdout, stderr }
   })
 }
+
+test "poems that share a file are shown by their lines, and keep their order" with scenarios {
+  with_tool(() => {
+    write_file("a.txt", "\n" + "gel\nkal\n\n---\n".repeat(4))
+    write_file("a.txt.old", "gel\nkal\n\n---\n")
+    index = run_command("index a.txt.old a.txt ./a.txt --as-sent").stdout
+    expect index.words().filter(word => word.contains("a.txt"))
+      == ["a.txt:2", "a.txt:6", "a.txt:10", "a.txt:14", "a.txt.old"]
+    expect headings(run_command("poem a.txt --as-sent").stdout)
+      == [2, 6, 10, 14].map(number => "(untitled), by (unknown poet) [a.txt:{number}]")
+    expect headings(run_command("poem a.txt").stdout) == ["(untitled), by (unknown poet) [a.txt]"]
+  })
+}

@@ -28,6 +28,7 @@ pub type Problem =
   | damaged_utf16
   | unknown_encoding
   | zero_character
+  | label_without_verse(line_number: Int)
 
 pub fn Problem.message(self) -> Text {
   match self {
@@ -40,6 +41,7 @@ pub fn Problem.message(self) -> Text {
     :damaged_utf16 => "it's damaged UTF-16 text"
     :unknown_encoding => "it isn't UTF-8, UTF-16 or Windows-1254 text"
     :zero_character => "it has a zero character, so save it again as UTF-8 text"
+    :label_without_verse(number) => "line {number} has a label, but its part has no lines of verse"
   }
 }
 
@@ -124,14 +126,24 @@ spec fn is_verse(text: Str) -> Bool {
     and words.vowels_in(words.split(text)) > 0
 }
 
-// A stretch of a file in which no label comes twice. `gaps` has the number of blank lines before
-// each line of verse, and `end` is the position in the file of the line after the stretch.
-data Part { title: Text?, poet: Text?, lines: List<Line>, gaps: List<Int>, end: Size }
+// A stretch of a file in which no label comes twice.
+pub data Part {
+  title: Text?,
+  poet: Text?,
+  first_label: Int?,  // its line's number
+  lines: List<Line>,
+  gaps: List<Int>,  // the number of blank lines before each line of verse
+  end: Size,        // the position in the file of the line after the part
+}
 
-// Reads from `start` until a label comes again or the file ends.
-fn read_part(texts: [Text], start: Size) -> Part {
+pub fn Part.whole(self) -> Poem {
+  Poem { title: @title, poet: @poet, lines: @lines, stanzas: stanzas_of(@gaps) }
+}
+
+// Reads from `start` until a label comes again, a later line is a divider or the file ends.
+pub fn read_part(texts: [Text], start: Size, is_divider: fn(Size) -> Bool) -> Part {
   var labels = Map<Label, Text>(), lines = List<Line>(), gaps = List<Int>(), gap = 0
-  var end = texts.size
+  var first_label: Int? = none, end = texts.size
   for at in start..texts.size {
     invariant every line in lines {
       start < line.number <= at and is_verse(texts[line.number - 1])
@@ -143,6 +155,11 @@ fn read_part(texts: [Text], start: Size) -> Part {
       }
     }
 
+    if at > start and is_divider(at) {
+      end = at
+      break
+    }
+
     text = texts[at]
     if text.starts_with("#") { continue }
     if labeled(text) is some((label, value)) {
@@ -152,6 +169,7 @@ fn read_part(texts: [Text], start: Size) -> Part {
         break
       }
 
+      if labels.is_empty() { first_label = at + 1 }
       labels[label] = unicode.words(value).join(" ")
       continue
     }
@@ -165,7 +183,7 @@ fn read_part(texts: [Text], start: Size) -> Part {
     }
   }
 
-  Part { title: labels.get(:title), poet: labels.get(:poet), lines, gaps, end }
+  Part { title: labels.get(:title), poet: labels.get(:poet), first_label, lines, gaps, end }
 }
 
 pub fn parse(bytes: [u8]) -> Poem {
@@ -192,8 +210,8 @@ pub fn parse(bytes: [u8]) -> Poem {
   texts = text_lines(bytes) else fail Problem.not_utf8
   if texts.find_where(is_wrongly_converted) is some(at) { fail Problem.wrongly_converted(at + 1) }
 
-  part = read_part(texts, 0)
+  part = read_part(texts, 0, _ => false)
   if part.end < texts.size { fail Problem.second_label(part.end + 1) }
   if part.lines.is_empty() { fail Problem.no_verse }
-  Poem { title: part.title, poet: part.poet, lines: part.lines, stanzas: stanzas_of(part.gaps) }
+  part.whole()
 }

@@ -82,7 +82,7 @@ fn exception_rows(lines: [Line], found: Meter) -> List<List<Text>> {
 }
 
 pub fn render(analysis: Analysis) -> Text {
-  var text = layout.line("{analysis.title()}, by {analysis.poet()} [{analysis.file}]")
+  var text = layout.line("{analysis.title()}, by {analysis.poet()} [{analysis.place()}]")
   var summary = meter_rows(analysis)
   summary.push(["Scheme:", analysis.scheme.by_stanza(analysis.poem.stanzas).join(" ")])
   summary.push(["Form:", analysis.form.title])
