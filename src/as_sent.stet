@@ -1,5 +1,6 @@
 // Reads a file as a member sent it, which may hold several poems.
 import ./encoding
+import ./guess
 import ./letters
 import ./poem { Part, Poem, Problem }
 
@@ -37,7 +38,7 @@ fn only_poet(poems: [Poem]) -> Text? {
 
 pub fn parse(bytes: [u8]) -> List<Poem> {
   texts = poem.text_lines(encoding.decode(bytes)) else panic("decoded text is UTF-8 with no zero")
-  poems = parts_of(texts).map(part => part.whole())
+  poems = parts_of(texts).map(guess.poem_in)
   if poems.is_empty() { fail Problem.no_verse }
   shared_poet = only_poet(poems)
   poems.map(one => Poem { ..one, poet: one.poet else shared_poet })

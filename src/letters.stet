@@ -51,6 +51,11 @@ pub fn is_numeral(text: Str) -> Bool {
   characters(text).all(c => c is 'I' | 'V' | 'X' or plain(c) is none)
 }
 
+// Whether a text's first letter is a capital.
+pub fn is_capitalized(text: Str) -> Bool {
+  characters(text).first_where(c => plain(c) is not none) is some(first) and unicode.is_upper(first)
+}
+
 pub fn to_text(letters: [Char]) -> Text {
   var text = ""
   for letter in letters { text.push_char(letter) }

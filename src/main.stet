@@ -15,10 +15,10 @@ import ./suffixes { Suffixes }
 // Classifies Turkish poems by syllable count, pauses and rhyme scheme. Each PATH is a file that
 // holds one poem, or a folder of .txt files.
 data Options {
-  share: Share = 80,    // the percentage of a poem's lines that must agree
+  share: Share = 80,  // the percentage of a poem's lines that must agree
   suffixes: cli.File?,  // the suffixes to set aside, in place of the built-in list
-  top: Top = 10,        // how many favorite rhymes and redifs to list
-  as_sent: Bool,        // read files as members send them: old encodings, several poems
+  top: Top = 10,  // how many favorite rhymes and redifs to list
+  as_sent: Bool,  // read files as members send them: old encodings, several poems, bare titles
   command: Command,
 }
 

@@ -12,12 +12,28 @@ pub fn Line.syllables(self) -> Int {
   words.syllables(@words)
 }
 
+// The line as it was written, but with single spaces.
+pub fn Line.text(self) -> Text { single_spaced(@words.map(word => word.text).join("")) }
+
+fn single_spaced(text: Str) -> Text { unicode.words(text).join(" ") }
+
 // The positions of a stanza's lines in `Poem.lines`, up to but not including `end`.
 pub data Stanza { start: Size, end: Size } where start < end
 
 pub fn Stanza.size(self) -> Int { @end - @start }
 
-pub data Poem { title: Text?, poet: Text?, lines: List<Line>, stanzas: List<Stanza> }
+pub type Role = title | poet | name | date
+
+// A line that would be verse, but was taken for part of a heading or a signature.
+pub data Guess { line: Line, role: Role }
+
+pub data Poem {
+  title: Text?,
+  poet: Text?,
+  lines: List<Line>,
+  stanzas: List<Stanza>,
+  set_aside: List<Guess> = [],
+}
 
 pub type Problem =
   | not_utf8
@@ -103,7 +119,7 @@ pub spec fn divide(stanzas: [Stanza], lines: Int) -> Bool {
 
 // `gaps` has the number of blank lines before each line of verse. A stanza begins after a gap
 // that's wider than the narrowest one, so a double-spaced poem keeps its stanzas.
-fn stanzas_of(gaps: [Int]) -> List<Stanza> {
+pub fn stanzas_of(gaps: [Int]) -> List<Stanza> {
   claim divide(result, gaps.size)
 
   narrowest = gaps[1..].min()
@@ -170,7 +186,7 @@ pub fn read_part(texts: [Text], start: Size, is_divider: fn(Size) -> Bool) -> Pa
       }
 
       if labels.is_empty() { first_label = at + 1 }
-      labels[label] = unicode.words(value).join(" ")
+      labels[label] = single_spaced(value)
       continue
     }
 
