@@ -6,6 +6,7 @@ import system
 import ./analysis { Analysis, Settings }
 import ./collection { Collection }
 import ./favorites { Top }
+import ./guesses_report
 import ./index_report
 import ./meter { Share }
 import ./poem_report
@@ -13,20 +14,21 @@ import ./poets_report
 import ./suffixes { Suffixes }
 
 // Classifies Turkish poems by syllable count, pauses and rhyme scheme. Each PATH is a file that
-// holds one poem, or a folder of .txt files.
+// holds one poem, or several with --as-sent, or a folder of .txt files.
 data Options {
-  share: Share = 80,  // the percentage of a poem's lines that must agree
+  share: Share = 80,    // the percentage of a poem's lines that must agree
   suffixes: cli.File?,  // the suffixes to set aside, in place of the built-in list
-  top: Top = 10,  // how many favorite rhymes and redifs to list
-  as_sent: Bool,  // read files as members send them: old encodings, several poems, bare titles
+  top: Top = 10,        // how many favorite rhymes and redifs to list
+  as_sent: Bool,        // allow old encodings, several poems, bare titles and signatures
   command: Command,
 }
 
 type Command =
-  | poem(path: Paths)   // show each poem's meter, pauses, rhymes and exceptions
-  | index(path: Paths)  // index the poems by form, and list their favorite rhymes
-  | poets(path: Paths)  // profile each poet's habits
-  | suffixes            // print the built-in suffix list, to copy and edit
+  | poem(path: Paths)     // show each poem's meter, pauses, rhymes and exceptions
+  | index(path: Paths)    // index the poems by form, and list their favorite rhymes
+  | poets(path: Paths)    // profile each poet's habits
+  | guesses(path: Paths)  // list the titles, names and dates that --as-sent sets aside
+  | suffixes              // print the built-in suffix list, to copy and edit
 
 type Paths = List<cli.File> where it.size > 0
 
@@ -79,6 +81,7 @@ fn main() -> u8 {
     :poem(paths) => report_on(paths, options, poems => poems.map(poem_report.render).join("\n"))
     :index(paths) => report_on(paths, options, poems => index_report.render(poems, options.top))
     :poets(paths) => report_on(paths, options, poems => poets_report.render(poems, options.top))
+    :guesses(paths) => report_on(paths, Options { ..options, as_sent: true }, guesses_report.render)
     :suffixes => print(suffixes.built_in_text)
   }
 }
