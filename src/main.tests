@@ -1347,3 +1347,58 @@ test "guesses has the other commands' exit codes, and prints no control characte
     expect run_command(each("guesses", "guesses a.txt --suffixes gone")).exit_code == 2
   })
 }
+
+table Passage     | text: Str {
+  couplet         | "gül\nbülbül"
+  bare_title      | "Bağ\n"
+  signature       | "\nIşık Can"
+  other_signature | "\nİşık Can\n3 Mayıs"
+  title_label     | "Başlık: Yol\ngel"
+  poet_label      | "Şair: Işık Can"
+  divider         | "\n---"
+}
+
+type Letter = List<Passage> where it.size <= 10
+
+// The numbers in one column of a report's tables.
+fn numbers_in(report: Str, column: Int) -> List<Int> {
+  report.lines().filter_map(line => line.words().get(column)?.to_int())
+}
+
+test "no line or poem that's sent is lost or counted twice" (letter: Letter) with scenarios {
+  text = letter.map(passage => passage.text).join("\n")
+  verse = List.filled_by(text.lines().size, at => at + 1).filter(number => {
+    line = text.lines()[number - 1]
+    not (line.is_empty() or line == "---" or line.has(':'))
+  })
+
+  with_tool(() => {
+    write_file("a.txt", text)
+    poems = run_command("poem a.txt --as-sent")
+    guesses = run_command("guesses a.txt")
+    expect (guesses.exit_code, guesses.stderr) == (poems.exit_code, poems.stderr)
+    if poems.exit_code != 0 {
+      expect poems.stderr.starts_with("hece: left out a.txt: ")
+      expect poems.stdout == "" and guesses.stdout == ""
+      return
+    }
+
+    in_poems = numbers_in(poems.stdout, 0)
+    expect (in_poems + numbers_in(guesses.stdout, 1)).sorted() == verse
+
+    places = headings(poems.stdout).map(line => copy line.cut('[').1?.trim_suffix("]") else "")
+    indexed = run_command("index a.txt --as-sent").stdout
+      .words()
+      .filter(word => word.starts_with("a.txt"))
+      .map(word => copy word)
+    expect indexed.sorted() == places.sorted() and Set.of(places).size == places.size
+
+    profiles = run_command("poets a.txt --as-sent").stdout
+      .lines()
+      .filter(line => not line.starts_with(" "))
+      .filter_map(line => line.cut(':').1)
+      .join("\n")
+    expect numbers_in(profiles, 0).sum() == places.size
+    expect numbers_in(profiles, 2).sum() == in_poems.size
+  })
+}

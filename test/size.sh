@@ -60,3 +60,26 @@ grep -q -- '-im (full)  -imiimi' out
 grep -q -- '-ağ (full)  -lardayımlardayım' out
 grep -q -- '-ül (full)  de de' out
 grep -q 'var mısınız  *b$' out
+
+# As they might be sent: 10,000 signed manis in one file in Windows-1254, 20,000 poems with only
+# their labels between them, and the long files above.
+LC_ALL=C awk 'BEGIN {
+  for (n = 0; n < 10000; n++) {
+    print "Ba\360\n\nBa\360a girdim \374z\374me\n\307ubuk batt\375 g\366z\374me"
+    print "\307ubuk seni keserim\nY\342r g\366r\374nd\374 g\366z\374me\n"
+    print "Ali I\376\375k\nSivas " n "\n\n---"
+  }
+}' > notebook.txt
+timeout 30 "$PROGRAM" index notebook.txt --as-sent > out
+grep -q '^mani (.*: 10,\{0,1\}000 poems' out
+timeout 30 "$PROGRAM" poets notebook.txt --as-sent > out
+grep -q '^Ali Işık: 10,\{0,1\}000 poems, 40,\{0,1\}000 lines' out
+timeout 30 "$PROGRAM" guesses notebook.txt > out
+grep -q '^SET ASIDE (30,\{0,1\}000 lines)' out
+
+awk 'BEGIN { for (n = 0; n < 20000; n++) print "Baþlýk: Dað\ngel\nkal" }' > labels.txt
+timeout 30 "$PROGRAM" poem labels.txt --as-sent > out
+[ "$(grep -c '^Dağ, by .*labels.txt:' out)" = 20000 ]
+
+timeout 30 "$PROGRAM" poem long --as-sent > out
+cmp out poem
