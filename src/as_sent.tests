@@ -225,3 +225,13 @@ test "so is each arrangement of lines around a couplet" {
     }
   }
 }
+
+test "so is each choice of signatures for three poems" {
+  var rows = List<Row>()
+  for _ in 0..3 {
+    signature = each(Row.empty, Row.ali, Row.loud_ali, Row.long_name, Row.poet)
+    rows.append([:grapes, :short, :short, :grapes, :empty, signature, :empty, :divider])
+  }
+
+  expect_as_modeled(rows)
+}
