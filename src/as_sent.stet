@@ -14,8 +14,26 @@ fn is_divider(texts: [Text], at: Size) -> Bool {
 
 // Returns the parts that have verse.
 fn parts_of(texts: [Text]) -> List<Part> {
+  claim if succeeds {
+    every part in result {
+      every line in part.lines { line.is_from(texts) }
+    }
+  }
+
+  claim if succeeds {
+    every at, text in texts {
+      result.sum(part => poem.times_in(part.lines, at + 1))
+        == if poem.is_verse(text) { 1 } else { 0 }
+    }
+  }
+
   var parts = List<Part>(), start: Size = 0
   while start < texts.size {
+    invariant every at, text in texts {
+      parts.sum(part => poem.times_in(part.lines, at + 1))
+        == if at < start and poem.is_verse(text) { 1 } else { 0 }
+    }
+
     part = poem.read_part(texts, start, at => is_divider(texts, at))
     start = part.end
     if not part.lines.is_empty() {
@@ -36,9 +54,31 @@ fn only_poet(poems: [Poem]) -> Text? {
   if names.all(name => letters.name_key(name) == key) { first } else { none }
 }
 
+fn text_lines(bytes: [u8]) -> List<Text> {
+  poem.text_lines(encoding.decode(bytes)) else panic("decoded text is UTF-8 with no zero")
+}
+
 pub fn parse(bytes: [u8]) -> List<Poem> {
-  texts = poem.text_lines(encoding.decode(bytes)) else panic("decoded text is UTF-8 with no zero")
-  poems = parts_of(texts).map(guess.poem_in)
+  // No line vanishes: each that would be verse is in one poem or set aside once, and no other is.
+  claim if succeeds and text_lines(bytes) returns texts {
+    every at, text in texts {
+      result.sum(one => one.times_taken(at + 1)) == if poem.is_verse(text) { 1 } else { 0 }
+    }
+  }
+
+  // Line numbers are those of the file as it was sent.
+  claim if succeeds and text_lines(bytes) returns texts {
+    every one in result {
+      one.lines.all(line => line.is_from(texts))
+        and one.set_aside.all(taken => taken.line.is_from(texts))
+    }
+  }
+
+  claim if succeeds {
+    result.size > 0 and every one in result { poem.divide(one.stanzas, one.lines.size) }
+  }
+
+  poems = parts_of(text_lines(bytes)).map(guess.poem_in)
   if poems.is_empty() { fail Problem.no_verse }
   shared_poet = only_poet(poems)
   poems.map(one => Poem { ..one, poet: one.poet else shared_poet })

@@ -35,6 +35,8 @@ fn Collection.add_file(edit self, path: Path, stat: io.Stat, settings: Settings)
     @poems.size + @problems.size == old @poems.size + old @problems.size + 1
   }
 
+  // Each poem that's found in it is added once.
+  claim if last poems_in returned found { @poems[old @poems.size..].map(one => one.poem) == found }
   claim every poem in @poems[old @poems.size..] { poem.file == path.display() }
 
   // A file is read once, even if it's named twice or is also in a folder that was named.

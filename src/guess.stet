@@ -20,6 +20,8 @@ fn name_or_date(line: Line, lines: [Line]) -> Role? {
 
 // Returns a guess for each line if there are one or two, all names or dates, and otherwise nothing.
 fn credits(stanza: [Line], lines: [Line]) -> List<Guess> {
+  claim result.size <= 2 and (result.is_empty() or result.map(guess => guess.line) == stanza)
+
   if stanza.size > 2 { return [] }
   var found = List<Guess>()
   for line in stanza {
@@ -32,6 +34,8 @@ fn credits(stanza: [Line], lines: [Line]) -> List<Guess> {
 
 // Returns the title, and the names and dates in the first stanza that it leaves.
 fn heading_of(whole: Poem) -> List<Guess> {
+  claim result.size <= 3 and result.map(guess => guess.line).is_prefix_of(whole.lines)
+
   lines = whole.lines
   first = whole.stanzas[0]
   has_bare_title = whole.title is none
@@ -43,6 +47,9 @@ fn heading_of(whole: Poem) -> List<Guess> {
 }
 
 fn signature_of(whole: Poem) -> List<Guess> {
+  claim result.size <= 2 and result.size <= whole.lines.size
+  claim result.map(guess => guess.line) == whole.lines[whole.lines.size - result.size..]
+
   credits(whole.lines[whole.stanzas[whole.stanzas.size - 1].start..], whole.lines)
 }
 
@@ -52,6 +59,23 @@ fn text_taken_as(role: Role, guesses: [Guess]) -> Text? {
 
 // Returns a part's poem, with its heading and its signature set aside.
 pub fn poem_in(part: Part) -> Poem {
+  require part.gaps.size == part.lines.size
+
+  // Each line is kept or set aside, and not both.
+  claim every number: Int {
+    result.times_taken(number) == poem.times_in(part.lines, number)
+  }
+
+  claim every line in result.lines { part.lines.has(line) }
+  claim every guess in result.set_aside { part.lines.has(guess.line) }
+  claim poem.divide(result.stanzas, result.lines.size)
+
+  // A wrong guess costs a few lines at most, and never the poem or a label.
+  claim result.set_aside.size <= 5 and (result.set_aside.is_empty() or result.lines.size >= 2)
+  claim if part.title is not none { result.title == part.title }
+  claim if part.poet is not none { result.poet == part.poet }
+  claim if part.title is not none and part.poet is not none { result.set_aside.is_empty() }
+
   whole = part.whole()
   if whole.title is not none and whole.poet is not none { return whole }
 
@@ -65,6 +89,8 @@ pub fn poem_in(part: Part) -> Poem {
     set_aside[at].role = :poet
   }
 
+  prove set_aside.map(guess => guess.line) == part.lines[..start] + part.lines[end..]
+  prove part.lines == part.lines[..start] + part.lines[start..end] + part.lines[end..]
   Poem {
     title: whole.title else text_taken_as(:title, set_aside),
     poet: whole.poet else text_taken_as(:poet, set_aside),

@@ -135,11 +135,25 @@ pub fn stanzas_of(gaps: [Int]) -> List<Stanza> {
   stanzas
 }
 
-spec fn is_verse(text: Str) -> Bool {
+pub spec fn is_verse(text: Str) -> Bool {
   not text.starts_with("#")
     and labeled(text) is none
     and not letters.is_numeral(text)
     and words.vowels_in(words.split(text)) > 0
+}
+
+// Whether a line's number is where its words are in the file.
+pub spec fn Line.is_from(self, texts: [Text]) -> Bool {
+  1 <= @number <= texts.size and @words == words.split(texts[@number - 1])
+}
+
+pub spec fn times_in(lines: [Line], number: Int) -> Int {
+  lines.count(line => line.number == number)
+}
+
+// How often a line of the file is in the poem or is set aside from it.
+pub spec fn Poem.times_taken(self, number: Int) -> Int {
+  times_in(@lines, number) + @set_aside.count(guess => guess.line.number == number)
 }
 
 // A stretch of a file in which no label comes twice.
@@ -158,17 +172,21 @@ pub fn Part.whole(self) -> Poem {
 
 // Reads from `start` until a label comes again, a later line is a divider or the file ends.
 pub fn read_part(texts: [Text], start: Size, is_divider: fn(Size) -> Bool) -> Part {
+  require start <= texts.size
+  claim start <= result.end <= texts.size and result.gaps.size == result.lines.size
+  claim every line in result.lines { line.is_from(texts) }
+  claim every at in 1..result.lines.size { result.lines[at - 1].number < result.lines[at].number }
+  claim every at, text in texts {
+    times_in(result.lines, at + 1)
+      == if start <= at < result.end and is_verse(text) { 1 } else { 0 }
+  }
+
   var labels = Map<Label, Text>(), lines = List<Line>(), gaps = List<Int>(), gap = 0
   var first_label: Int? = none, end = texts.size
   for at in start..texts.size {
-    invariant every line in lines {
-      start < line.number <= at and is_verse(texts[line.number - 1])
-    }
-
-    invariant every done in start..at {
-      if is_verse(texts[done]) {
-        any line in lines { line.number == done + 1 }
-      }
+    invariant every line in lines { line.number <= at and line.is_from(texts) }
+    invariant every done, text in texts {
+      times_in(lines, done + 1) == if start <= done < at and is_verse(text) { 1 } else { 0 }
     }
 
     if at > start and is_divider(at) {
