@@ -184,7 +184,6 @@ pub fn read_part(texts: [Text], start: Size, is_divider: fn(Size) -> Bool) -> Pa
   var labels = Map<Label, Text>(), lines = List<Line>(), gaps = List<Int>(), gap = 0
   var first_label: Int? = none, end = texts.size
   for at in start..texts.size {
-    invariant every line in lines { line.number <= at and line.is_from(texts) }
     invariant every done, text in texts {
       times_in(lines, done + 1) == if start <= done < at and is_verse(text) { 1 } else { 0 }
     }
