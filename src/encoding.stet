@@ -19,13 +19,9 @@ fn from_utf16(bytes: [u8], is_big_endian: Bool) -> Text {
 }
 
 fn from_windows_1254(bytes: [u8]) -> Text {
-  text = charset.table_for(:windows_1254).decode_strict(bytes) catch _ {
-    fail Problem.unknown_encoding
-  }
-
-  // These are the bytes that Turkish letters begin with in UTF-8.
-  if text.chars.any(c => c is 'Ã' | 'Ä' | 'Å') { fail Problem.damaged_utf8 }
-  text
+  // These would be Ã, Ä and Å, and are the bytes that Turkish letters begin with in UTF-8.
+  if bytes.any(byte => byte is 0xc3..=0xc5) { fail Problem.damaged_utf8 }
+  charset.table_for(:windows_1254).decode_strict(bytes) catch _ { fail Problem.unknown_encoding }
 }
 
 // A byte order mark is kept, and dropped when the text is split into lines.

@@ -57,7 +57,7 @@ test "damaged UTF-16 is refused" {
 }
 
 test "damaged UTF-8 isn't taken for Windows-1254" {
-  text = each("gül", "kır", "taş", "# dağ\ngel")
+  text = each("gül", "kır", "taş", "Şair", "# dağ\ngel")
   expect decode(concat([text, [0xfd]])) fails Problem.damaged_utf8
   expect decode("gel yâr ağ".bytes[..11]) fails Problem.damaged_utf8
 }
