@@ -51,18 +51,15 @@ Reading
 - Two names are one poet if they differ only in Turkish case, punctuation or such accents.
 
 Reading with `--as-sent`, or for `guesses`
-- A file with a UTF-16 byte order mark is UTF-16, and any other that isn't UTF-8 is Windows-1254.
-  It's left out if it has a zero character, half a UTF-16 character, or in Windows-1254 an Ã, Ä or Å
-  or a byte that stands for nothing. That goes for its notes too. A suffix list is always UTF-8.
-- ý, þ, ð, Ý, Þ and Ð are read and printed as ı, ş, ğ, İ, Ş and Ğ, and so is a y with a loose acute
-  accent. A file's name is printed as it is.
-- A part begins at a label that the part already has, or at a divider just below an empty line. A
-  divider may mix `-`, `=` and `_`, and have spaces around it but not in it. A line of spaces is
-  empty, but a note, an empty label or `* * *` isn't.
-- Each part with verse is a poem. The first part with a label but no verse leaves the file out, by
-  its first label's line, even if it's the only part.
-- Poems that share a file are shown by their first remaining line, as `a.txt:12`. In the index they
-  tie by the file's name, and then keep their order. One with no poet takes the file's only one.
+- A file can't be read if it has half a UTF-16 character, or a byte that stands for nothing in
+  Windows-1254. That goes for its notes too. A suffix list is always UTF-8.
+- A y with a loose acute accent is read as ı, like ý. A file's name is printed as it is.
+- A divider may mix `-`, `=` and `_`, and have spaces around it but not in it. The line above it is
+  empty if it has only spaces, but not if it's a note, an empty label or `* * *`.
+- The first part with a label but no verse is reported by its first label's line, even if it's the
+  only part.
+- Poems that tie in the index go by their file's name, and then keep their order in the file.
+- A poem that takes its file's poet gets the first spelling in the file.
 - A title, and a first and a last stanza of names and dates, are set aside all together or not at
   all. Which lines are names or dates, and which stanzas are first and last, is judged by the poem
   as it was sent, with its title's line among the "other lines".

@@ -10,6 +10,8 @@ them by form for an anthology, and profiles each poet's habits. It only reads fi
     tmp/main index samples                # the poems by form, and their favorite rhymes
     tmp/main poets samples --top 3        # each poet's meters, pauses, forms, rhymes and redifs
     tmp/main index samples --share 90     # 90% of the lines must agree, and not the usual 80%
+    tmp/main index samples --as-sent      # read the files as members send them (see below)
+    tmp/main guesses samples              # the titles, names and dates that --as-sent sets aside
 
 The first of these prints:
 
@@ -30,8 +32,8 @@ file was left out (each is named, with the reason) or there were no poems, 2 for
 suffix list, and 3 if output was lost.
 
 ## A poem's file
-A file is UTF-8 text that holds one poem, with blank lines between stanzas. The labels are optional,
-and may be `Title:` and `Poet:`.
+Without `--as-sent`, a file is UTF-8 text that holds one poem, with blank lines between stanzas. The
+labels are optional, and may be `Title:` and `Poet:`.
 
     Başlık: Bağa Girdim
     Şair: Ayşe Işık
@@ -39,6 +41,49 @@ and may be `Title:` and `Poet:`.
 
     Bağa girdim üzüme
     Çubuk battı gözüme
+
+## Files as members send them
+With `--as-sent`, `poem`, `index` and `poets` take files that haven't been tidied. `guesses` implies
+it, and lists each line that's set aside as a title, poet, name or date.
+
+**Encodings.** A file with a UTF-16 byte order mark is read as UTF-16, and any other that isn't
+UTF-8 as Windows-1254. It's left out if it can't be read so, if Windows-1254 gives Ã, Ä or Å, which
+mean damaged UTF-8, or if it has a zero character. ý, þ, ð, Ý, Þ and Ð are read and printed as ı, ş,
+ğ, İ, Ş and Ğ.
+
+**Several poems.** A new part begins at a line of three or more of `-`, `=` or `_` just below an
+empty line, and at a label that the part already has. Each part with verse is a poem. A part with a
+label but no verse leaves the whole file out. Poems that share a file are shown by their first line
+of verse, as in `a.txt:12`. One with no poet takes the file's, if the others have just one.
+
+**Headings and signatures.** A *date* is a line with a digit, and a *name* is any other line of two
+to four words that all begin with capitals. But a line is neither if more than half of the poem's
+other lines have its syllable count.
+
+1. Unless there's a title label, the first line is the title if it's alone in its stanza, or shares
+   it with just one name or date.
+2. Of what's left, the first stanza and the last are each set aside if they have one or two lines,
+   all names or dates. The first such name is the poet, unless a label gives one.
+3. The remaining lines' stanzas are found afresh.
+
+Nothing is set aside if the poem has both labels, or if fewer than two lines would be left.
+
+**These are guesses,** so look through what `guesses` lists. To overrule them, give a poem both
+labels, and make a note of any other line that isn't verse. Their limits:
+- Verse can be set aside. Any opening line that stands alone is a title, and so is a poet's name
+  there. A short first or last stanza goes if its lines are capitalized or have digits, unless they
+  have the syllable count of most lines.
+- Any name can be taken for the poet, such as a place (Sivas Divriği) or a dedication (Sevgili
+  Anneme). A name on one line with a date is only a date.
+- A heading or a signature stays verse, and isn't listed, if no stanza break parts it from the poem,
+  as when every line is double-spaced. So does one that shares its stanza with two more lines, a
+  name of one word or with an uncapitalized word ("Ali usta"), a date in words, and a name or date
+  with the syllable count of most lines.
+- Bare titles don't part poems, so two poems with no divider or repeated label are one. A divider
+  below an empty line always does, even between stanzas or under a title, which is then a poem of
+  one line. A label above a repeated one stays with the earlier poem if that lacks it.
+- Someone else's poem with no name on it goes to the file's only poet, which `guesses` doesn't show.
+- Text in another old encoding is misread as Windows-1254, and a real ý, þ or ð is changed too.
 
 ## Rhymes and suffixes
 What two lines repeat at their ends (the redif) is set aside: first whole words, then listed
@@ -83,6 +128,14 @@ ligatures are spelled out as Unicode's tables say. Only tested: splitting a file
 line into words, knowing a label or a numeral, refusing a wrongly converted file, where stanzas
 begin, which letters a ligature stands for, and how other letters and accents are read.
 
+**Reading as sent.** Proved: unless the file is left out, each of its lines that would be verse is
+in exactly one poem or is set aside once, under its own number, and no other line is. Each line of a
+poem is in one stanza. Guessing sets aside at most five of a poem's lines, and only if two or more
+remain. It never replaces a label, and sets nothing aside if there are both. Only tested: decoding
+and mending letters, when a file is left out, where parts begin, which lines are set aside and as
+what, taking the file's poet, that a poem's report is what its remaining verse would get alone, and
+printing the guesses. The parts, guesses and poets are compared with a plain model.
+
 **Meter.** Proved: a poem gets a meter exactly when the required share of its lines have one
 syllable count, at least two do, and no other count is as common. Its exceptions are exactly the
 other lines.
@@ -125,13 +178,14 @@ names half, full and rich, which lines are compared to make a scheme, and that a
 again keeps its letter.
 
 **The index and the profiles.** Proved: a file that's opened gives one poem or one reason for
-leaving it out, and nothing more if it's reached again. Each poem is in the index's lists once,
-under its form. It's in one profile's list once, with just the other poems of its poet. Only tested:
-finding the files in a folder, with links, locked files and a failing disk, and printing the lists
-and the reasons.
+leaving it out, and nothing more if it's reached again. With `--as-sent` it gives each of its poems
+once, or one reason. Each poem is in the index's lists once, under its form. It's in one profile's
+list once, with just the other poems of its poet. Only tested: finding the files in a folder, with
+links, locked files and a failing disk, the order of poems that tie, and printing the lists and the
+reasons.
 
 **The rest** is only tested: forms, rankings, the figures in a profile, and the printed reports,
 whose pause marks and exceptions are compared with a plain model. The tests include 2,000 poems in
-one run, which takes under a second, and words of 150,000 letters. With a list in which one suffix's
-forms differ in length, such as "a aa", a word made of thousands of them takes time and memory by
-the square of its length.
+one run, which takes under a second, 20,000 poems in one file, and words of 150,000 letters. With a
+list in which one suffix's forms differ in length, such as "a aa", a word made of thousands of them
+takes time and memory by the square of its length.
