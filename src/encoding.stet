@@ -1,5 +1,4 @@
 // Decodes a file in whichever encoding a member's editor saved it.
-import charset
 import unicode
 import ./poem { Problem }
 
@@ -18,10 +17,25 @@ fn from_utf16(bytes: [u8], is_big_endian: Bool) -> Text {
   text
 }
 
+// The bytes 0x80 to 0x9f of Windows-1254, with ? for those that stand for nothing.
+const windows_signs: List<Char> = "€?‚ƒ„…†‡ˆ‰Š‹Œ????‘’“”•–—˜™š›œ??Ÿ".char_list()
+
+// The other bytes are as in Latin-1, but for the six Turkish letters.
+fn in_windows_1254(byte: u8) -> Char? {
+  if byte is not 0x80..=0x9f { return poem.meant_by(Char(byte)) else Char(byte) }
+  sign = windows_signs[byte - 0x80]
+  if sign == '?' { none } else { sign }
+}
+
 fn from_windows_1254(bytes: [u8]) -> Text {
   // These would be Ã, Ä and Å, and are the bytes that Turkish letters begin with in UTF-8.
   if bytes.any(byte => byte is 0xc3..=0xc5) { fail Problem.damaged_utf8 }
-  charset.table_for(:windows_1254).decode_strict(bytes) catch _ { fail Problem.unknown_encoding }
+  var text = ""
+  for byte in bytes {
+    text.push_char(in_windows_1254(byte) else fail Problem.unknown_encoding)
+  }
+
+  text
 }
 
 // A byte order mark is kept, and dropped when the text is split into lines.

@@ -13,6 +13,10 @@ table Letter | text: Str | in_windows: u8 {
   u          | "ü"       | 0xfc
   long_a     | "Â"       | 0xc2
   apostrophe | "’"       | 0x92
+  question   | "?"       | 0x3f
+  euro       | "€"       | 0x80
+  dash       | "—"       | 0x97
+  last_sign  | "Ÿ"       | 0x9f
   ellipsis   | "…"       | 0x85
   line_end   | "\n"      | 0x0a
 }
