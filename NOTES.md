@@ -1,7 +1,11 @@
 # Notes
 
 ## Open questions about the spec
-None.
+- What if a list of names gives one name to two poets, as in `Ali = Dertli` and `Ayşe = Dertli`, or
+  `Ali = Garip` and `Garip = Dertli`? By the ticket, a poem with that name would be both poets',
+  which rule 6 forbids, and picking one could put it in the wrong profile. So for now the list is
+  wrong, at the line that gives the name its second poet. If two members do share a pen name, leave
+  it off the list, and it keeps a profile of its own.
 
 ## Rules that must always hold
 1. A line has one syllable for each of its vowels.
@@ -23,14 +27,16 @@ None.
     either in exactly one poem or listed once by `guesses`.
 13. Each poem has the meter, pauses, rhymes and form that its remaining verse would have alone in a
     file, and line numbers are those of the file as sent.
+14. A list of names changes only whom a poem is credited to, never its title, meter, pauses, rhymes
+    or form. Without `--names`, every answer is what it was before there was such an option.
 
 ## Other rules
 Reading
 - Hidden files and folders, and links to folders, are passed over in a folder. A name is hidden if
   it begins with just one dot, so "...ve aşk.txt" is read. A file that's reached twice is read once.
   A link to a file outside the folder is left out, as "access is denied".
-- Every .txt file that's read is taken for poetry, even a copy of another, a suffix list or a saved
-  report.
+- Every .txt file that's read is taken for poetry, even a copy of another, a suffix list, a list of
+  names or a saved report.
 - A label may be on any line, and an empty one counts for nothing. `Baslik:`, `BASLIK:` and `Sair:`
   are labels too, but `SAIR:` and `ŞAIR:` aren't, since their I is dotless.
 - Without `--as-sent`, a file is left out if it isn't UTF-8, has no verse, or gives a second title
@@ -52,20 +58,32 @@ Reading
 
 Reading with `--as-sent`, or for `guesses`
 - A file can't be read if it has half a UTF-16 character, or a byte that stands for nothing in
-  Windows-1254. That goes for its notes too. A suffix list is always UTF-8.
+  Windows-1254. That goes for its notes too. A list of suffixes or names is always UTF-8.
 - A y with a loose acute accent is read as ı, like ý. A file's name is printed as it is.
 - A divider may mix `-`, `=` and `_`, and have spaces around it but not in it. The line above it is
   empty if it has only spaces, but not if it's a note, an empty label or `* * *`.
 - The first part with a label but no verse is reported by its first label's line, even if it's the
   only part.
 - Poems that tie in the index go by their file's name, and then keep their order in the file.
-- A poem that takes its file's poet gets the first spelling in the file.
+- A poem that takes its file's poet gets the first spelling in the file, or the list's if `--names`
+  has that poet. All of a listed poet's names count as one poet there.
 - A title, and a first and a last stanza of names and dates, are set aside all together or not at
   all. Which lines are names or dates, and which stanzas are first and last, is judged by the poem
   as it was sent, with its title's line among the "other lines".
 - A date's digit may be of any script. A name's words end where a verse's do, so "A.Işık" has two,
   and marks before a word's first letter are passed over. They stay in the text, as in "— Ali Işık".
 - A date with no vowel, such as 12.05.2019, is blank, so `guesses` doesn't list it.
+
+Pen names, with `--names`
+- A poem that's signed with any name on a poet's lines is shown and profiled under the name before
+  `=`, as it's first spelled there. Other names stay as they are, and so do the lines in `guesses`.
+- A list is wrong if it can't be read as UTF-8, a line hasn't exactly one `=`, or a name has no
+  letter, as in `Can Er =`. The first such line is reported, ahead of any name that has two poets.
+- A list's lines end and are numbered as a poem's are, and spaces around them don't count. A `#`
+  later in a line begins no note, and a comma before `=` is part of the poet's name.
+- A name may be given to the same poet more than once.
+- ý, þ and ð in a list are taken as they're written, even with `--as-sent`.
+- If both lists are wrong, only the suffix list is reported. `suffixes` reads neither.
 
 Pauses
 - A pattern needs the required share of the lines that keep the meter. Those that it doesn't fit are
