@@ -15,7 +15,7 @@ pub fn Line.syllables(self) -> Int {
 // The line as it was written, but with single spaces.
 pub fn Line.text(self) -> Text { single_spaced(@words.map(word => word.text).join("")) }
 
-fn single_spaced(text: Str) -> Text { unicode.words(text).join(" ") }
+pub fn single_spaced(text: Str) -> Text { unicode.words(text).join(" ") }
 
 // The positions of a stanza's lines in `Poem.lines`, up to but not including `end`.
 pub data Stanza { start: Size, end: Size } where start < end
