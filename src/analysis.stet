@@ -2,13 +2,19 @@
 import ./form { Form }
 import ./meter { Share }
 import ./pauses { Pattern }
+import ./pen_names { PenNames }
 import ./poem { Line, Poem }
 import ./rhyme { Ending, Kind }
 import ./scheme { Scheme }
 import ./suffixes { Suffixes }
 import ./words
 
-pub data Settings { share: Share, suffixes: Suffixes, as_sent: Bool = false }
+pub data Settings {
+  share: Share,
+  suffixes: Suffixes,
+  as_sent: Bool = false,
+  names: PenNames = pen_names.empty,
+}
 
 // `exceptions` are positions in the poem's lines. `patterns` is empty without regular pauses.
 pub data Meter { syllables: Int, exceptions: List<Int>, patterns: List<Pattern> }

@@ -1,5 +1,5 @@
 // The command line. It exits with 1 if a file was left out or there were no poems, with 2 for a
-// wrong option or suffix list, and with 3 if output was lost.
+// wrong option or list, and with 3 if output was lost.
 import cli
 import io
 import system
@@ -9,6 +9,7 @@ import ./favorites { Top }
 import ./guesses_report
 import ./index_report
 import ./meter { Share }
+import ./pen_names { PenNames }
 import ./poem_report
 import ./poets_report
 import ./suffixes { Suffixes }
@@ -18,6 +19,7 @@ import ./suffixes { Suffixes }
 data Options {
   share: Share = 80,    // the percentage of a poem's lines that must agree
   suffixes: cli.File?,  // the suffixes to set aside, in place of the built-in list
+  names: cli.File?,     // poets' other names, in lines such as Ali Işık = Garip Ali, A. Işık
   top: Top = 10,        // how many favorite rhymes and redifs to list
   as_sent: Bool,        // allow old encodings, several poems, bare titles and signatures
   command: Command,
@@ -35,6 +37,7 @@ type Paths = List<cli.File> where it.size > 0
 Options is cli.Cli {
   share as "--share PERCENT",
   suffixes as "--suffixes FILE",
+  names as "--names FILE",
   top as "--top N",
   as_sent as "--as-sent",
   command as "COMMAND"
@@ -60,10 +63,17 @@ fn suffix_list(file: cli.File?) -> Suffixes {
   suffixes.parse(bytes) catch e { fail BadList { message: "{named.text()}: {e.message()}" } }
 }
 
+fn name_list(file: cli.File?) -> PenNames {
+  named = file else return pen_names.empty
+  bytes = io.read(named.path()) catch e { fail BadList { message: e.unquoted() } }
+  pen_names.parse(bytes) catch e { fail BadList { message: "{named.text()}: {e.message()}" } }
+}
+
 // The problems come last, where a long report won't scroll them away.
 fn report_on(paths: [cli.File], options: Options, render: fn([Analysis]) -> Text) -> u8 {
   list = suffix_list(options.suffixes) catch e { return complain(2, e.message) }
-  settings = Settings { share: options.share, suffixes: list, as_sent: options.as_sent }
+  names = name_list(options.names) catch e { return complain(2, e.message) }
+  settings = Settings { share: options.share, suffixes: list, as_sent: options.as_sent, names }
   var found = Collection.new()
   for path in paths { found.add(path.path(), settings) }
 

@@ -1402,3 +1402,185 @@ test "no line or poem that's sent is lost or counted twice" (letter: Letter) wit
     expect numbers_in(profiles, 2).sum() == in_poems.size
   })
 }
+
+const members = """
+  # Üyeler
+  Ali Işık = Garip Ali, A. Işık
+  Ayşe Yılmaz = Dertli
+
+  """
+
+const kaslarin = """
+  Kaşların ok dedikçe
+  Kirpiğin çok dedikçe
+  Pek mi gönlün büyüdü
+  Sen gibi yok dedikçe
+
+  """
+
+const dere_boyu = """
+  Dere boyu saz olur
+  Gül açılır yaz olur
+  Ben yarime gül demem
+  Gülün ömrü az olur
+
+  """
+
+const ay_dogdu = """
+  Ay doğdu batmadı mı
+  Elâ göz yatmadı mı
+  Seni yaratan Allah
+  Beni yaratmadı mı
+
+  """
+
+test "--names shows a poem under its pen name's poet" with scenarios {
+  stdout = """
+    Dere Boyu, by Ali Işık [aaa.txt]
+      Meter:   7 syllables (4 of 4 lines)
+      Pauses:  4+3 (4 of 4 lines)
+      Scheme:  aaba
+      Form:    mani (aaxa, 7 syllables)
+
+      Line  Syllables  Verse                      Rhyme       Redif
+         4          7  Dere boyu | saz olur    a  -az (full)  olur
+         5          7  Gül açılır | yaz olur   a  -az (full)  olur
+         6          7  Ben yarime | gül demem  b
+         7          7  Gülün ömrü | az olur    a  -az (full)  olur
+
+    """
+  with_tool(() => {
+    write_file("aaa.txt", "Başlık: Dere Boyu\nŞair: GARİP ALİ\n\n" + dere_boyu)
+    write_file("adlar.txt", members)
+    expect run_command("poem aaa.txt --names adlar.txt") == CommandResult { stdout }
+  })
+}
+
+test "a poet's names share one profile" with scenarios {
+  stdout = """
+    Ali Işık: 3 poems, 12 lines
+      Meters:         7 syllables in 3 poems
+      Off the meter:  0 of 12 lines in metered poems
+      Pauses:         4+3 in 2 poems
+      Forms:          mani (aaxa, 7 syllables) in 3 poems
+      Rhyming pairs:  6 (0 half, 6 full, 0 rich), 6 with a redif
+      Redifs:         dedikçe in 1 poem, -madı mı in 1 poem, olur in 1 poem
+
+      Rhyme  Poems  Pairs  Words
+      -at        1      2  yatmadı, batmadı, yaratmadı
+      -az        1      2  yaz, az, saz
+      -ok        1      2  çok, ok, yok
+
+    """
+  with_tool(() => {
+    write_file("aaa.txt", "Başlık: Kaşların\nŞair: ALİ IŞIK\n\n" + kaslarin)
+    write_file("bbb.txt", "Başlık: Dere Boyu\nŞair: Garip Ali\n\n" + dere_boyu)
+    write_file("ccc.txt", "Başlık: Ay Doğdu\nŞair: A.Işık\n\n" + ay_dogdu)
+    write_file("adlar.txt", members)
+    expect run_command("poets aaa.txt bbb.txt ccc.txt --names adlar.txt")
+      == CommandResult { stdout }
+  })
+}
+
+test "the index leaves a name that isn't listed as it is" with scenarios {
+  stdout = """
+    INDEX OF FORMS (3 poems)
+
+    mani (aaxa, 7 syllables): 3 poems
+      Title      Poet            Meter    Scheme  File     Lines off the meter
+      Ay Doğdu   (unknown poet)  7        aaba    ccc.txt
+      Dere Boyu  Garip           7 (4+3)  aaba    bbb.txt
+      Kaşların   Ayşe Yılmaz     7 (4+3)  aaba    aaa.txt
+
+    FAVORITE RHYMES
+
+      Rhyme  Poems  Pairs  Words
+      -at        1      2  yatmadı, batmadı, yaratmadı
+      -az        1      2  yaz, az, saz
+      -ok        1      2  çok, ok, yok
+
+    """
+  with_tool(() => {
+    write_file("aaa.txt", "Başlık: Kaşların\nŞair: Dertli\n\n" + kaslarin)
+    write_file("bbb.txt", "Başlık: Dere Boyu\nŞair: Garip\n\n" + dere_boyu)
+    write_file("ccc.txt", "Başlık: Ay Doğdu\n\n" + ay_dogdu)
+    write_file("adlar.txt", members)
+    expect run_command("index aaa.txt bbb.txt ccc.txt --names adlar.txt")
+      == CommandResult { stdout }
+  })
+}
+
+test "a profile is named and placed as the list first spells its poet" with scenarios {
+  stdout = """
+    Mehmet Can: 1 poem, 4 lines
+      Meters:         7 syllables in 1 poem
+      Off the meter:  0 of 4 lines in metered poems
+      Pauses:         4+3 in 1 poem
+      Forms:          mani (aaxa, 7 syllables) in 1 poem
+      Rhyming pairs:  2 (0 half, 2 full, 0 rich), 2 with a redif
+      Redifs:         olur in 1 poem
+
+      Rhyme  Poems  Pairs  Words
+      -az        1      2  yaz, az, saz
+
+    Zeynep Ak: 2 poems, 8 lines
+      Meters:         7 syllables in 2 poems
+      Off the meter:  0 of 8 lines in metered poems
+      Pauses:         4+3 in 1 poem
+      Forms:          mani (aaxa, 7 syllables) in 2 poems
+      Rhyming pairs:  4 (0 half, 4 full, 0 rich), 4 with a redif
+      Redifs:         dedikçe in 1 poem, -madı mı in 1 poem
+
+      Rhyme  Poems  Pairs  Words
+      -at        1      2  yatmadı, batmadı, yaratmadı
+      -ok        1      2  çok, ok, yok
+
+    """
+  with_tool(() => {
+    write_file("aaa.txt", "Başlık: Kaşların\nŞair: Âşık Zeynep\n\n" + kaslarin)
+    write_file("bbb.txt", "Başlık: Dere Boyu\nŞair: Mehmet Can\n\n" + dere_boyu)
+    write_file("ccc.txt", "Başlık: Ay Doğdu\nŞair: Bahri\n\n" + ay_dogdu)
+    write_file("adlar.txt", "Zeynep   Ak=Aşık Zeynep\n\nZEYNEP AK = Bahrî\n")
+    expect run_command("poets aaa.txt bbb.txt ccc.txt --names adlar.txt")
+      == CommandResult { stdout }
+  })
+}
+
+test "a wrong list of names stops the report, and is named with its first wrong line"
+    with scenarios {
+  (list, reason) = each(
+    (
+      "# Üyeler\nAli Işık = Garip Ali\nAyşe Yılmaz, Dertli\nCan Er =\n",
+      "line 3 needs exactly one =, after the poet's name",
+    ),
+    ("\nAli Işık = Garip Ali,\n", "line 2 has a name that's empty or has no letter"),
+    ("Ali = Dertli\nAyşe = Dertli", "line 2 has a name that an earlier line gives to another poet"),
+    ("a\0=\0b\0", "it isn't UTF-8 text, so save it again as UTF-8"),
+  )
+  command = each("poem", "index", "poets", "guesses")
+  with_tool(() => {
+    write_file("aaa.txt", "Başlık: Dere Boyu\nŞair: Garip Ali\n\n" + dere_boyu)
+    expect run_command("{command} aaa.txt --names adlar.txt")
+      == CommandResult { exit_code: 2, stderr: "hece: adlar.txt: no such file or folder\n" }
+
+    write_file("adlar.txt", list)
+    expect run_command("{command} aaa.txt --names adlar.txt")
+      == CommandResult { exit_code: 2, stderr: "hece: adlar.txt: {reason}\n" }
+  })
+}
+
+test "a list with none of the poems' names changes nothing" with scenarios {
+  command = each("poem", "index", "poets", "guesses")
+  with_tool(() => {
+    write_file("adlar.txt", each("", "# Üyeler\n", members))
+    expect run_command("{command} poems --names adlar.txt") == run_command("{command} poems")
+  })
+}
+
+test "a list of names can't send control characters to the terminal" with scenarios {
+  with_tool(() => {
+    write_file("adlar.txt", "Ali\u{1b}[2J = Karacaoğlan")
+    report = run_command("{each("poem", "index", "poets")} poems --names adlar.txt").stdout
+    expect report.contains("[2J") and not report.contains("\u{1b}")
+  })
+}

@@ -1,6 +1,6 @@
 // The editor's list of who is who, with lines such as "Ali Işık = Garip Ali, A. Işık".
 import ./letters
-import ./poem
+import ./poem { Poem }
 
 type NameKey = List<List<Int>>
 
@@ -61,3 +61,7 @@ pub fn parse(bytes: [u8]) -> PenNames {
 
 // A name that isn't listed stays as it is.
 pub fn PenNames.poet_for(self, name: Str) -> Text { @poets.get(letters.name_key(name)) else name }
+
+pub fn PenNames.credit(self, take signed: Poem) -> Poem {
+  Poem { ..signed, poet: signed.poet.map(name => @poet_for(name)) }
+}
