@@ -2,6 +2,7 @@
 import ./encoding
 import ./guess
 import ./letters
+import ./pen_names { PenNames }
 import ./poem { Part, Poem, Problem }
 
 // Without an empty line above it, such a line only underlines a title or parts two stanzas.
@@ -58,7 +59,7 @@ fn text_lines(bytes: [u8]) -> List<Text> {
   poem.text_lines(encoding.decode(bytes)) else panic("decoded text is UTF-8 with no zero")
 }
 
-pub fn parse(bytes: [u8]) -> List<Poem> {
+pub fn parse(bytes: [u8], names: PenNames = pen_names.empty) -> List<Poem> {
   // No line vanishes: each that would be verse is in one poem or set aside once, and no other is.
   claim if succeeds and text_lines(bytes) returns texts {
     every at, text in texts {
@@ -78,7 +79,8 @@ pub fn parse(bytes: [u8]) -> List<Poem> {
     result.size > 0 and every one in result { poem.divide(one.stanzas, one.lines.size) }
   }
 
-  poems = parts_of(text_lines(bytes)).map(guess.poem_in)
+  // The poems are credited first, so that a poet's names count as one in finding the file's poet.
+  poems = parts_of(text_lines(bytes)).map(part => names.credit(guess.poem_in(part)))
   if poems.is_empty() { fail Problem.no_verse }
   shared_poet = only_poet(poems)
   poems.map(one => Poem { ..one, poet: one.poet else shared_poet })

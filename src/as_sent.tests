@@ -145,7 +145,19 @@ fn model_poem(rows: [Row], part: [Int]) -> Expected {
   if found.verse.size < 2 { plain } else { found }
 }
 
-fn model(rows: [Row]) -> List<Expected> {
+// A list of names, with the poet that it gives for each of the two names above.
+table Members | text: Str                               | ali: Str? | ayse: Str? {
+  nobody      | ""                                      | none      | none
+  one_name    | "Ece Su = Ali Can"                      | "Ece Su"  | none
+  one_poet    | "ali can = Ayşe Gül Karaoğlu"           | "ali can" | "ali can"
+  two_poets   | "Ece = Ali Can\nSu = Ayşe Gül Karaoğlu" | "Ece"     | "Su"
+}
+
+fn Members.credited(self, name: Str) -> Text {
+  if name == Row.long_name.text { @ayse else name } else { @ali else name }
+}
+
+fn model(rows: [Row], members: Members) -> List<Expected> {
   var poems = List<Expected>()
   for part in model_parts(rows) {
     if part.any(at => rows[at].syllables > 0) {
@@ -156,6 +168,7 @@ fn model(rows: [Row]) -> List<Expected> {
   }
 
   if poems.is_empty() { fail Problem.no_verse }
+  for edit one in poems { one.poet = one.poet.map(name => members.credited(name)) }
   named = poems.filter_map(one => one.poet)
   if Set.of(named.map(name => name.replace("ALİ CAN", "Ali Can"))).size == 1 {
     for edit one in poems {
@@ -181,15 +194,16 @@ const usual = Settings { share: 80, suffixes: suffixes.built_in() }
 
 fn report_of(one: Poem) -> Text { poem_report.render(analysis.analyze("a.txt", one, usual)) }
 
-fn expect_as_modeled(rows: [Row]) {
-  expected = model(rows) catch problem {
+fn expect_as_modeled(rows: [Row], members: Members = :nobody) {
+  names = pen_names.parse(members.text)
+  expected = model(rows, members) catch problem {
     var reason: Problem? = none
-    _ = parse(text_of(rows)) catch e { reason = e }
+    _ = parse(text_of(rows), names) catch e { reason = e }
     expect reason == problem
     return
   }
 
-  poems = parse(text_of(rows))
+  poems = parse(text_of(rows), names)
   expect expected == poems.map(one => Expected {
     title: one.title,
     poet: one.poet,
@@ -210,7 +224,7 @@ fn expect_as_modeled(rows: [Row]) {
 }
 
 test "a file is read as the model says, and each poem as it would be alone" (sent: Sent) {
-  expect_as_modeled(rows_of(sent))
+  for members in Members.all { expect_as_modeled(rows_of(sent), members) }
 }
 
 test "so is each arrangement of lines around a couplet" {
@@ -233,5 +247,5 @@ test "so is each choice of signatures for three poems" {
     rows.append([:grapes, :short, :short, :grapes, :empty, signature, :empty, :divider])
   }
 
-  expect_as_modeled(rows)
+  for members in Members.all { expect_as_modeled(rows, members) }
 }

@@ -20,7 +20,8 @@ pub type Collection {
 pub fn Collection.new() -> Collection { Collection { poems: [], problems: [], seen: Set() } }
 
 fn poems_in(bytes: [u8], settings: Settings) -> List<Poem> {
-  if settings.as_sent { as_sent.parse(bytes) } else { [settings.names.credit(poem.parse(bytes))] }
+  if settings.as_sent { return as_sent.parse(bytes, settings.names) }
+  [settings.names.credit(poem.parse(bytes))]
 }
 
 fn Collection.add_file(edit self, path: Path, stat: io.Stat, settings: Settings) {

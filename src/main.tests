@@ -1584,3 +1584,61 @@ test "a list of names can't send control characters to the terminal" with scenar
     expect report.contains("[2J") and not report.contains("\u{1b}")
   })
 }
+
+const notebook = "Kaşların\n\n{kaslarin}\nGarip Ali\n\n---\n\n"
+  + "Dere Boyu\n\n{dere_boyu}\n---\n\n"
+  + "Ay Doğdu\n\n{ay_dogdu}\nA. Işık\n"
+
+test "an unsigned poem takes its file's poet, who signs with two names" with scenarios {
+  stdout = """
+    INDEX OF FORMS (3 poems)
+
+    mani (aaxa, 7 syllables): 3 poems
+      Title      Poet      Meter    Scheme  File        Lines off the meter
+      Ay Doğdu   Ali Işık  7        aaba    aaa.txt:23
+      Dere Boyu  Ali Işık  7 (4+3)  aaba    aaa.txt:14
+      Kaşların   Ali Işık  7 (4+3)  aaba    aaa.txt:3
+
+    FAVORITE RHYMES
+
+      Rhyme  Poems  Pairs  Words
+      -at        1      2  yatmadı, batmadı, yaratmadı
+      -az        1      2  yaz, az, saz
+      -ok        1      2  çok, ok, yok
+
+    """
+  with_tool(() => {
+    write_file("aaa.txt", notebook)
+    write_file("adlar.txt", members)
+    expect run_command("index aaa.txt --as-sent --names adlar.txt") == CommandResult { stdout }
+  })
+}
+
+test "guesses prints a pen name as it was written" with scenarios {
+  stdout = """
+    SET ASIDE (5 lines)
+
+      File        Line  Taken as  Text
+      aaa.txt:3      1  title     Kaşların
+      aaa.txt:3      8  poet      Garip Ali
+      aaa.txt:14    12  title     Dere Boyu
+      aaa.txt:23    21  title     Ay Doğdu
+      aaa.txt:23    28  poet      A. Işık
+
+    """
+  with_tool(() => {
+    write_file("aaa.txt", notebook)
+    write_file("adlar.txt", members)
+    expect run_command("guesses aaa.txt --names adlar.txt") == CommandResult { stdout }
+  })
+}
+
+test "a listed name isn't guessed any more than another is" with scenarios {
+  with_tool(() => {
+    write_file("aaa.txt", each("{dere_boyu}\nDertli", "Garip Ali\n\n{dere_boyu}"))
+    write_file("adlar.txt", members)
+    report = run_command("poem aaa.txt --as-sent --names adlar.txt")
+    expect report == run_command("poem aaa.txt --as-sent")
+    expect report.stdout.contains(", by (unknown poet) [")
+  })
+}
