@@ -1642,3 +1642,36 @@ test "a listed name isn't guessed any more than another is" with scenarios {
     expect report.stdout.contains(", by (unknown poet) [")
   })
 }
+
+// `tidied` is what the editor would have changed the label to, without a list.
+table Label  | signed: Str | tidied: Str {
+  own_name   | "ALİ IŞIK"  | "Ali Işık"
+  pen_name   | "garip ali" | "Ali Işık"
+  short_name | "A.Işık"    | "Ali Işık"
+  other_poet | "Dertli"    | "Ayşe Yılmaz"
+  unlisted   | "Garip"     | "Garip"
+  other_dots | "GARIP ALI" | "GARIP ALI"
+  empty      | ""          | ""
+}
+
+type Labeled = List<(Label, Verse)> where 1 <= it.size <= 5
+
+test "a list gives the reports that changing the files would" (poems: Labeled, as_sent: Bool)
+    with scenarios {
+  option = if as_sent { " --as-sent" } else { "" }
+  reports = ["poem", "index", "poets"].map(command => "{command} circle{option}")
+  with_tool(() => {
+    write_poems(poems.map(((label, verse)) => "Şair: {label.tidied}\n{verse.text}"), as_sent)
+    expected = reports.map(report => run_command(report))
+    expect expected.all(result => result.exit_code == 0)
+
+    write_poems(poems.map(((label, verse)) => "Şair: {label.signed}\n{verse.text}"), as_sent)
+    write_file("adlar.txt", members)
+    expect reports.map(report => run_command("{report} --names adlar.txt")) == expected
+  })
+}
+
+fn write_poems(poems: [Text], in_one_file: Bool) {
+  if in_one_file { return write_file("circle/all.txt", poems.join("\n\n---\n")) }
+  for at, text in poems { write_file("circle/{at}.txt", text) }
+}

@@ -60,3 +60,62 @@ test "names whose dots differ may have two poets" {
   list = parse("Ali = Işık\nAyşe = İşık")
   expect (list.poet_for("ışık"), list.poet_for("işık")) == ("Ali", "Ayşe")
 }
+
+// A plain model of the list. Spellings with one number are one name.
+table Spelling | text: Str   | number: Int {
+  ali          | "Ali Işık"  | 0
+  loud_ali     | "ALİ IŞIK." | 0
+  dotted_ali   | "Ali İşik"  | 1
+  garip        | "Garip"     | 2
+  garip_ali    | "Garip Ali" | 3
+  bahri        | "Bahri"     | 4
+  old_bahri    | "Bahrî"     | 4
+}
+
+type Others = List<Spelling> where 1 <= it.size <= 2
+data Row { poet: Spelling, others: Others }
+type Rows = List<Row> where it.size <= 4
+
+// Returns each poet whose lines have the name, as first spelled.
+fn claimants(name: Spelling, rows: [Row]) -> List<Spelling> {
+  var found = List<Spelling>()
+  for row in rows {
+    if (row.others + [row.poet]).all(listed => listed.number != name.number) { continue }
+    first = rows.filter(other => other.poet.number == row.poet.number)[0]
+    found.push_unique(first.poet)
+  }
+
+  found
+}
+
+fn expect_as_modeled(rows: [Row]) {
+  text =
+    rows.map(row => "{row.poet.text} = {row.others.map(one => one.text).join(", ")}").join("\n")
+  for number in 1..=rows.size {
+    if Spelling.all.any(name => claimants(name, rows[..number]).size > 1) {
+      var reason: Problem? = none
+      _ = parse(text) catch e { reason = e }
+      expect reason == Problem.two_poets(number)
+      return
+    }
+  }
+
+  list = parse(text)
+  for name in Spelling.all {
+    expect list.poet_for(name.text) == (claimants(name, rows).first() else name).text
+  }
+}
+
+test "a list is read as the model says" (rows: Rows) { expect_as_modeled(rows) }
+
+test "so is each list of two pen names" {
+  for a in Spelling.all {
+    for b in Spelling.all {
+      for c in Spelling.all {
+        for d in Spelling.all {
+          expect_as_modeled([Row { poet: a, others: [b] }, Row { poet: c, others: [d] }])
+        }
+      }
+    }
+  }
+}

@@ -83,3 +83,16 @@ timeout 30 "$PROGRAM" poem labels.txt --as-sent > out
 
 timeout 30 "$PROGRAM" poem long --as-sent > out
 cmp out poem
+
+# A list of 50,000 lines that gathers the circle's 50 names under 5 poets, and one with 50,000 names
+# on a line.
+awk 'BEGIN { for (n = 0; n < 50000; n++) print "Üye " n % 5 " = Ozan " n }' > names.txt
+timeout 30 "$PROGRAM" poets circle --names names.txt > out
+[ "$(grep -c '^Üye [0-4]: 400 poems' out)" = 5 ]
+
+awk 'BEGIN {
+  printf "Garip = "; for (n = 0; n < 50000; n++) printf "Ozan %d, ", n
+  print "ALİ IŞIK"
+}' > names.txt
+timeout 30 "$PROGRAM" poets notebook.txt --as-sent --names names.txt > out
+grep -q '^Garip: 10,\{0,1\}000 poems, 40,\{0,1\}000 lines' out
