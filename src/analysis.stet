@@ -136,3 +136,11 @@ pub fn Analysis.measure(self) -> Text {
   if found.patterns.is_empty() { return "{found.syllables}" }
   "{found.syllables} ({pauses.describe(found.patterns)})"
 }
+
+// Whom a poem is credited to has no bearing on its meter, pauses, rhymes or form.
+pub proof fn poet_is_ignored(file: Str, a: Poem, b: Poem, x: Settings, y: Settings) {
+  require b == Poem { ..a, poet: b.poet }, identical(y, Settings { ..x, names: y.names })
+  claim if analyze(file, a, x) returns p and analyze(file, b, y) returns q {
+    p.meter == q.meter and p.scheme == q.scheme and p.form == q.form
+  }
+}

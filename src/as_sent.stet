@@ -55,23 +55,36 @@ fn only_poet(poems: [Poem]) -> Text? {
   if names.all(name => letters.name_key(name) == key) { first } else { none }
 }
 
+// The poems are credited first, so that a poet's names count as one in finding the file's poet.
+fn with_poets(poems: [Poem], names: PenNames) -> List<Poem> {
+  claim result.size == poems.size
+  claim every at, one in poems { result[at] == Poem { ..one, poet: result[at].poet } }
+  claim every number: Int {
+    result.sum(one => one.times_taken(number)) == poems.sum(one => one.times_taken(number))
+  }
+
+  credited = poems.map(one => names.credit(one))
+  shared_poet = only_poet(credited)
+  credited.map(one => Poem { ..one, poet: one.poet else shared_poet })
+}
+
 fn text_lines(bytes: [u8]) -> List<Text> {
   poem.text_lines(encoding.decode(bytes)) else panic("decoded text is UTF-8 with no zero")
 }
 
 pub fn parse(bytes: [u8], names: PenNames = pen_names.empty) -> List<Poem> {
   // No line vanishes: each that would be verse is in one poem or set aside once, and no other is.
-  claim if succeeds and text_lines(bytes) returns texts {
-    every at, text in texts {
+  claim if succeeds and text_lines(bytes) returns sent {
+    every at, text in sent {
       result.sum(one => one.times_taken(at + 1)) == if poem.is_verse(text) { 1 } else { 0 }
     }
   }
 
   // Line numbers are those of the file as it was sent.
-  claim if succeeds and text_lines(bytes) returns texts {
+  claim if succeeds and text_lines(bytes) returns sent {
     every one in result {
-      one.lines.all(line => line.is_from(texts))
-        and one.set_aside.all(taken => taken.line.is_from(texts))
+      one.lines.all(line => line.is_from(sent))
+        and one.set_aside.all(taken => taken.line.is_from(sent))
     }
   }
 
@@ -79,9 +92,17 @@ pub fn parse(bytes: [u8], names: PenNames = pen_names.empty) -> List<Poem> {
     result.size > 0 and every one in result { poem.divide(one.stanzas, one.lines.size) }
   }
 
-  // The poems are credited first, so that a poet's names count as one in finding the file's poet.
-  poems = parts_of(text_lines(bytes)).map(part => names.credit(guess.poem_in(part)))
+  texts = text_lines(bytes)
+  poems = parts_of(texts).map(guess.poem_in)
   if poems.is_empty() { fail Problem.no_verse }
-  shared_poet = only_poet(poems)
-  poems.map(one => Poem { ..one, poet: one.poet else shared_poet })
+  prove every at, text in texts {
+    poems.sum(one => one.times_taken(at + 1)) == if poem.is_verse(text) { 1 } else { 0 }
+  }
+
+  found = with_poets(poems, names)
+  prove every at, text in texts {
+    found.sum(one => one.times_taken(at + 1)) == if poem.is_verse(text) { 1 } else { 0 }
+  }
+
+  found
 }

@@ -24,6 +24,14 @@ fn poems_in(bytes: [u8], settings: Settings) -> List<Poem> {
   [settings.names.credit(poem.parse(bytes))]
 }
 
+// Whatever the list of names, a file has the same poems but for their poets.
+pub proof fn names_change_only_poets(bytes: [u8], x: Settings, y: Settings) {
+  require x.as_sent == y.as_sent
+  claim if poems_in(bytes, x) returns p and poems_in(bytes, y) returns q {
+    p.size == q.size and every at, one in p { q[at] == Poem { ..one, poet: q[at].poet } }
+  }
+}
+
 fn Collection.add_file(edit self, path: Path, stat: io.Stat, settings: Settings) {
   // A new file becomes poems under its own name, or else a problem. Only one that's read as sent
   // gives several.

@@ -27,6 +27,10 @@ pub fn Problem.message(self) -> Text {
 // One name on a line of the list. The poet's own name is one of them.
 data Entry { line_number: Int, poet: Text, name: Text }
 
+spec fn Entry.has(self, key: NameKey) -> Bool {
+  letters.name_key(@name) == key or letters.name_key(@poet) == key
+}
+
 fn entries_on(line: Str, line_number: Int) -> List<Entry> {
   [poet, others] = line.split('=').list() else fail Problem.not_one_equals_sign(line_number)
   names = [poet] + others.split(',').list()
@@ -34,9 +38,58 @@ fn entries_on(line: Str, line_number: Int) -> List<Entry> {
   names.map(name => Entry { line_number, poet: poem.single_spaced(poet), name })
 }
 
+spec fn is_first_of_poet(entries: [Entry], at: Int) -> Bool {
+  0 <= at < entries.size and every earlier in 0..at {
+    letters.name_key(entries[earlier].poet) != letters.name_key(entries[at].poet)
+  }
+}
+
 fn gather(entries: [Entry]) -> PenNames {
+  // Each name on a poet's lines stands for that poet, and so never for anybody else.
+  claim if succeeds {
+    every entry in entries {
+      letters.name_key(result.poet_for(entry.name)) == letters.name_key(entry.poet)
+    }
+  }
+
+  // The poet is spelled as on the first of those lines.
+  claim if succeeds {
+    every entry in entries { result.poet_for(entry.name) == result.poet_for(entry.poet) }
+  }
+
+  claim if succeeds {
+    every at, entry in entries {
+      if is_first_of_poet(entries, at) { result.poet_for(entry.poet) == entry.poet }
+    }
+  }
+
+  // No other name is changed.
+  claim if succeeds {
+    every name: Text {
+      if result.poet_for(name) returns shown {
+        shown == name or entries.any(entry => entry.has(letters.name_key(name)))
+      }
+    }
+  }
+
   var poets = Map<NameKey, Text>()
-  for entry in entries {
+  for at, entry in entries {
+    invariant every listed, _ in poets {
+      any done in entries[..at] { done.has(listed) }
+    }
+
+    invariant every _, shown in poets {
+      any done in 0..at {
+        letters.name_key(entries[done].poet) == letters.name_key(shown)
+      }
+    }
+
+    invariant every done in 0..at {
+      if is_first_of_poet(entries, done) {
+        poets.get(letters.name_key(entries[done].poet)) == entries[done].poet
+      }
+    }
+
     key = letters.name_key(entry.poet)
     first_spelling = copy poets.get_or_insert(key, entry.poet)
     owner = poets.get_or_insert(letters.name_key(entry.name), first_spelling)
@@ -63,5 +116,8 @@ pub fn parse(bytes: [u8]) -> PenNames {
 pub fn PenNames.poet_for(self, name: Str) -> Text { @poets.get(letters.name_key(name)) else name }
 
 pub fn PenNames.credit(self, take signed: Poem) -> Poem {
+  claim result == Poem { ..signed, poet: result.poet }
+  claim (result.poet is none) == (signed.poet is none)
+
   Poem { ..signed, poet: signed.poet.map(name => @poet_for(name)) }
 }
