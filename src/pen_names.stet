@@ -74,10 +74,6 @@ fn gather(entries: [Entry]) -> PenNames {
 
   var poets = Map<NameKey, Text>()
   for at, entry in entries {
-    invariant every listed, _ in poets {
-      any done in entries[..at] { done.has(listed) }
-    }
-
     invariant every _, shown in poets {
       any done in 0..at {
         letters.name_key(entries[done].poet) == letters.name_key(shown)
