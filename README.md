@@ -12,6 +12,7 @@ them by form for an anthology, and profiles each poet's habits. It only reads fi
     tmp/main index samples --share 90     # 90% of the lines must agree, and not the usual 80%
     tmp/main index samples --as-sent      # read the files as members send them (see below)
     tmp/main guesses samples              # the titles, names and dates that --as-sent sets aside
+    tmp/main poets samples --names FILE   # gather each poet's pen names (see below)
 
 The first of these prints:
 
@@ -28,8 +29,8 @@ The first of these prints:
          6          7  Yâr göründü | gözüme  a  -z (half)  -üme
 
 Name any number of files and folders. A folder is searched for .txt files. The exit code is 1 if a
-file was left out (each is named, with the reason) or there were no poems, 2 for a wrong option or
-suffix list, and 3 if output was lost.
+file was left out (each is named, with the reason) or there were no poems, 2 for a wrong option,
+suffix list or list of names, and 3 if output was lost.
 
 ## A poem's file
 Without `--as-sent`, a file is UTF-8 text that holds one poem, with blank lines between stanzas. The
@@ -85,6 +86,30 @@ labels, and make a note of any other line that isn't verse. Their limits:
 - Someone else's poem with no name on it goes to the file's only poet, which `guesses` doesn't show.
 - Text in another old encoding is misread as Windows-1254, and a real ý, þ or ð is changed too.
 
+## Pen names
+`--names FILE` takes a list in UTF-8 that says who is who:
+
+    # Üyeler
+    Ali Işık = Garip Ali, A. Işık
+    Ayşe Yılmaz = Dertli
+
+Each line gives a poet, then `=`, then that poet's other names, with commas between them. A poet may
+have several lines. Empty lines, and those that begin with `#`, are passed over.
+
+A poem that's signed with any of a poet's names, by a label or a guess, is shown and profiled under
+the name before `=`, as the list first spells it there. Names match whole, whatever their Turkish
+case or punctuation, so `GARİP ALİ` is `Garip Ali`, but `Garip` isn't. Names that aren't listed stay
+as they are. With `--as-sent`, a poet's names count as one when an unsigned poem takes its file's
+poet. `guesses` still prints each line as it was written.
+
+A list is wrong if it can't be read, a line hasn't exactly one `=`, a name has no letter, or one
+name is given to two poets. Then there's no report, and the message names the list and any wrong
+line.
+
+The list has no part in guessing, so a bare `Dertli` under a poem stays verse, like any name of one
+word, until it's given a label. Keep the list out of the poems' folders, where any .txt file is
+taken for poetry.
+
 ## Rhymes and suffixes
 What two lines repeat at their ends (the redif) is set aside: first whole words, then listed
 suffixes. The rhyme is the letters that the remaining stems end with. One letter is a half rhyme
@@ -135,6 +160,14 @@ remain. It never replaces a label, and sets nothing aside if there are both. Onl
 and mending letters, when a file is left out, where parts begin, which lines are set aside and as
 what, taking the file's poet, that a poem's report is what its remaining verse would get alone, and
 printing the guesses. The parts, guesses and poets are compared with a plain model.
+
+**Pen names.** Proved: if a file is read with two lists, or with one and with none, it gives the
+same poems but for their poets, and a poem's poet has no bearing on its meter, pauses, rhymes or
+form. Once a list has been split into names and accepted, looking up any name on a poet's lines
+gives that poet, as first spelled, and looking up any other leaves it as it is. Only tested:
+splitting the list, which lists are wrong, that a list never has a file left out, and that each poem
+is shown and profiled under the name that's looked up. The lists are compared with a plain model,
+and the reports with those of files that were changed by hand.
 
 **Meter.** Proved: a poem gets a meter exactly when the required share of its lines have one
 syllable count, at least two do, and no other count is as common. Its exceptions are exactly the
