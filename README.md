@@ -167,7 +167,7 @@ form. Once a list has been split into names and accepted, looking up any name on
 gives that poet, as first spelled, and looking up any other leaves it as it is. Only tested:
 splitting the list, which lists are wrong, that a list never has a file left out, and that each poem
 is shown and profiled under the name that's looked up. The lists are compared with a plain model,
-and the reports with those of files that were changed by hand.
+and the reports with those of files whose labels give the poets' own names.
 
 **Meter.** Proved: a poem gets a meter exactly when the required share of its lines have one
 syllable count, at least two do, and no other count is as common. Its exceptions are exactly the

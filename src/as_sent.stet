@@ -47,15 +47,16 @@ fn parts_of(texts: [Text]) -> List<Part> {
   parts
 }
 
-// Returns the poet as first spelled, if the poems that have one all have the same.
-fn only_poet(poems: [Poem]) -> Text? {
-  names = poems.filter_map(one => one.poet)
+// Returns the poet as first spelled, if the poems that have one all have the same. A listed poet's
+// names count as one.
+fn only_poet(poems: [Poem], list: PenNames) -> Text? {
+  names = poems.filter_map(one => one.poet).map(name => list.poet_for(name))
   first = try names.first()
   key = letters.name_key(first)
   if names.all(name => letters.name_key(name) == key) { first } else { none }
 }
 
-// The poems are credited first, so that a poet's names count as one in finding the file's poet.
+// Credits each poem to the poet who signed it, or else to the file's only one.
 fn with_poets(poems: [Poem], names: PenNames) -> List<Poem> {
   claim result.size == poems.size
   claim every at, one in poems { result[at] == Poem { ..one, poet: result[at].poet } }
@@ -63,9 +64,8 @@ fn with_poets(poems: [Poem], names: PenNames) -> List<Poem> {
     result.sum(one => one.times_taken(number)) == poems.sum(one => one.times_taken(number))
   }
 
-  credited = poems.map(one => names.credit(one))
-  shared_poet = only_poet(credited)
-  credited.map(one => Poem { ..one, poet: one.poet else shared_poet })
+  shared_poet = only_poet(poems, names)
+  poems.map(one => names.credit(Poem { ..one, poet: one.poet else shared_poet }))
 }
 
 fn text_lines(bytes: [u8]) -> List<Text> {
