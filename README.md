@@ -143,60 +143,74 @@ explains the format.
     tmp/main index samples --suffixes tmp/ekler.txt
 
 ## What's proved and what's tested
-The proofs are about runs that finish. That the program doesn't crash is only tested.
+The proofs are about runs that finish. These jobs are only tested, and the rules below rely on them:
+- Splitting a file into lines and a line into words, and knowing a label or a numeral.
+- Reading letters and accents, and which spellings of a name are one poet's, apart from the rule on
+  dotted and dotless i.
+- Deciding when a file is left out.
+- Passing the options and each file's poems to the proved code, printing its answers, and not
+  crashing.
 
-**Reading.** Proved: every line of a file that has a vowel, and is no note, label or numeral, is
-read once, under its own number, and is in one stanza. It has one syllable for each vowel in its
-words. Two words, or two poets' names, that differ only in i, İ, ı and I are the same exactly when
-their dots agree. That's proved of them as they're written, once loose marks are joined and
-ligatures are spelled out as Unicode's tables say. Only tested: splitting a file into lines and a
-line into words, knowing a label or a numeral, refusing a wrongly converted file, where stanzas
-begin, which letters a ligature stands for, and how other letters and accents are read.
+REVIEWS.md lists the mistakes that have been found in them.
 
-**Reading as sent.** Proved: unless the file is left out, each of its lines that would be verse is
-in exactly one poem or is set aside once, under its own number, and no other line is. Each line of a
-poem is in one stanza. Guessing sets aside at most five of a poem's lines, and only if two or more
-remain. It never replaces a label, and sets nothing aside if there are both. Only tested: decoding
-and mending letters, when a file is left out, where parts begin, which lines are set aside and as
-what, taking the file's poet, that a poem's report is what its remaining verse would get alone, and
-printing the guesses. The parts, guesses and poets are compared with a plain model.
+**Reading.** Proved:
+- Unless the file is left out, each line that has a vowel, and is no note, label or numeral, is read
+  once, under its own number, and is in one stanza.
+- A line has one syllable for each vowel in its words.
+- Two words, or two poets' names, that differ only in i, İ, ı and I are the same exactly when their
+  dots agree. Loose marks are first joined to their letters, and ligatures such as ﬁ spelled out.
 
-**Pen names.** Proved: if a file is read with two lists, or with one and with none, it gives the
-same poems but for their poets, and a poem's poet has no bearing on its meter, pauses, rhymes or
-form. Once a list has been split into names and accepted, looking up any name on a poet's lines
-gives that poet, as first spelled, and looking up any other leaves it as it is. Only tested:
-splitting the list, which lists are wrong, that a list never has a file left out, and that each poem
-is shown and profiled under the name that's looked up. The lists are compared with a plain model,
-and the reports with those of files whose labels give the poets' own names.
+Only tested: where stanzas begin, and which letters a ligature stands for.
 
-**Meter.** Proved: a poem gets a meter exactly when the required share of its lines have one
+**Reading as sent.** Proved:
+- Unless the file is left out, each line that would be verse is in exactly one poem or is set aside
+  once, under its own number. No other line is. Each line of a poem is in one stanza.
+- Guessing sets aside at most five of a poem's lines, and only if two or more remain. It never
+  replaces a label, and sets nothing aside from a poem that has both labels.
+
+Only tested: decoding and mending letters, where parts begin, which lines are set aside and as what,
+taking the file's poet, and that a poem's report is what its remaining verse would get alone. The
+parts, guesses and poets are compared with a plain model.
+
+**Pen names.** Proved:
+- A list changes nothing in a file's poems but their poets, and a poem's poet has no bearing on its
+  meter, pauses, rhymes or form.
+- Once a list has been split into names and accepted, looking up a name that matches one on a poet's
+  lines gives that poet, as first spelled. Any other name is left as it is.
+
+Only tested: splitting the list, which lists are wrong, that a list never changes which files are
+left out, and that each poem is shown and profiled under the name that's looked up. The lists are
+compared with a plain model, and the reports with those of files whose labels give the poets' own
+names.
+
+**Meter.** Proved: a poem gets a meter exactly when the required share of its lines have the same
 syllable count, at least two do, and no other count is as common. Its exceptions are exactly the
 other lines.
 
 **Pauses.** Proved:
 - A poem with a meter gets pauses exactly when the required share of the lines that keep it fit a
-  customary pattern, a customary mix or a split in two. That share then fits the pauses that it
-  gets.
-- If enough lines fit one customary pattern, the customary pattern that the most fit is taken.
-- A line's pauses fall between words, after the syllables that one of the poem's patterns gives.
+  customary pattern, a customary mix, or one split into two parts of at least two syllables. That
+  share then fits the pauses that it gets.
+- If enough lines fit one customary pattern, the poem gets the customary pattern that fits the most.
+- A line's pauses fall between the words that it was split into, after the syllables that one of the
+  poem's patterns gives.
 - The exceptions are exactly the lines that keep the meter and fit none of the poem's patterns.
 
 Only tested: which patterns are customary, how ties are broken, the choice among mixes and splits,
 and which pattern marks a line that fits both of a mix.
 
-**Rhyme.** Proved, for any two lines and any list that has been read:
-- Suffixes, rows of them, roots and particles are found exactly as the list has them. Here and
-  below, a suffix can only come off if it leaves a listed root, a stem with a vowel before its last
-  letter, or de or ye as they're spelled in diyor and yiyen. Any other may still rhyme.
-- Every reading that the list allows is tried. Among those that set aside the most whole words, the
-  one behind a rhyme follows the rule above. No other sets aside a letter of the rhyme, unless one
-  of the stems is a listed root, and no root that another leaves is cut.
-- Those last two are checked on every call, and lines that fail the check, or whose readings tie,
-  get no rhyme (see NOTES.md). That never happens if each suffix's forms are of one length.
-- Otherwise two lines rhyme exactly when their stems end alike, in two words that differ, and the
-  likeness isn't just suffixes or particles in both. The rhyme is all of that likeness, and the
-  stems have no suffix in common that could still come off. Two lines are a refrain exactly when all
-  of both is set aside.
+**Rhyme.** Proved, for any two lines that are compared and any suffix list that has been read:
+- Suffixes, rows of them, roots and particles are found exactly as the list has them. But a suffix
+  only comes off if it leaves a listed root, a stem with a vowel before its last letter, or de or ye
+  as they're spelled in diyor and yiyen. A listed suffix that can't come off may still rhyme.
+- Every reading that the list allows is tried, and only those that set aside the most whole words
+  count. A particle that's written apart is such a word. The choice among them follows the rule
+  under "Rhymes and suffixes".
+- Two lines rhyme exactly when the chosen reading's stems end alike, in two words that differ, and
+  the likeness is more than an ending in at least one line. An ending is one suffix or particle, or
+  a row of suffixes if the other word is a particle. The rhyme is all of that likeness, and the
+  stems have no suffix in common that could still come off.
+- Two lines are a refrain exactly when the chosen reading sets aside all of both.
 - Two different last words that end in the same letter always rhyme, if one of them doesn't end in a
   listed suffix.
 - Once any joined particle is off, two different words are set aside as repeated only if they're
@@ -205,17 +219,23 @@ and which pattern marks a line that fits both of a mix.
   with letters that lie within suffixes that could come off the other word.
 - The order of the two lines doesn't matter.
 
+Two more rules are checked on every call. The chosen reading cuts no listed root that another
+reading that counts would leave. And none of those sets aside a letter of the rhyme, unless one of
+the rhyming stems is a listed root. Lines that fail this check, or whose readings tie, get no rhyme
+(see NOTES.md). It's proved that this never happens if each suffix's forms are of one length.
+
 Only tested: reading a list's text, which words are particles, that the built-in list's forms are of
 one length, and that a joined particle gives the same rhyme as one that's written apart. So are the
-names half, full and rich, which lines are compared to make a scheme, and that a line that comes
-again keeps its letter.
+names half, full and rich, which lines are compared to make a scheme, and the letters that they get.
 
-**The index and the profiles.** Proved: a file that's opened gives one poem or one reason for
-leaving it out, and nothing more if it's reached again. With `--as-sent` it gives each of its poems
-once, or one reason. Each poem is in the index's lists once, under its form. It's in one profile's
-list once, with just the other poems of its poet. Only tested: finding the files in a folder, with
-links, locked files and a failing disk, the order of poems that tie, and printing the lists and the
-reasons.
+**The index and the profiles.** Proved:
+- A file that's opened gives one poem or one reason for leaving it out, and nothing more if it's
+  reached again. With `--as-sent` it gives each poem that's found in it once, or one reason.
+- Each poem is in the index once, under its form.
+- Each poem is in one profile once, with just the other poems whose poet's name matches its own.
+
+Only tested: finding the files in a folder, with links, locked files and a failing disk, and the
+order of poems that tie.
 
 **The rest** is only tested: forms, rankings, the figures in a profile, and the printed reports,
 whose pause marks and exceptions are compared with a plain model. The tests include 2,000 poems in
