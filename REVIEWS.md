@@ -78,3 +78,68 @@ Not named there:
   for a line break. One `…` within a line makes MANI free verse.
 - With `--as-sent`, the signature `Yazan: Ali Işık` is a poet called "Yazan: Ali Işık".
 - With `--names A --names B`, list A is ignored.
+
+## 2027-01-07, at cb31cdd
+The code is as it was for the review above, so I looked where that one didn't: schemes and forms of
+whole poems, well-known poems, numbers and abbreviations in verse, odd spaces and control
+characters, the options' limits, suffix lists of one's own, folders that overlap or are 300 deep,
+and output to a full disk. On 4,000 generated poems, at three shares, `poem`, `index` and `poets`
+agreed on forms, meters and exceptions, and the files' order didn't matter. A poem of 9 MB took
+under 3 s and about 550 MB. I didn't try locked files, or a file that changes while it's read.
+
+### Bugs, worst first
+Each gives exit code 0 and no warning.
+
+**1. A pause falls inside a time, a number or an abbreviation that has a suffix.**
+- Input: `poem` on these two lines.
+
+      Sabah saat 9.05'te durdu
+      Bütün millet ağlıyor
+
+- Right: `Sabah saat | 9.05'te durdu`. SPEC.md and rule 4 say a pause is never inside a word.
+  NOTES.md lets a word end at `.` and `:`, but 9.05'te is one word to any reader.
+- Got: `Sabah saat 9. | 05'te durdu`. Likewise `09: | 05'te` and `Geçti artık 1. | 000'lerce gün`.
+  With `Çalıştı A.Ş.'de oğlum` as the first line, the pattern is wrong too: `Çalıştı A. | Ş.'de
+  oğlum` and "4+3 (2 of 2 lines)", where `AŞ'de` gets "4+3 or 3+4". And `Gelmedi Prof.‘un kızı`,
+  whose apostrophe is typed as ‘ or ´, gets `Prof. | ‘un`.
+
+**2. A monorhyme gets another form if the one line that doesn't rhyme is its first.**
+- Input: `poem` on this, with one word on each line and a blank line for each slash:
+  `gece gül / bülbül sümbül / tül kül / gönül ödül`.
+- Right: monorhyme, as it is with `gece` as the second line or the fourth. Seven of the eight lines
+  have one rhyme, and by NOTES.md a poem has the form that the most of its couplets follow.
+- Got: `ab bb bb bb`, "rhymed couplets (aa bb)". In tercets, `gece gül bülbül / sümbül tül kül /
+  gönül ödül eylül` is `abb bbb bbb` and "free verse", but a monorhyme once `gece` and `gül` swap.
+
+### For the owner to decide
+I saw each of these. They follow the rules as written, or no rule covers them, but they could
+mislead an editor. Only the last gives a warning.
+
+- **A chance half rhyme can cost a regular koşma or semai its form.** This one closes on dağlar, var
+  and kar, but var is matched with kalır on -r. It's `abab cccc dddc`, "other metered verse", and
+  becomes a semai if its last two stanzas swap. Should the closing rhyme win over a half rhyme
+  within the stanza?
+
+      Yine aştı gurbet yolum     Gurbet elden haber gelir    Dinmez oldu gözüm yaşım
+      Geldi geçti yine bahar     Halimi bir Mevla bilir      Dumanlıdır garip başım
+      Kırıldı kanadım kolum      Gözüm yollarında kalır      Yastığımdır kara taşım
+      Duman duman oldu dağlar    Yüreğimde bir yara var      Yollarıma yağıyor kar
+
+- **So can one missed closing rhyme, if it comes early.** Five quatrains that close on bülbül, gece,
+  tül, kül and gönül are other metered verse, but keep their koşma rhyme if gece closes the last. A
+  gazel of seven couplets whose third misses the rhyme is other metered verse too, unless it's typed
+  with no blank lines.
+- **A refrain can decide the form.** MANI followed by the stanza `Aman aman gel bülbül`,
+  `Bahçemizde açtı gül` is "rhymed couplets". So is a semai with those lines after each quatrain,
+  whether or not they stand apart. MANI with its last line written twice is a monorhyme.
+- **Singers' marks are verse.** `(x2)` after MANI's first and last lines gives `abca`, with the
+  redif "-üme x". A line `Nakarat` under it gives `aabac`. Either way it's no longer a mani.
+- **A first line can become the title.** With `--as-sent`, a double-spaced MANI that's signed with
+  `Ali Işık` and `Sivas 2019`, single-spaced below a wider gap, is a poem of three lines called
+  "Bağa girdim üzüme". `guesses` is the place to catch it.
+- **Digits are ignored in rhymes and aren't sorted as numbers.** `Sene 1918` after `Sene 1915` is a
+  refrain, and the index lists `Mani 10` before `Mani 2`.
+- **Characters that can't be seen.** A zero-width space or a left-to-right mark before `#` makes a
+  note verse. One zero-width space in place of a space costs MANI its pauses.
+- **Advice for a programmer.** A link to a file outside its folder is rightly reported, but the
+  editor is also told to change package.stet or use `Path.any_links`.
