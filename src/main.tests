@@ -1675,3 +1675,134 @@ fn write_poems(poems: [Text], in_one_file: Bool) {
   if in_one_file { return write_file("circle/all.txt", poems.join("\n\n---\n")) }
   for at, text in poems { write_file("circle/{at}.txt", text) }
 }
+
+test "a chance half rhyme doesn't cost a semai its form" with scenarios {
+  a = """
+    Yine aştı gurbet yolum
+    Geldi geçti yine bahar
+    Kırıldı kanadım kolum
+    Duman duman oldu dağlar
+
+    Gurbet elden haber gelir
+    Halimi bir Mevla bilir
+    Gözüm yollarında kalır
+    Yüreğimde bir yara var
+
+    Dinmez oldu gözüm yaşım
+    Dumanlıdır garip başım
+    Yastığımdır kara taşım
+    Yollarıma yağıyor kar
+
+    """
+  stdout = """
+    (untitled), by (unknown poet) [a.txt]
+      Meter:   8 syllables (12 of 12 lines)
+      Pauses:  4+4 (10 of 12 lines)
+      Scheme:  abab cccb dddb
+      Form:    semai (abab cccb, 8 syllables)
+
+      Line  Syllables  Verse                          Rhyme       Redif
+         1          8  Yine aştı | gurbet yolum    a  -ol (full)  -um
+         2          8  Geldi geçti | yine bahar    b  -ar (full)
+         3          8  Kırıldı kanadım kolum       a  -ol (full)  -um
+         4          8  Duman duman | oldu dağlar   b  -ar (full)
+
+         6          8  Gurbet elden | haber gelir  c  -l (half)   -ir
+         7          8  Halimi bir | Mevla bilir    c  -l (half)   -ir
+         8          8  Gözüm yollarında kalır      c  -l (half)   -ır
+         9          8  Yüreğimde | bir yara var    b  -ar (full)
+
+        11          8  Dinmez oldu | gözüm yaşım   d  -aş (full)  -ım
+        12          8  Dumanlıdır | garip başım    d  -aş (full)  -ım
+        13          8  Yastığımdır | kara taşım    d  -aş (full)  -ım
+        14          8  Yollarıma | yağıyor kar     b  -ar (full)
+
+      Exceptions
+      line 3:  no word break for 4+4
+      line 8:  no word break for 4+4
+
+    """
+  with_tool(() => {
+    write_file("a.txt", a)
+    expect run_command("poem a.txt") == CommandResult { stdout }
+  })
+}
+
+test "a quatrain keeps its weak rhyme unless a strong one closes its neighbor" with scenarios {
+  a = """
+    Gurbet elden haber gelir
+    Halimi bir Mevla bilir
+    Gözüm yollarında kalır
+    Yüreğimde bir yara var
+
+    Dinmez oldu gözüm yaşım
+    Dumanlıdır garip başım
+    Yastığımdır kara taşım
+    Yollarıma yağıyor kar
+
+    """
+  b = """
+    Gurbet elden haber gelir
+    Halimi bir Mevla bilir
+    Gözüm yollarında kalır
+    Yüreğimde bir yara var
+
+    """
+  stdout = """
+    (untitled), by (unknown poet) [a.txt]
+      Meter:   8 syllables (8 of 8 lines)
+      Pauses:  4+4 (7 of 8 lines)
+      Scheme:  aaab cccb
+      Form:    semai (abab cccb, 8 syllables)
+
+      Line  Syllables  Verse                          Rhyme       Redif
+         1          8  Gurbet elden | haber gelir  a  -l (half)   -ir
+         2          8  Halimi bir | Mevla bilir    a  -l (half)   -ir
+         3          8  Gözüm yollarında kalır      a  -l (half)   -ır
+         4          8  Yüreğimde | bir yara var    b  -ar (full)
+
+         6          8  Dinmez oldu | gözüm yaşım   c  -aş (full)  -ım
+         7          8  Dumanlıdır | garip başım    c  -aş (full)  -ım
+         8          8  Yastığımdır | kara taşım    c  -aş (full)  -ım
+         9          8  Yollarıma | yağıyor kar     b  -ar (full)
+
+      Exceptions
+      line 3:  no word break for 4+4
+
+    (untitled), by (unknown poet) [b.txt]
+      Meter:   8 syllables (4 of 4 lines)
+      Pauses:  none (too few lines agree)
+      Scheme:  aaaa
+      Form:    monorhyme (aaaa)
+
+      Line  Syllables  Verse                        Rhyme      Redif
+         1          8  Gurbet elden haber gelir  a  -l (half)  -ir
+         2          8  Halimi bir Mevla bilir    a  -l (half)  -ir
+         3          8  Gözüm yollarında kalır    a  -l (half)  -ır
+         4          8  Yüreğimde bir yara var    a  -r (half)
+
+    (untitled), by (unknown poet) [c.txt]
+      Meter:   1 syllable (8 of 8 lines)
+      Pauses:  none (too few lines agree)
+      Scheme:  aaaa aaaa
+      Form:    monorhyme (aaaa)
+
+      Line  Syllables  Verse     Rhyme       Redif
+         1          1  gül    a  -ül (full)
+         2          1  kül    a  -ül (full)
+         3          1  tül    a  -ül (full)
+         4          1  çöl    a  -l (half)
+
+         6          1  dil    a  -l (half)
+         7          1  yol    a  -l (half)
+         8          1  el     a  -l (half)
+         9          1  bal    a  -l (half)
+
+    """
+  with_tool(() => {
+    write_file("a.txt", a)
+    write_file("b.txt", b)
+    write_file("c.txt", "gül\nkül\ntül\nçöl\n\ndil\nyol\nel\nbal\n")
+    expect run_command("poem a.txt b.txt c.txt") == CommandResult { stdout }
+  })
+}
