@@ -82,3 +82,56 @@ test "the same line has the same letter, wherever it is" (ends: List<(End, Bool)
     expect first_letters.get_or_insert(end, letters[at + 1]) == letters[at + 1]
   }
 }
+
+// Each line that ends in r has a weak match with all the others that do.
+test "quatrains that close on one strong rhyme keep it, whatever else ends in its letter" {
+  bodies = ["gelir, bilir, kalır", "mor, kor, zor", "o yer, o yer, bu ser", "gül, kül, tül"]
+  closings = each(
+    ["var", "kar", "dar"],
+    ["diyar", "ayar", "yar"],
+    ["yol dur", "gel dur", "kal dur"],
+    ["yine var", "yine var", "yine var"],
+  )
+  (first, count) = (each(0..bodies.size), each(2, 3))
+  stanzas = List.filled_by(count, at => "{bodies[(first + at) % bodies.size]}, {closings[at]}")
+  expect scheme_of(stanzas.join("/")) == ["aaab", "cccb", "dddb"][..count].join(" ")
+}
+
+// Lines of one sound have a strong match, and -ar has a weak one with -or.
+const sounds: List<Text> = ["ar", "or", "ül"]
+
+// A plain model of which line above it a stanza's line is linked to. `closings` are the last
+// sounds of the stanzas beside it.
+fn model_link(stanza: [Text], at: Int, closings: [Text]) -> Int? {
+  if stanza[..at].find_last_where(sound => sound == stanza[at]) is some(strong) { return strong }
+  if at == 3 and stanza is [a, b, c, d] and a == b == c and closings.has(d) { return none }
+  stanza[..at].find_last_where(sound => sound.last_bytes(1) == stanza[at].last_bytes(1))
+}
+
+fn expect_as_modeled(before: [Text], stanza: [Text], after: [Text]) {
+  // No word comes twice, and the stanzas that are two away have rhymes that mustn't count.
+  var verse = "", consonants = "bcçdfghjklmnprsştvyz".char_list()
+  for part in [sounds[..2], before, stanza, after, sounds[..1]] {
+    for sound in part { verse.add("{consonants.remove(0)}{sound}\n") }
+    verse.add("\n")
+  }
+
+  start = 2 + before.size
+  links = find(poem.parse(verse), usual).links.filter(link => link.earlier >= start)
+  closings = [before[before.size - 1], after[after.size - 1]]
+  for at in 0..stanza.size {
+    found = links.first_where(link => link.later == start + at).map(link => link.earlier - start)
+    expect found == model_link(stanza, at, closings)
+  }
+}
+
+test "in each stanza of three to five lines, just the weak matches that the model says are ignored" {
+  var stanzas: List<List<Text>> = [[]]
+  for _ in 0..each(3, 4, 5) {
+    stanzas = stanzas.flat_map(stanza => sounds.map(sound => stanza + [sound]))
+  }
+
+  before: List<Text> = ["ar", each(sounds)]
+  after: List<Text> = ["or", each(sounds)]
+  for stanza in stanzas { expect_as_modeled(before, stanza, after) }
+}
