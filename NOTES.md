@@ -118,7 +118,10 @@ Rhyme
   has none, and is one of its stanza's first six, the last six of the previous stanza are tried.
   Across stanzas, a half rhyme counts only for the rhyme that closes them, and that rhyme is tried
   first.
-- Whatever the rule above says, a line that comes again word for word keeps its letter, however far
+- A half rhyme with no redif is weak, and any other rhyme, or a refrain, is strong. In a stanza of
+  four lines, the last ignores its weak matches within the stanza if the second and third each have
+  a strong match above them there, and it has one with the last line of the stanza before or after.
+- Whatever the rules above say, a line that comes again word for word keeps its letter, however far
   back it was. If its rhyme has taken a new letter since, the whole rhyme goes back to the old one,
   provided that the line that began it rhymes with the repeated line.
 - After z, the letters are a2, b2 and so on.

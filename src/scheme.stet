@@ -1,6 +1,7 @@
 // Finds a poem's rhyme scheme. A line that echoes an earlier one is linked to it, and takes its
 // letter.
 import ./poem { Line, Poem, Stanza }
+import ./redif
 import ./rhyme { Echo }
 import ./suffixes { Suffixes }
 
@@ -37,10 +38,32 @@ fn Link.strength(self) -> (Bool, Int, Int, Int) {
 
 fn Link.is_half_rhyme(self) -> Bool { @echo is :rhyme(found) and found.kind() is :half }
 
+// A half rhyme with no redif is often mere chance. Any other rhyme, or a refrain, is strong.
+fn Link.is_weak(self) -> Bool {
+  @echo is :rhyme(found) and found.kind() is :half and found.reading == redif.start
+}
+
+fn is_strong(link: Link?) -> Bool { link is some(found) and not found.is_weak() }
+
 // `incoming` has each line's link to an earlier one.
 fn link_within(edit incoming: [Link?], lines: [Line], stanza: Stanza, list: Suffixes) {
   for at in stanza.start..stanza.end {
     incoming[at] = offers(lines, stanza.start, at, at, list).max_by(link => link.strength())
+  }
+}
+
+// Drops the weak link that ties a quatrain's last line to three that rhyme strongly, if that line
+// strongly matches the close of a stanza beside it. A strong link outranks a weak one, so a line
+// with a weak link has no strong match above it.
+fn free_closing_line(edit incoming: [Link?], poem: Poem, at: Size, list: Suffixes) {
+  stanza = poem.stanzas[at]
+  [_, second, third, some(fourth)] = incoming[stanza.start..stanza.end] else return
+  if not (is_strong(second) and is_strong(third) and fourth.is_weak()) { return }
+
+  last = stanza.end - 1
+  for beside in [at - 1, at + 1] {
+    other = poem.stanzas.get(beside) else continue
+    if is_strong(link_between(poem.lines, other.end - 1, last, list)) { incoming[last] = none }
   }
 }
 
@@ -122,6 +145,7 @@ pub fn find(poem: Poem, list: Suffixes) -> Scheme {
   var incoming: List<Link?> = List.filled(poem.lines.size, none)
   for at, stanza in poem.stanzas {
     link_within(edit incoming, poem.lines, stanza, list)
+    free_closing_line(edit incoming, poem, at, list)
     if at > 0 {
       link_across(edit incoming, poem.lines, poem.stanzas[at - 1], stanza, list)
     }
