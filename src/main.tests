@@ -1806,3 +1806,66 @@ test "a quatrain keeps its weak rhyme unless a strong one closes its neighbor" w
     expect run_command("poem a.txt b.txt c.txt") == CommandResult { stdout }
   })
 }
+
+test "no pause falls inside a time, an abbreviation or a quoted word" with scenarios {
+  stdout = """
+    (untitled), by (unknown poet) [a.txt]
+      Meter:   7 syllables (2 of 2 lines)
+      Pauses:  4+3 (2 of 2 lines)
+      Scheme:  ab
+      Form:    other metered verse
+
+      Line  Syllables  Verse                          Rhyme  Redif
+         1          7  Sabah saat | 9.05'te durdu  a
+         2          7  Bütün millet | ağlıyor      b
+
+    (untitled), by (unknown poet) [b.txt]
+      Meter:   7 syllables (2 of 2 lines)
+      Pauses:  4+3 or 3+4 (2 of 2 lines)
+      Scheme:  ab
+      Form:    other metered verse
+
+      Line  Syllables  Verse                       Rhyme  Redif
+         1          7  Çalıştı | A.Ş.'de oğlum  a
+         2          7  Bütün millet | ağlıyor   b
+
+    (untitled), by (unknown poet) [c.txt]
+      Meter:   7 syllables (2 of 2 lines)
+      Pauses:  4+3 or 3+4 (2 of 2 lines)
+      Scheme:  ab
+      Form:    other metered verse
+
+      Line  Syllables  Verse                       Rhyme  Redif
+         1          7  Gelmedi | Prof.‘un kızı  a
+         2          7  Bütün millet | ağlıyor   b
+
+    (untitled), by (unknown poet) [d.txt]
+      Meter:   7 syllables (2 of 2 lines)
+      Pauses:  4+3 or 3+4 (2 of 2 lines)
+      Scheme:  ab
+      Form:    other metered verse
+
+      Line  Syllables  Verse                        Rhyme  Redif
+         1          7  Dedi bana | "Yandım of,   a
+         2          7  Bittim of, | ah!"larıyla  b
+
+    (untitled), by (unknown poet) [e.txt]
+      Meter:   7 syllables (2 of 2 lines)
+      Pauses:  4+3 (2 of 2 lines)
+      Scheme:  ab
+      Form:    other metered verse
+
+      Line  Syllables  Verse                       Rhyme  Redif
+         1          7  Dedi bana. | "Gel artık"  a
+         2          7  Bütün millet | ağlıyor   b
+
+    """
+  with_tool(() => {
+    write_file("a.txt", "Sabah saat 9.05'te durdu\nBütün millet ağlıyor\n")
+    write_file("b.txt", "Çalıştı A.Ş.'de oğlum\nBütün millet ağlıyor\n")
+    write_file("c.txt", "Gelmedi Prof.‘un kızı\nBütün millet ağlıyor\n")
+    write_file("d.txt", "Dedi bana \"Yandım of,\nBittim of, ah!\"larıyla\n")
+    write_file("e.txt", "Dedi bana.\"Gel artık\"\nBütün millet ağlıyor\n")
+    expect run_command("poem a.txt b.txt c.txt d.txt e.txt") == CommandResult { stdout }
+  })
+}
