@@ -73,3 +73,59 @@ test "a line is split between its words and nowhere else" (picks: List<(Spelling
   expect found.map(word => copy word.letters)
     == picks.map(((word, _, _)) => word.letters.char_list())
 }
+
+// Wherever it stands in a line, the word is in one piece, and so no pause can fall inside it.
+fn expect_whole(word: Str) {
+  expect marked(word) == word
+  expect marked("{word} {word} {word}") == "{word} |{word} |{word}"
+  expect marked("Geldi.{word}.Gitti") == "Geldi.|{word}.|Gitti"
+  expect marked("\"Gel {word} koç-{word}") == "\"Gel |{word} |koç-{word}"
+  for opening in ["(", "“", "\"", "'", "‘"] {
+    expect marked("o {opening}{word}, bu") == "o |{opening}{word}, |bu"
+  }
+}
+
+const apostrophes: List<Text> = ["'", "’", "ʼ", "‘", "´"]
+
+test "a number is one word with its suffix, whatever stands between its digits" {
+  (mark, apostrophe) = (each(".", ",", ":", "/"), each(apostrophes))
+  for number in ["9_05", "1_000_000", "12_5.2019", "٩_٠٥"] {
+    expect_whole("{number.replace("_", mark)}{apostrophe}te")
+  }
+}
+
+const initials: List<Text> = ["A", "Ş", "I", "ı", "ş", "S\u{327}", "I\u{307}", "a\u{302}"]
+
+test "initials are one word if they take a suffix, and otherwise one each" {
+  (apostrophe, dot) = (each(apostrophes), each("", "."))
+  for first in initials {
+    for last in initials {
+      for name in ["{first}.{last}", "{first}.{last}.{first}.{last}"] {
+        for suffix in ["de", "E"] { expect_whole("{name}{dot}{apostrophe}{suffix}") }
+        for rest in [dot, "{apostrophe},", "şık", "şık{apostrophe}a"] {
+          expect marked(name + rest) == name.replace(".", ".|") + rest
+        }
+      }
+    }
+  }
+}
+
+test "a suffix stays with its word after any stop and any apostrophe or closing mark" {
+  stop = each(".", "!", "?", "…", "...", "?!")
+  for mark in apostrophes + ["\"", "”", "»", ")"] {
+    for suffix in ["un", "ı", "çı", "u\u{308}"] { expect_whole("Of{stop}{mark}{suffix}") }
+  }
+}
+
+test "a word still ends at a mark that only looks like one of those" {
+  expected = each(
+    "a1;|2'de |a1!|2'de |a1?|2'de |a1…|2'de |a1—|2'de",
+    "saat 9. |05'te 9..|05'te 9.|gün.|5'te",
+    "A. |Ş.'de |A..|Ş'de |A,|Ş'de |A.|(Ş'de) |A.|Ş.' |de",
+    "Ali.|O'nu |A.|Işık.|O'nu |gu\u{308}l.|O'nu |gü\u{ad}l.|O'nu",
+    "İzmir'e.|O'nu |İZMİR'E.|O'NU |Dr.ʼa.|O'nu |gül-i.|O'nu",
+    "of.|\"Gel\" |of!|‘Işık’ |of?|´İz |of…|‘3’te",
+    "of,|\"gel\" |of:|‘gel’ |of. |\"gel\" |O.|‘Gel’",
+  )
+  expect marked(expected.replace("|", "")) == expected
+}
