@@ -50,8 +50,14 @@ Reading
   the capitals I, V and X, such as `II.`, but not `ii.`, `İİ.` or `XLI.`. In a double-spaced poem,
   it takes a wider gap to begin a stanza, and a note with a blank line on each side makes one.
 - Words end at spaces and at `, . ; : ! ? … — /`, and not at an apostrophe, a hyphen, an en dash or
-  a bracket, so "gel–yar" is one word. A word goes on past `. ! ? …` if an apostrophe, a closing
-  quote or `)` comes next, as in Prof.'un and “ah!”ları. Digits have no syllables.
+  a bracket, so "gel–yar" is one word. The apostrophes are `' ’ ʼ ‘ ´`. Digits have no syllables.
+- A word goes on past `. ! ? …` if one of `' ’ ʼ )` or a closing quote comes next, as in Prof.'un
+  and “ah!”ları, or one of `" ‘ ´` and then a small letter. It also goes on past `. , : /` between
+  two digits of any script.
+- Single letters with dots between them are one word with an apostrophe and letters of either case
+  that follow, as in A.Ş.'de, A.Ş'de and A.Ş.‘DE. A letter isn't single if it follows a letter and
+  an apostrophe (İZMİR'E.O'NU), or if it's a small one between a hyphen or an apostrophe and a
+  capital (gül-i.O'nu).
 - Accents outside the Turkish alphabet are ignored, so â, î and û are a, i and u. Î and Í are the
   capitals of î and í, so they are i too. A ligature such as ﬁ is read as its letters.
 - Two names are one poet if they differ only in Turkish case, punctuation or such accents.

@@ -24,6 +24,10 @@ fn plain(c: Char) -> Char? {
   if alphabet.has(small) { small } else { unicode.nfd("{small}").char_list()[0] }
 }
 
+pub fn is_letter(c: Char) -> Bool { plain(c) is not none }
+
+pub fn is_apostrophe(c: Char) -> Bool { c is '\'' | '’' | 'ʼ' | '‘' | '´' }
+
 // Returns a text's characters, with loose marks joined to their letters, and with shapes such as
 // the ligature ﬁ as the usual letters. NFKC is kept from the rest, or it would spell out № and ™.
 pub fn characters(text: Str) -> List<Char> {

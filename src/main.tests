@@ -1855,9 +1855,9 @@ test "no pause falls inside a time, an abbreviation or a quoted word" with scena
       Scheme:  ab
       Form:    other metered verse
 
-      Line  Syllables  Verse                       Rhyme  Redif
+      Line  Syllables  Verse                        Rhyme  Redif
          1          7  Dedi bana. | "Gel artık"  a
-         2          7  Bütün millet | ağlıyor   b
+         2          7  Bütün millet | ağlıyor    b
 
     """
   with_tool(() => {

@@ -1,4 +1,5 @@
 // Splits a line of verse into words, and counts their syllables.
+import unicode
 import ./letters
 
 // `text` is the word as it was written, with the punctuation and spaces that follow it.
@@ -25,30 +26,72 @@ fn ends_word(c: Char) -> Bool {
   c.is_space() or c is ',' | '.' | ';' | ':' | '!' | '?' | '…' | '—' | '/'
 }
 
-// A suffix can follow an abbreviation or a quotation, as in Prof.'un and “ah!”ları, so the word
-// goes on if an apostrophe or a closing mark comes right after its stop.
-fn resumes_word(previous: Char, c: Char, is_in_quotes: Bool) -> Bool {
-  previous is '.' | '!' | '?' | '…'
-    and (c is '\'' | '’' | 'ʼ' | '”' | '»' | ')' or c == '"' and is_in_quotes)
+// Whether a word goes on at `at`, though the character before it would end one.
+fn resumes_word(line: [Char], at: Size, is_in_quotes: Bool) -> Bool {
+  if line[..=at] is [.., before, '.' | ',' | ':' | '/', after] {
+    if unicode.is_digit(before) and unicode.is_digit(after) { return true }
+  }
+
+  // A suffix can follow an abbreviation or a quotation, as in Prof.'un and “ah!”ları. A mark that
+  // may also open a quotation needs a small letter after it.
+  if line[at - 1] is not '.' | '!' | '?' | '…' { return false }
+  match line[at..] {
+    ['\'' | '’' | 'ʼ' | '”' | '»' | ')', ..] => true
+    ['"', ..] if is_in_quotes => true
+    ['"' | '‘' | '´', next, ..] => unicode.is_lower(next)
+    else => false
+  }
+}
+
+// A loose accent or a soft hyphen belongs to the letter before it.
+fn is_attached(c: Char) -> Bool { unicode.category(c) is :nonspacing_mark | :format }
+
+// Returns the position of the letter that a text ends with, if it's a single one. The e of İzmir'e
+// isn't.
+fn last_initial(text: [Char]) -> Size? {
+  at = try text.find_last_where(c => not is_attached(c))
+  before = text[..at].last_where(c => not is_attached(c) and not letters.is_apostrophe(c)) else ' '
+  if letters.is_letter(text[at]) and not letters.is_letter(before) { at } else { none }
+}
+
+// Returns the position of the first initial, if a text ends with several, as in A.Ş or A.Ş.
+fn start_of_initials(text: [Char]) -> Size? {
+  last = try last_initial(if text is [.., '.'] { text[..text.size - 1] } else { text })
+  var first = last
+  while text[..first] is [.., '.'] and last_initial(text[..first - 1]) is some(at) {
+    // The i of gül-i.O'nu ends a word of its own, while the A of Koç-A.Ş.'de is an initial.
+    is_joined = text[..at] is [.., before, mark]
+      and not before.is_space()
+      and (mark == '-' or letters.is_apostrophe(mark))
+    if is_joined and unicode.is_lower(text[at]) and unicode.is_upper(text[first]) { break }
+    first = at
+  }
+
+  if first < last { first } else { none }
+}
+
+fn starts_with_suffix(text: [Char]) -> Bool {
+  text is [mark, next, ..] and letters.is_apostrophe(mark) and letters.is_letter(next)
 }
 
 // Cuts a line after each run of characters that end a word.
-fn pieces(line: Str) -> List<Str> {
-  var found = List<Str>(), start = 0, at = 0, previous: Char = ' ', is_in_quotes = false
-  for c in line.chars {
-    has_ended = at > 0 and ends_word(previous)
-    if has_ended and not ends_word(c) and not resumes_word(previous, c, is_in_quotes) {
-      found.push(line[start..at])
-      start = at
+fn pieces(text: Str) -> List<Text> {
+  line = text.char_list()
+  var cuts: List<Size> = [0], is_in_quotes = false
+  for at, c in line {
+    has_ended = at > 0 and ends_word(line[at - 1])
+    if starts_with_suffix(line[at..]) and start_of_initials(line[..at]) is some(start) {
+      // It takes the suffix to show that the initials were one word.
+      while cuts.last() is some(cut) and cut > start { _ = cuts.pop() }
+    } else if has_ended and not ends_word(c) and not resumes_word(line, at, is_in_quotes) {
+      cuts.push(at)
     }
 
     if c == '"' { is_in_quotes = not is_in_quotes }
-    previous = c
-    at += c.utf8_size()
   }
 
-  found.push(line[start..])
-  found
+  cuts.push(line.size)
+  List.filled_by(cuts.size - 1, n => letters.to_text(line[cuts[n]..cuts[n + 1]]))
 }
 
 // Every word has a letter. A piece with none, such as a dash or a number, joins the word before it,

@@ -7,6 +7,8 @@ test marked {
   "- Dur, - dedi “gel!”"      => "- Dur, - |dedi |“gel!”"
   "gö\u{ad}nül gu\u{308}lü"   => "gö\u{ad}nül |gu\u{308}lü"
   "“Gel!” dedi,'dur' dedi"    => "“Gel!” |dedi,|'dur' |dedi"
+  "gel,\"elveda...\"sı"       => "gel,|\"elveda...\"sı"
+  "gel.\"elveda...\"sı"       => "gel.\"elveda...\"sı"
   "* * *"                     => ""
 }
 
@@ -58,7 +60,7 @@ table Spelling | text: Str           | letters: Str {
   exclaimed    | "“ah!”ları"         | "ahları"
   asked        | "«kim?»ler"         | "kimler"
   trailing_off | "(of…)un"           | "ofun"
-  straight     | "\"elveda...\"sı"   | "elvedası"
+  straight     | "\"Elveda...\"sı"   | "elvedası"
 }
 
 const word_ends: List<Char> = " \t\u{a0},.;:!?…—/".char_list()
@@ -79,8 +81,8 @@ fn expect_whole(word: Str) {
   expect marked(word) == word
   expect marked("{word} {word} {word}") == "{word} |{word} |{word}"
   expect marked("Geldi.{word}.Gitti") == "Geldi.|{word}.|Gitti"
-  expect marked("\"Gel {word} koç-{word}") == "\"Gel |{word} |koç-{word}"
-  for opening in ["(", "“", "\"", "'", "‘"] {
+  expect marked("\"Gel {word}") == "\"Gel |{word}"
+  for opening in ["(", "“", "\"", "'", "‘", "koç(", "koç–"] {
     expect marked("o {opening}{word}, bu") == "o |{opening}{word}, |bu"
   }
 }
@@ -108,6 +110,11 @@ test "initials are one word if they take a suffix, and otherwise one each" {
       }
     }
   }
+}
+
+test "a letter after a hyphen is an initial, unless it's small and the next is a capital" {
+  expect_whole(each("Koç-A.Ş.'de", "koç-a.ş.'de", "KOÇ-A.Ş.'DE", "Koç-A.ş'de"))
+  expect marked("gül-i.A.Ş.'de") == "gül-i.|A.Ş.'de"
 }
 
 test "a suffix stays with its word after any stop and any apostrophe or closing mark" {
