@@ -1869,3 +1869,55 @@ test "no pause falls inside a time, an abbreviation or a quoted word" with scena
     expect run_command("poem a.txt b.txt c.txt d.txt e.txt") == CommandResult { stdout }
   })
 }
+
+test "ki, -yış and the questions mıysa and mıymışım make no rhyme" with scenarios {
+  stdout = """
+    (untitled), by (unknown poet) [a.txt]
+      Meter:   7 syllables (2 of 2 lines)
+      Pauses:  4+3 (2 of 2 lines)
+      Scheme:  aa
+      Form:    rhymed couplets (aa bb)
+
+      Line  Syllables  Verse                     Rhyme       Redif
+         1          7  Bir rüyaydı | o sanki  a  -an (full)  -ki
+         2          7  Seni sevdim | inan ki  a  -an (full)  ki
+
+    (untitled), by (unknown poet) [b.txt]
+      Meter:   7 syllables (2 of 2 lines)
+      Pauses:  4+3 (2 of 2 lines)
+      Scheme:  ab
+      Form:    other metered verse
+
+      Line  Syllables  Verse                    Rhyme  Redif
+         1          7  Bitmez oldu | arayış  a
+         2          7  Yordu bizi | yürüyüş  b
+
+    (untitled), by (unknown poet) [c.txt]
+      Meter:   7 syllables (2 of 2 lines)
+      Pauses:  4+3 (2 of 2 lines)
+      Scheme:  ab
+      Form:    other metered verse
+
+      Line  Syllables  Verse                     Rhyme  Redif
+         1          7  Gördüğümüz | ev miyse  a
+         2          7  Aştığımız | dağ mıysa  b
+
+    (untitled), by (unknown poet) [d.txt]
+      Meter:   8 syllables (2 of 2 lines)
+      Pauses:  4+4 (2 of 2 lines)
+      Scheme:  aa
+      Form:    rhymed couplets (aa bb)
+
+      Line  Syllables  Verse                          Rhyme       Redif
+         1          8  Ben bahçede | gül müymüşüm  a  -ül (full)  müymüşüm
+         2          8  Bir ocakta | kül müymüşüm   a  -ül (full)  müymüşüm
+
+    """
+  with_tool(() => {
+    write_file("a.txt", "Bir rüyaydı o sanki\nSeni sevdim inan ki\n")
+    write_file("b.txt", "Bitmez oldu arayış\nYordu bizi yürüyüş\n")
+    write_file("c.txt", "Gördüğümüz ev miyse\nAştığımız dağ mıysa\n")
+    write_file("d.txt", "Ben bahçede gül müymüşüm\nBir ocakta kül müymüşüm\n")
+    expect run_command("poem a.txt b.txt c.txt d.txt") == CommandResult { stdout }
+  })
+}
