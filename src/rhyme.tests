@@ -143,6 +143,7 @@ test "a particle that's written apart makes no rhyme" {
   expect heard("seni", "gelir mi") == "none"
   expect heard("evde", "ben de") == "none"
   expect heard("gidersin", "gelir misin") == "none"
+  expect heard("dedim ki", "gözündeki") == "none"
 }
 
 test "a particle is set aside with the same suffix joined to a word" {
@@ -154,7 +155,6 @@ test "a word that's only like a suffix still rhymes" {
   expect heard("sen de yan", "dayan") == "rich -yan [] []"
   expect heard("sevda", "o da") == "full -da [] []"
   expect heard("yalnız sen", "gelsen") == "rich -sen [] []"
-  expect heard("dedim ki", "gözündeki") == "full -ki [] []"
 }
 
 test "a question with an ending is a particle" {
@@ -176,13 +176,22 @@ fn in_harmony(ending: Str) -> List<Text> {
   )
 }
 
-// The question takes every person of "to be", in the present and the past.
-const questions: List<List<Text>> = [
-  "", "yım", "sın", "dır", "yız", "sınız", "ydım", "ydın", "ydı", "ydık", "ydınız", "ydılar",
-  "ymış",
-].map(ending => in_harmony("mı{ending}"))
+const short_persons: List<Text> = ["m", "n", "", "k", "nız", "lar"]
+const long_persons: List<Text> = ["ım", "sın", "", "ız", "sınız", "lar"]
 
-const particles: List<List<Text>> = questions + [["da", "de"]]
+// The question takes every person of "to be", in the present and both pasts. Of the conditional,
+// only mıysa itself is a particle (see README.md).
+fn question_endings() -> List<Text> {
+  present: List<Text> = ["", "yım", "sın", "dır", "yız", "sınız"]
+  present
+    + short_persons.map(person => "ydı{person}")
+    + long_persons.map(person => "ymış{person}")
+    + ["ysa"]
+}
+
+const questions: List<List<Text>> = question_endings().map(ending => in_harmony("mı{ending}"))
+
+const particles: List<List<Text>> = questions + [["da", "de"], ["ki"]]
 
 test "a particle is set aside whole with any of its forms" {
   forms = each(particles)
@@ -322,8 +331,6 @@ test "the conditional, the past of a wish and -ki make no rhyme" {
 // These endings come from the grammar and not from the list, so that they show what it lacks.
 // They leave out -nı, which it's known to lack (see NOTES.md).
 fn everyday_endings() -> List<Text> {
-  short_persons = ["m", "n", "", "k", "nız", "lar"]
-  long_persons = ["ım", "sın", "", "ız", "sınız", "lar"]
   past = short_persons.map(person => "dı{person}") + long_persons.map(person => "mış{person}")
   wish = short_persons.map(person => "sa{person}")
   to_be = (past + wish).map(ending => "y{ending}") + ["yken"]
@@ -339,6 +346,21 @@ test "whatever everyday ending two words have, they rhyme as their stems do" {
     front = back.replace("a", "e").replace("ı", "i")
     expect heard("kal{back}", "gel{front}") == "half -l [-{back}] [-{front}]"
     expect heard("bak{back}", "sev{front}") == "none"
+  }
+}
+
+// These come from the grammar too. Each takes a y after a vowel.
+test "the y that joins an ending to a vowel makes no rhyme" {
+  endings = "a ı la ım ız ın dı mış sa ken acak alım abil an arak ıp ış ışı ışlar ışında ınca"
+  ending = each(endings.words().list())
+
+  // After an a or an e, a vowel is never rounded.
+  forms = copy in_harmony(ending).first_items(if ending.starts_with("a") { 2 } else { 4 })
+  for x in forms {
+    for y in forms {
+      expect heard_both_ways("kovay{x}", "yürüy{y}") == "none"
+      expect heard_both_ways("aray{x}", "taray{y}") == "rich -ara [-y{x}] [-y{y}]"
+    }
   }
 }
 
