@@ -119,10 +119,11 @@ An ending can often be read as shared suffixes in several ways. If any reading l
 in either line, the one of those that sets aside the fewest letters is taken (mevsim-i, zalim-i).
 Otherwise it's the reading that sets aside the most (yol-da-yım, hal-de-yim).
 
-Particles are suffixes even when they're written apart, if the list in use has them. They are da and
-de, and these questions, each in four forms such as mıydı, miydi, muydu and müydü:
+Particles are suffixes even when they're written apart, if the list in use has them. They are da, de
+and ki, and these questions, each in four forms such as mıydı, miydi, muydu and müydü:
 
-    mı mısın mıyım mıyız mısınız mıdır mıydı mıydım mıydın mıydık mıydınız mıydılar mıymış
+    mı mısın mıyım mıyız mısınız mıdır mıydı mıydım mıydın mıydık mıydınız mıydılar
+    mıymış mıymışım mıymışsın mıymışız mıymışsınız mıymışlar mıysa
 
 So "müdür" is always taken for the question, never for the noun. A particle is never cut, and it's
 set aside with the same suffix joined to the other line's word, so "gönülde" and "gül de" rhyme on

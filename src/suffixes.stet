@@ -181,6 +181,7 @@ pub fn Suffixes.are_one_suffix(self, a: [Char], b: [Char]) -> Bool {
 // The suffixes that Turkish writes apart. Other words, such as "yan", are only spelled like one.
 const particle_text = """
   da de
+  ki
   mı mi mu mü
   mısın misin musun müsün
   mıyım miyim muyum müyüm
@@ -194,6 +195,12 @@ const particle_text = """
   mıydınız miydiniz muydunuz müydünüz
   mıydılar miydiler muydular müydüler
   mıymış miymiş muymuş müymüş
+  mıymışım miymişim muymuşum müymüşüm
+  mıymışsın miymişsin muymuşsun müymüşsün
+  mıymışız miymişiz muymuşuz müymüşüz
+  mıymışsınız miymişsiniz muymuşsunuz müymüşsünüz
+  mıymışlar miymişler muymuşlar müymüşler
+  mıysa miyse muysa müyse
   """
 
 const particles: Set<List<Char>> = Set.of(particle_text.words().map(word => word.char_list()))

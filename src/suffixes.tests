@@ -85,8 +85,10 @@ test "a list has just the suffixes and roots that its text gives" (rows: List<Ro
 
 test "the particles are those that README.md names, and the built-in list has them" {
   questions = "mı mısın mıyım mıyız mısınız mıdır mıydı mıydım mıydın mıydık mıydınız mıymış"
+    + " mıymışım mıymışsın mıymışız mıymışsınız"
   named = ["ı", "i", "u", "ü"].map(vowel => questions.replace("ı", vowel)).join(" ")
-    + " mıydılar miydiler muydular müydüler da de"
+    + " mıydılar miydiler muydular müydüler mıymışlar miymişler muymuşlar müymüşler"
+    + " mıysa miyse muysa müyse da de ki"
   expect particles == Set.of(named.words().map(word => word.char_list()))
 
   list = built_in()

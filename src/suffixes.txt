@@ -1,7 +1,8 @@
 # Each line is one suffix, in all of its forms. When two lines of verse end in the same suffix, it
 # is set aside before they are compared. If they are listed, the particles count as suffixes when
-# they are written apart too. They are da and de, and the four forms each of mı, mısın, mıyım,
-# mıyız, mısınız, mıdır, mıydı, mıydım, mıydın, mıydık, mıydınız, mıydılar and mıymış.
+# they are written apart too. They are da, de and ki, and the four forms each of mı, mısın, mıyım,
+# mıyız, mısınız, mıdır, mıydı, mıydım, mıydın, mıydık, mıydınız, mıydılar, mıymış, mıymışım,
+# mıymışsın, mıymışız, mıymışsınız, mıymışlar and mıysa.
 
 # Plural and possessive
 lar ler
@@ -48,6 +49,12 @@ mıydık miydik muyduk müydük
 mıydınız miydiniz muydunuz müydünüz
 mıydılar miydiler muydular müydüler
 mıymış miymiş muymuş müymüş
+mıymışım miymişim muymuşum müymüşüm
+mıymışsın miymişsin muymuşsun müymüşsün
+mıymışız miymişiz muymuşuz müymüşüz
+mıymışsınız miymişsiniz muymuşsunuz müymüşsünüz
+mıymışlar miymişler muymuşlar müymüşler
+mıysa miyse muysa müyse
 
 # Tenses and moods
 dı di du dü tı ti tu tü
@@ -88,6 +95,7 @@ yın yin yun yün
 ma me
 mak mek
 ış iş uş üş
+yış yiş yuş yüş
 ıp ip up üp
 yıp yip yup yüp
 arak erek
