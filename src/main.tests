@@ -1921,3 +1921,45 @@ test "ki, -yış and the questions mıysa and mıymışım make no rhyme" with s
     expect run_command("poem a.txt b.txt c.txt d.txt") == CommandResult { stdout }
   })
 }
+
+const baga_girdim = """
+  Bağa girdim üzüme
+  Çubuk battı gözüme
+  Çubuk seni keserim
+  Yâr göründü gözüme
+
+  """
+
+test "a hyphen in a name counts as a space" with scenarios {
+  stdout = """
+    Ayşe Yılmaz Kaya: 3 poems, 12 lines
+      Meters:         7 syllables in 3 poems
+      Off the meter:  0 of 12 lines in metered poems
+      Pauses:         4+3 in 3 poems
+      Forms:          mani (aaxa, 7 syllables) in 3 poems
+      Rhyming pairs:  6 (6 half, 0 full, 0 rich), 6 with a redif
+      Redifs:         -üme in 3 poems
+
+      Rhyme  Poems  Pairs  Words
+      -z         3      6  gözüme, üzüme
+
+    Ayşe Yılmazkaya: 1 poem, 4 lines
+      Meters:         7 syllables in 1 poem
+      Off the meter:  0 of 4 lines in metered poems
+      Pauses:         4+3 in 1 poem
+      Forms:          mani (aaxa, 7 syllables) in 1 poem
+      Rhyming pairs:  2 (2 half, 0 full, 0 rich), 2 with a redif
+      Redifs:         -üme in 1 poem
+
+      Rhyme  Poems  Pairs  Words
+      -z         1      2  gözüme, üzüme
+
+    """
+  with_tool(() => {
+    write_file("aaa.txt", "Şair: Ayşe Yılmaz-Kaya\n{baga_girdim}")
+    write_file("bbb.txt", "Şair: Ayşe Yılmaz Kaya\n{baga_girdim}")
+    write_file("ccc.txt", "Şair: Ayşe Yılmaz Kaya\n{baga_girdim}")
+    write_file("ddd.txt", "Şair: Ayşe Yılmazkaya\n{baga_girdim}")
+    expect run_command("poets aaa.txt bbb.txt ccc.txt ddd.txt") == CommandResult { stdout }
+  })
+}

@@ -119,3 +119,10 @@ test "so is each list of two pen names" {
     }
   }
 }
+
+test "a listed name is found with a punctuation mark in place of a space" {
+  list = parse("Ali Işık = Kul Garip, Ali Işık (Garip)\nYılmaz-Kaya = Yılmazkaya")
+  expect list.poet_for(each("Kul-Garip", "Ali Işık(Garip)")) == "Ali Işık"
+  expect list.poet_for(each("Yılmaz Kaya", "Yılmazkaya")) == "Yılmaz-Kaya"
+  expect list.poet_for("Kulgarip") == "Kulgarip"
+}
