@@ -60,3 +60,21 @@ test "a letter that's only drawn differently is read as the usual one" {
 }
 
 test "a symbol is no letter, even if it's drawn as some" { expect spelled("№ ™ Ⅳ") == "" }
+
+// Unicode has no punctuation above these codes.
+test "in a name, each punctuation mark is a space, and an apostrophe or a symbol is nothing" {
+  for code in 0..0x20000 {
+    c = Char.of(u32(code)) else continue
+    kind = unicode.category(c).label
+    if "'’ʼ‘´".contains("{c}") or kind.starts_with("S") {
+      expect name_key("{c}Ali{c}can {c}Er{c}") == name_key("Alican Er")
+    } else if kind.starts_with("P") {
+      expect name_key("{c}Ali{c}Can {c}Er{c}") == name_key("Ali Can Er")
+    }
+  }
+}
+
+test "titles sort word by word, whatever parts their words" {
+  titles = ["Gül Ağacı", "Gül-Bahar", "Gül (Can)", "Gül,Dal", "Gül Zar", "Gülay", "Gül'e", "Güliz"]
+  expect titles.reversed().sorted_by(title => name_key(title)) == titles
+}
