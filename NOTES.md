@@ -60,7 +60,9 @@ Reading
   capital (gül-i.O'nu).
 - Accents outside the Turkish alphabet are ignored, so â, î and û are a, i and u. Î and Í are the
   capitals of î and í, so they are i too. A ligature such as ﬁ is read as its letters.
-- Two names are one poet if they differ only in Turkish case, punctuation or such accents.
+- In matching names, and sorting names or titles, Turkish case, such accents and apostrophes count
+  for nothing. Anything else that Unicode calls punctuation counts as a space, and a symbol, such as
+  `+` or `~`, for nothing.
 
 Reading with `--as-sent`, or for `guesses`
 - A file can't be read if it has half a UTF-16 character, or a byte that stands for nothing in

@@ -68,16 +68,21 @@ pub fn to_text(letters: [Char]) -> Text {
 
 const word_gap = 0
 
+// Symbols, such as + and ~, aren't punctuation.
+fn is_punctuation(c: Char) -> Bool { unicode.category(c).label.starts_with("P") }
+
+fn is_gap_in_name(c: Char) -> Bool { c.is_space() or is_punctuation(c) and not is_apostrophe(c) }
+
 // Digits come before the alphabet, and other scripts after it.
 fn rank(c: Char) -> Int? {
-  if c.is_space() or c == '.' { return word_gap }
   if c.is_digit() { return Int(c) }
-  letter = try plain(c)
+  letter = plain(c) else return if is_gap_in_name(c) { word_gap } else { none }
   Int('9') + 1 + (alphabet.find(letter) else alphabet.size + Int(letter))
 }
 
 // Returns a key that sorts names word by word in Turkish order. Names have the same key if they
-// differ only in case, punctuation or accents that aren't part of the alphabet.
+// differ only in case, apostrophes or accents that aren't part of the alphabet. Any other
+// punctuation mark counts as a space.
 pub fn name_key(name: Str) -> List<List<Int>> {
   words_of(characters(name).filter_map(c => rank(c)))
 }
