@@ -1963,3 +1963,100 @@ test "a hyphen in a name counts as a space" with scenarios {
     expect run_command("poets aaa.txt bbb.txt ccc.txt ddd.txt") == CommandResult { stdout }
   })
 }
+
+test "a note stays a note after a byte order mark or a direction mark" with scenarios {
+  a = """
+    \u{feff}# Anneme
+    Başlık: Bağ
+    Bağa girdim üzüme
+    Çubuk battı gözüme
+    Çubuk seni keserim
+    Yâr göründü gözüme
+    \u{feff}# Babama
+    Başlık: Üzüm
+    \u{200e}# Sivas
+    Bağa girdim üzüme
+    Çubuk battı gözüme
+    Çubuk se\u{200b}ni keserim
+    Yâr göründü gözüme
+
+    """
+  stdout = """
+    Bağ, by (unknown poet) [a.txt:3]
+      Meter:   7 syllables (4 of 4 lines)
+      Pauses:  4+3 (4 of 4 lines)
+      Scheme:  aaba
+      Form:    mani (aaxa, 7 syllables)
+
+      Line  Syllables  Verse                    Rhyme      Redif
+         3          7  Bağa girdim | üzüme   a  -z (half)  -üme
+         4          7  Çubuk battı | gözüme  a  -z (half)  -üme
+         5          7  Çubuk seni | keserim  b
+         6          7  Yâr göründü | gözüme  a  -z (half)  -üme
+
+    Üzüm, by (unknown poet) [a.txt:10]
+      Meter:   7 syllables (4 of 4 lines)
+      Pauses:  4+3 (4 of 4 lines)
+      Scheme:  aaba
+      Form:    mani (aaxa, 7 syllables)
+
+      Line  Syllables  Verse                    Rhyme      Redif
+        10          7  Bağa girdim | üzüme   a  -z (half)  -üme
+        11          7  Çubuk battı | gözüme  a  -z (half)  -üme
+        12          7  Çubuk seni | keserim  b
+        13          7  Yâr göründü | gözüme  a  -z (half)  -üme
+
+    """
+  with_tool(() => {
+    write_file("a.txt", a)
+    expect run_command("poem a.txt --as-sent") == CommandResult { stdout }
+  })
+}
+
+test "a note in joined lists of names isn't obeyed" with scenarios {
+  adlar = """
+    \u{feff}Ali Işık = Kul Garip, Ali Işık (Garip)
+    \u{feff}# Ayşe Yılmaz = Dertli
+    Can Er = Nefi
+
+    """
+  stdout = """
+    INDEX OF FORMS (4 poems)
+
+    mani (aaxa, 7 syllables): 4 poems
+      Title       Poet      Meter    Scheme  File     Lines off the meter
+      (untitled)  Ali Işık  7 (4+3)  aaba    aaa.txt
+      (untitled)  Ali Işık  7 (4+3)  aaba    bbb.txt
+      (untitled)  Can Er    7 (4+3)  aaba    ccc.txt
+      (untitled)  Dertli    7 (4+3)  aaba    ddd.txt
+
+    FAVORITE RHYMES
+
+      Rhyme  Poems  Pairs  Words
+      -z         4      8  gözüme, üzüme
+
+    """
+  with_tool(() => {
+    write_file("aaa.txt", "Şair: Kul-Garip\n{baga_girdim}")
+    write_file("bbb.txt", "Şair: Ali Işık(Garip)\n{baga_girdim}")
+    write_file("ccc.txt", "Şair: Nef'î\n{baga_girdim}")
+    write_file("ddd.txt", "Şair: Dertli\n{baga_girdim}")
+    write_file("adlar.txt", adlar)
+    expect run_command("index aaa.txt bbb.txt ccc.txt ddd.txt --names adlar.txt")
+      == CommandResult { stdout }
+  })
+}
+
+test "a second title is noticed after a byte order mark" with scenarios {
+  stderr = """
+    hece: left out a.txt: line 6 gives a second title or poet, but a file holds one poem
+    hece: no poems were found
+
+    """
+  with_tool(() => {
+    write_file("a.txt", "\u{feff}Title: Bağ\n{baga_girdim}\u{feff}Title: Ay\n{baga_girdim}")
+    expect run_command("poem a.txt") == CommandResult { exit_code: 1, stderr }
+    expect headings(run_command("poem a.txt --as-sent").stdout)
+      == ["Bağ, by (unknown poet) [a.txt:2]", "Ay, by (unknown poet) [a.txt:7]"]
+  })
+}
