@@ -88,3 +88,14 @@ test "garbled letters are mended with their dots, and nothing else changes" {
   expect decode(written) == read
   expect decode(utf16(written, each(false, true))).lines() == read.lines()
 }
+
+test "an invisible character doesn't keep a letter from being mended" {
+  text = "ky{each("\u{feff}", "\u{200b}", "\u{200e}", "\u{200f}")}\u{301}r"
+  expect decode(text) == "kır"
+  expect decode(utf16(text, each(false, true))) == "kır"
+}
+
+test "the encoding is recognized with the invisible characters still there" {
+  expect decode(concat(["\u{feff}k", [0xfd]])) == "ï»¿kı"
+  expect decode(concat([[0xc4], "\u{200b}", [0xb1]])) fails Problem.damaged_utf8
+}

@@ -2060,3 +2060,57 @@ test "a second title is noticed after a byte order mark" with scenarios {
       == ["Bağ, by (unknown poet) [a.txt:2]", "Ay, by (unknown poet) [a.txt:7]"]
   })
 }
+
+table Unseen    | text: Str {
+  nothing       | ""
+  order_mark    | "\u{feff}"
+  zero_width    | "\u{200b}"
+  left_to_right | "\u{200e}"
+  right_to_left | "\u{200f}"
+  several       | "\u{200f}\u{feff}\u{feff}\u{200b}\u{200e}"
+}
+
+type Sprinkling = List<Unseen> where 1 <= it.size <= 7
+
+// Puts the marks in turn before each character, and at the end.
+fn sprinkled(text: Str, marks: Sprinkling) -> Text {
+  var marked = ""
+  for at, c in text.char_list() { marked.add("{marks[at % marks.size].text}{c}") }
+  marked + marks[0].text
+}
+
+// These have each thing that a mark could hide or come between, such as CR LF and a loose accent.
+const fragile: List<(Text, Text)> = [
+  ("in/a.txt", "# Anneme\r\nTitle: Bag\u{306}\r\n Şair: Kul Garip \r\nPoet:\r\n\r\n{baga_girdim}"),
+  (
+    "in/b.txt",
+    "Ay\n\nSabah saat 9.05'te durdu\nÇalıştı A.Ş.‘de oğlum\n\nAli Can\n \n---\nII.\ngel",
+  ),
+  ("in/c.txt", "sarý ky\u{301}r\u{2028}\neski kir"),
+  ("in/d.txt", ""),
+  ("ekler", "# ekler\r\n-üm, -ım\r\n\r\n-e # -a\r\n= üzüm"),
+  ("adlar", "# Ece = Ali Can\r\n\r\nAli Işık = Kul Garip"),
+  ("wrong", "# not\r\n\r\nlar/ler"),
+]
+
+test "invisible characters never change an answer" (marks: Sprinkling) with scenarios {
+  lists = "--suffixes ekler --names adlar"
+  commands: List<Text> = [
+    "poem in {lists}",
+    "poem in {lists} --as-sent",
+    "index in {lists} --as-sent",
+    "poets in {lists} --as-sent",
+    "guesses in",
+    "poem in --suffixes wrong",
+    "poem in --names wrong",
+  ]
+  with_tool(() => {
+    for (name, text) in fragile { write_file(name, text) }
+    expected = commands.map(command => run_command(command))
+    expect expected.map(result => result.exit_code) == [1, 1, 1, 1, 1, 2, 2]
+    expect headings(expected[1].stdout).size == 4
+
+    for (name, text) in fragile { write_file(name, sprinkled(text, marks)) }
+    expect commands.map(command => run_command(command)) == expected
+  })
+}
