@@ -29,6 +29,8 @@
     file, and line numbers are those of the file as sent.
 14. A list of names changes only whom a poem is credited to, never its title, meter, pauses, rhymes
     or form. Without `--names`, every answer is what it was before there was such an option.
+15. In decoded text, U+FEFF, U+200B, U+200E and U+200F never change an answer. That goes for poems
+    and both kinds of list, with or without `--as-sent`.
 
 ## Other rules
 Reading

@@ -38,7 +38,7 @@ fn from_windows_1254(bytes: [u8]) -> Text {
   text
 }
 
-// A byte order mark is kept, and dropped when the text is split into lines.
+// A byte order mark is kept.
 fn as_written(bytes: [u8]) -> Text {
   match bytes {
     [0xff, 0xfe, ..] => from_utf16(bytes, is_big_endian: false)
@@ -66,5 +66,7 @@ fn mended(text: Str) -> Text {
 pub fn decode(bytes: [u8]) -> Text {
   text = as_written(bytes)
   if text.has('\0') { fail Problem.zero_character }
-  mended(text)
+
+  // An invisible character could hide a garbled letter, by parting a y from its accent.
+  mended(poem.without_invisibles(text))
 }

@@ -81,11 +81,22 @@ fn labeled(line: Str) -> (Label, Str)? {
 // What a word processor puts between lines that it keeps in one paragraph, and the like.
 fn is_soft_break(c: Char) -> Bool { c is '\u{b}' | '\u{85}' | '\u{2028}' | '\u{2029}' }
 
-// Returns a file's lines, whichever system ended them.
+// The byte order mark, the zero-width space and the two direction marks.
+const invisibles: List<Text> = ["\u{feff}", "\u{200b}", "\u{200e}", "\u{200f}"]
+
+pub fn without_invisibles(take text: Text) -> Text {
+  for mark in invisibles {
+    if text.contains(mark) { text = text.replace(mark, "") }
+  }
+
+  text
+}
+
+// Returns the lines of a poem's file or a list, whichever system ended them.
 pub fn text_lines(bytes: [u8]) -> List<Text>? {
   // UTF-16 can pass for UTF-8, but it has zero bytes.
   if bytes.has(0) { return none }
-  text = (try bytes.utf8()).replace("\r\n", "\n").replace("\r", "\n")
+  text = without_invisibles(try bytes.utf8()).replace("\r\n", "\n").replace("\r", "\n")
 
   // A soft break beside a real one is trimmed away first, so that it makes no blank line.
   text.lines().flat_map(line => {
