@@ -96,3 +96,25 @@ awk 'BEGIN {
 }' > names.txt
 timeout 30 "$PROGRAM" poets notebook.txt --as-sent --names names.txt > out
 grep -q '^Garip: 10,\{0,1\}000 poems, 40,\{0,1\}000 lines' out
+
+# 100,000 initials with a suffix and without one, as many apostrophes in a word, and 20,000 poems
+# that were joined with their byte order marks.
+mkdir marks
+awk 'function times(text) { for (n = 0; n < 100000; n++) printf "%s", text > file }
+BEGIN {
+  file = "marks/suffix.txt"
+  times("A."); print "’de" > file; times("E."); print "’de" > file
+  file = "marks/bare.txt"
+  times("A."); print "" > file; times("E.")
+  file = "marks/apostrophes.txt"
+  times("a’"); times("’"); times("A.B’de-")
+}'
+timeout 30 "$PROGRAM" index marks > out
+grep -q ' 100001  .*suffix.txt' out
+grep -q ' 100000 (50000+50000) .*bare.txt' out
+
+LC_ALL=C awk 'BEGIN {
+  for (n = 0; n < 20000; n++) print "\357\273\277Title: Ay\ng\342\200\213el\nkal"
+}' > joined.txt
+timeout 30 "$PROGRAM" poem joined.txt --as-sent > out
+[ "$(grep -c '^Ay, by .*joined.txt:' out)" = 20000 ]
