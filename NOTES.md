@@ -1,11 +1,8 @@
 # Notes
 
 ## Open questions about the spec
-- What if a list of names gives one name to two poets, as in `Ali = Dertli` and `Ayşe = Dertli`, or
-  `Ali = Garip` and `Garip = Dertli`? By the ticket, a poem with that name would be both poets',
-  which rule 6 forbids, and picking one could put it in the wrong profile. So for now the list is
-  wrong, at the line that gives the name its second poet. If two members do share a pen name, leave
-  it off the list, and it keeps a profile of its own.
+- Should mıysam, mıysan, mıysak, mıysanız and mıysalar be particles, as mıysa is? Until they are,
+  "ev miysem" rhymes with "dağ mıysam" on -y.
 
 ## Rules that must always hold
 1. A line has one syllable for each of its vowels.
@@ -89,6 +86,8 @@ Pen names, with `--names`
   `=`, as it's first spelled there. Other names stay as they are, and so do the lines in `guesses`.
 - A list is wrong if it can't be read as UTF-8, a line hasn't exactly one `=`, or a name has no
   letter, as in `Can Er =`. The first such line is reported, ahead of any name that has two poets.
+- A list is also wrong if it gives one name to two poets, as in `Ali = Dertli` and `Ayşe = Dertli`,
+  or `Ali = Garip` and `Garip = Dertli`. The line that gives the name its second poet is reported.
 - A list's lines end and are numbered as a poem's are, and spaces around them don't count. A `#`
   later in a line begins no note, and a comma before `=` is part of the poet's name.
 - A name may be given to the same poet more than once.
