@@ -43,6 +43,11 @@ labels are optional, and may be `Title:` and `Poet:`.
     Bağa girdim üzüme
     Çubuk battı gözüme
 
+Poems and both kinds of list are read and printed as if they had no byte order marks (U+FEFF),
+zero-width spaces (U+200B) or direction marks (U+200E, U+200F). So files in one encoding can be
+joined, if each ends with a line break. Two words with only a zero-width space between them are one,
+and other invisible characters stay.
+
 ## Files as members send them
 With `--as-sent`, `poem`, `index` and `poets` take files that haven't been tidied. `guesses` implies
 it, and lists each line that's set aside as a title, poet, name or date.
@@ -98,17 +103,30 @@ have several lines. Empty lines, and those that begin with `#`, are passed over.
 
 A poem that's signed with any of a poet's names, by a label or a guess, is shown and profiled under
 the name before `=`, as the list first spells it there. Names match whole, whatever their Turkish
-case or punctuation, so `GARİP ALİ` is `Garip Ali`, but `Garip` isn't. Names that aren't listed stay
-as they are. With `--as-sent`, a poet's names count as one when an unsigned poem takes its file's
-poet. `guesses` still prints each line as it was written.
+case, so `GARİP ALİ` is `Garip Ali`, but `Garip` isn't. Names that aren't listed stay as they are.
+With `--as-sent`, a poet's names count as one when an unsigned poem takes its file's poet. `guesses`
+still prints each line as it was written.
+
+In matching names, with or without a list, and in sorting names or titles, an apostrophe
+(`' ’ ʼ ‘ ´`) or a symbol such as `+` counts for nothing. Any other punctuation mark counts as a
+space. So `Nef'î` is `Nefi`, and `Yılmaz-Kaya` is `Yılmaz Kaya`, but it takes a list to make it
+`Yılmazkaya`.
 
 A list is wrong if it can't be read, a line hasn't exactly one `=`, a name has no letter, or one
 name is given to two poets. Then there's no report, and the message names the list and any wrong
-line.
+line. If two members share a pen name, leave it off the list, and it keeps a profile of its own.
 
 The list has no part in guessing, so a bare `Dertli` under a poem stays verse, like any name of one
 word, until it's given a label. Keep the list out of the poems' folders, where any .txt file is
 taken for poetry.
+
+## Pauses and words
+A pause only falls between words. A word goes on past the marks in `9.05'te`, `A.Ş.'de`, `Prof.‘un`
+and `ah!"ları`. That's judged by spelling alone:
+- A space always ends a word, so `A. Ş.'de` is two. So are `A.Ş.` and `A.Işık`, with no suffix.
+- `dedi."gel"` is one word, since its quotation has no space before it and begins with a small
+  letter. `Prof.‘UN` is two, since its suffix looks like a quotation.
+- Digits have no syllables, and an abbreviation has only the vowels that are written.
 
 ## Rhymes and suffixes
 What two lines repeat at their ends (the redif) is set aside: first whole words, then listed
@@ -131,6 +149,10 @@ set aside with the same suffix joined to the other line's word, so "gönülde" a
 the other line, or within suffixes that could come off its word, one or several in a row (var mıdır,
 tat-lı-dır). One that reaches past them rhymes, as "gider miyim" and "giyim" do on -iyim.
 
+"sanki" and "inan ki" rhyme on -an, but "eski" is read as es-ki, and doesn't rhyme with "dedim ki"
+unless you list it as a root. No other question is a particle, so "ev miysem" and "dağ mıysam" rhyme
+on -y.
+
 The verbs de and ye are spelled di and yi before a y. So -iyor comes off diyor and yiyor, and a
 suffix that begins with y comes off di and yi, if the list in use has it. Nothing else comes off
 those stems, so "dile" rhymes with "bülbüle" on -l.
@@ -143,16 +165,27 @@ explains the format.
     tmp/main suffixes > tmp/ekler.txt
     tmp/main index samples --suffixes tmp/ekler.txt
 
+## Schemes and forms
+A half rhyme with no redif is *weak*, and any other rhyme, or a refrain, is *strong*. A quatrain's
+last line ignores its weak matches in the stanza if the second and third lines each have a strong
+match above them there, and it has one with the last line of the stanza before or after. So "gelir,
+bilir, kalır, var" is aaab beside a stanza that closes on "kar". It's aaaa alone, or as part of a
+longer stanza, as in a poem with no blank lines.
+
+Check the forms before you print them. A refrain, a singer's mark such as `(x2)`, or one missed
+rhyme early in a poem can change its form.
+
 ## What's proved and what's tested
 The proofs are about runs that finish. These jobs are only tested, and the rules below rely on them:
-- Splitting a file into lines and a line into words, and knowing a label or a numeral.
+- Dropping invisible characters, splitting a file into lines and a line into words, and knowing a
+  label or a numeral.
 - Reading letters and accents, and which spellings of a name are one poet's, apart from the rule on
   dotted and dotless i.
 - Deciding when a file is left out.
 - Passing the options and each file's poems to the proved code, printing its answers, and not
   crashing.
 
-REVIEWS.md lists the mistakes that have been found in them.
+REVIEWS.md lists the mistakes that each review found in them, as of the commit that it names.
 
 **Reading.** Proved:
 - Unless the file is left out, each line that has a vowel, and is no note, label or numeral, is read
