@@ -125,7 +125,7 @@ fn expect_as_modeled(before: [Text], stanza: [Text], after: [Text]) {
   }
 }
 
-test "in each stanza of three to five lines, just the weak matches that the model says are ignored" {
+test "each stanza of three to five lines is linked as the model says" {
   var stanzas: List<List<Text>> = [[]]
   for _ in 0..each(3, 4, 5) {
     stanzas = stanzas.flat_map(stanza => sounds.map(sound => stanza + [sound]))
