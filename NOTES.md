@@ -1,9 +1,5 @@
 # Notes
 
-## Open questions about the spec
-- Should mıysam, mıysan, mıysak, mıysanız and mıysalar be particles, as mıysa is? Until they are,
-  "ev miysem" rhymes with "dağ mıysam" on -y.
-
 ## Rules that must always hold
 1. A line has one syllable for each of its vowels.
 2. Dotted and dotless i are never taken for each other, in capitals or in small letters.
@@ -38,11 +34,14 @@ Reading
   names or a saved report.
 - A label may be on any line, and an empty one counts for nothing. `Baslik:`, `BASLIK:` and `Sair:`
   are labels too, but `SAIR:` and `ŞAIR:` aren't, since their I is dotless.
+- `Yazan:` is no label. Marks around a label's name don't count, so `— Şair: …` is one.
 - Without `--as-sent`, a file is left out if it isn't UTF-8, has no verse, or gives a second title
   or poet, and a title or a signature with no label is counted as verse.
 - Without it, a file with ý, þ, ð, Ý, Þ or Ð outside its notes is left out as wrongly converted,
   with the first such line's number. That goes for labels too, and for a y with a loose acute
   accent, and it's the reason that's given even if the file also has no verse or a second label.
+- UTF-8 that was encoded twice (`BaÄŸa`) isn't noticed, and is read as it stands. A `…` that was
+  converted as Latin-1 breaks its line in two.
 - A word processor's soft line break ends a line, and counts in the lines' numbers, unless it's
   beside a real one.
 - A line with no vowel, such as `* * *` or `2.`, counts as blank. So does one whose only letters are
@@ -62,6 +61,7 @@ Reading
 - In matching names, and sorting names or titles, Turkish case, such accents and apostrophes count
   for nothing. Anything else that Unicode calls punctuation counts as a space, and a symbol, such as
   `+` or `~`, for nothing.
+- Numbers are sorted digit by digit, so `Mani 10` comes before `Mani 2`.
 
 Reading with `--as-sent`, or for `guesses`
 - A file can't be read if it has half a UTF-16 character, or a byte that stands for nothing in
@@ -92,6 +92,7 @@ Pen names, with `--names`
   later in a line begins no note, and a comma before `=` is part of the poet's name.
 - A name may be given to the same poet more than once.
 - ý, þ and ð in a list are taken as they're written, even with `--as-sent`.
+- Of two `--names`, only the last counts.
 - If both lists are wrong, only the suffix list is reported. `suffixes` reads neither.
 
 Pauses
@@ -121,6 +122,7 @@ Rhyme
   but a listed root, so against "gelir mi", "kalemi" is read as kale-mi.
 - A word never rhymes with itself, even where one line loses a particle from it, so "bahçede" and
   "bahçede de" don't rhyme.
+- Digits are ignored, so "Sene 1918" after "Sene 1915" is a refrain.
 - Lines that share only a redif get different letters. A pun on one spelling (cinas) counts as a
   repeated word.
 - A line takes the letter of its strongest match among the six lines before it in its stanza. If it

@@ -173,7 +173,8 @@ bilir, kalır, var" is aaab beside a stanza that closes on "kar". It's aaaa alon
 longer stanza, as in a poem with no blank lines.
 
 Check the forms before you print them. A refrain, a singer's mark such as `(x2)`, or one missed
-rhyme early in a poem can change its form.
+rhyme early in a poem can change its form. A monorhyme whose first line doesn't rhyme gets another
+form, so `ab bb bb bb` is filed as rhymed couplets.
 
 ## What's proved and what's tested
 The proofs are about runs that finish. These jobs are only tested, and the rules below rely on them:
@@ -184,8 +185,6 @@ The proofs are about runs that finish. These jobs are only tested, and the rules
 - Deciding when a file is left out.
 - Passing the options and each file's poems to the proved code, printing its answers, and not
   crashing.
-
-REVIEWS.md lists the mistakes that each review found in them, as of the commit that it names.
 
 **Reading.** Proved:
 - Unless the file is left out, each line that has a vowel, and is no note, label or numeral, is read
