@@ -12,13 +12,14 @@ const uneven = """
   Bülbül öter yollarında
   """
 
-fn with_tool(scene: fn()) {
-  files: [(Str, [u8])] = [
-    ("poems/elif.txt", elif),
-    ("poems/uneven.txt", uneven),
-    ("escape.txt", "Başlık: a\u{1b}[2J\nbir\u{1b}[2J"),
-  ]
-  scenarios.run(main, autostart: false, files: files, scene)
+const with_escapes = "Başlık: a\u{1b}[2J\nbir\u{1b}[2J"
+
+// The machine's disk starts empty.
+fn with_tool(scene: fn()) { scenarios.run(main, autostart: false, scene) }
+
+fn write_poems_folder() {
+  write_file("poems/elif.txt", elif)
+  write_file("poems/uneven.txt", uneven)
 }
 
 test "a poem's report marks its pauses and lists its exceptions" with scenarios {
@@ -43,12 +44,14 @@ test "a poem's report marks its pauses and lists its exceptions" with scenarios 
 
     """
   with_tool(() => {
+    write_file("poems/uneven.txt", uneven)
     expect run_command("poem poems/uneven.txt") == CommandResult { stdout: expected }
   })
 }
 
 test "repeated words are shown apart from the rhyme" with scenarios {
   with_tool(() => {
+    write_file("poems/elif.txt", elif)
     report = run_command("poem poems/elif.txt").stdout
     expect report.starts_with("Elif, by Karacaoğlan [poems/elif.txt]\n")
     expect report.contains("Pauses:  4+4 or 5+3 (8 of 8 lines)\n")
@@ -59,6 +62,7 @@ test "repeated words are shown apart from the rhyme" with scenarios {
 
 test "--share sets how many lines must agree" with scenarios {
   with_tool(() => {
+    write_file("poems/uneven.txt", uneven)
     expect run_command("poem poems/uneven.txt --share 83").stdout.contains("8 syllables (5 of 6")
     strict = run_command("poem poems/uneven.txt --share 84").stdout
     expect strict.contains("none (too few lines agree)")
@@ -69,6 +73,7 @@ test "--share sets how many lines must agree" with scenarios {
 
 test "a poem can't send control characters to the terminal" with scenarios {
   with_tool(() => {
+    write_file("escape.txt", with_escapes)
     report = run_command("poem escape.txt").stdout
     expect report.contains("[2J") and not report.contains("\u{1b}")
   })
@@ -80,6 +85,7 @@ fn headings(report: Str) -> List<Text> {
 
 test "a folder's text files are each read once" with scenarios {
   with_tool(() => {
+    write_poems_folder()
     write_file("poems/more/LOUD.TXT", "gel")
     write_file("poems/photo.jpg", "gel")
     write_file("poems/._elif.txt", "gel")
@@ -96,6 +102,7 @@ test "a folder's text files are each read once" with scenarios {
 
 test "a file that's left out is named, and the rest are reported" with scenarios {
   with_tool(() => {
+    write_poems_folder()
     whole = run_command("poem poems").stdout
     write_file("poems/blank.txt", "\n")
     write_file("poems/old.txt", [u8('k'), 0xfd, 'z'])
@@ -120,6 +127,7 @@ test "a folder with no poems is an error" with scenarios {
 
 test "--suffixes replaces the built-in list" with scenarios {
   with_tool(() => {
+    write_poems_folder()
     write_file("a.txt", "dağlar\nyollar")
     write_file("copy", run_command("suffixes").stdout)
     write_file("short", "da de")
@@ -139,6 +147,7 @@ test "--suffixes replaces the built-in list" with scenarios {
 
 test "a reader that goes away ends the tool with 141" with scenarios {
   with_tool(() => {
+    write_poems_folder()
     process = start_command("poem poems")
     process.close_output()
     expect process.wait_for_exit(1m) == 141
@@ -167,6 +176,8 @@ test "the index lists the poems by form, and then the favorite rhymes" with scen
 
     """
   with_tool(() => {
+    write_poems_folder()
+    write_file("escape.txt", with_escapes)
     write_file("poems/a.txt", "Başlık: Ay\nbuz\nniyaz")
     write_file("poems/z.txt", "Başlık: Zil\ngel\nkal")
     expect run_command("index poems --top 2") == CommandResult { stdout: expected }
@@ -1572,6 +1583,7 @@ test "a wrong list of names stops the report, and is named with its first wrong 
 test "a list with none of the poems' names changes nothing" with scenarios {
   command = each("poem", "index", "poets", "guesses")
   with_tool(() => {
+    write_poems_folder()
     write_file("adlar.txt", each("", "# Üyeler\n", members))
     expect run_command("{command} poems --names adlar.txt") == run_command("{command} poems")
   })
@@ -1579,6 +1591,7 @@ test "a list with none of the poems' names changes nothing" with scenarios {
 
 test "a list of names can't send control characters to the terminal" with scenarios {
   with_tool(() => {
+    write_poems_folder()
     write_file("adlar.txt", "Ali\u{1b}[2J = Karacaoğlan")
     report = run_command("{each("poem", "index", "poets")} poems --names adlar.txt").stdout
     expect report.contains("[2J") and not report.contains("\u{1b}")
