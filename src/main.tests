@@ -1,18 +1,9 @@
 // These tests run the real main on a simulated machine.
 import server/scenarios { CommandResult, run_command, start_command, write_file }
-
-const elif: [u8] = embed "../samples/karacaoglan/elif.txt"
-
-const uneven = """
-  Akşam oldu döndüm eve
-  Selam verdim yaşlı deve
-  Kapıları açtım sessizce yâr
-  Geldim Ankara'ya bugün
-  Açmış güller dallarında
-  Bülbül öter yollarında
-  """
-
-const with_escapes = "Başlık: a\u{1b}[2J\nbir\u{1b}[2J"
+import ./end_to_end/poems {
+  Verse, annem, ay_dogdu, baga_girdim, dere_boyu, dinmez_oldu, elif, gurbet_elden, kara_tas,
+  kaslarin, su_daglar, uneven, with_escapes,
+}
 
 // The machine's disk starts empty.
 fn with_tool(scene: fn()) { scenarios.run(main, autostart: false, scene) }
@@ -226,13 +217,6 @@ table Signature | line: Str       | number: Size {
   dotless_small | "şair: ırmak\n" | 0
   dotted        | "Şair: İRMAK\n" | 1
   unsigned      | ""              | 2
-}
-
-table Verse | text: Str {
-  couplet   | "gül\nbülbül"
-  mani      | "gül\ntül\ntaş\nkül"
-  free      | "gel\nsonbahar"
-  metered   | "gel\ntaş"
 }
 
 type Circle = List<(Signature, Verse)> where 1 <= it.size <= 8
@@ -608,10 +592,7 @@ test "the -yen of diyen doesn't reach the scheme" with scenarios {
 test "a wrongly converted file is left out, but a note may have its letters" with scenarios {
   verse = """
     # Þór'a
-    Bağa girdim üzüme
-    Çubuk battı gözüme
-    Çubuk seni keserim
-    Yâr göründü gözüme
+    {baga_girdim}
     """
   stdout = """
     (untitled), by (unknown poet) [b.txt]
@@ -637,7 +618,7 @@ test "a wrongly converted file is left out, but a note may have its letters" wit
 }
 
 test "a name that begins with three dots isn't hidden" with scenarios {
-  verse = "Bağa girdim üzüme\nÇubuk battı gözüme\nÇubuk seni keserim\nYâr göründü gözüme\n"
+  verse = "{baga_girdim}\n"
   stdout = """
     INDEX OF FORMS (1 poem)
 
@@ -661,10 +642,7 @@ test "a name that begins with three dots isn't hidden" with scenarios {
 test "two manis keep their form under Roman numerals" with scenarios {
   verse = """
     I.
-    Bağa girdim üzüme
-    Çubuk battı gözüme
-    Çubuk seni keserim
-    Yâr göründü gözüme
+    {baga_girdim}
     - II -
     Karanfil oylum oylum
     Geliyor selvi boylum
@@ -944,22 +922,6 @@ test "poems that share a file are shown by their lines, and keep their order" wi
 }
 
 test "a bare title, name and date don't cost a koşma its meter" with scenarios {
-  annem = """
-    Annem
-    Ayşe Yılmaz
-
-    Sabah erken kalkar yakar ocağı
-    Sıcacıktır benim annem kucağı
-    Dolaşır durmadan köşe bucağı
-    Ellerin öpeyim canım annemin
-
-    Saçına ak düşmüş yüzü çizgili
-    Dilinde türküsü hep dert ezgili
-    Her şeyi bilirdi ince sezgili
-    Ellerin öpeyim canım annemin
-
-    12 Mayıs 2019, Sivas
-    """
   stdout = """
     Annem, by Ayşe Yılmaz [annem.txt]
       Meter:   11 syllables (8 of 8 lines)
@@ -987,25 +949,16 @@ test "a bare title, name and date don't cost a koşma its meter" with scenarios 
 
 test "a file's manis are indexed apart, under the one poet that it names" with scenarios {
   maniler = """
-    Bağa girdim üzüme
-    Çubuk battı gözüme
-    Çubuk seni keserim
-    Yâr göründü gözüme
+    {baga_girdim}
 
     ---
 
-    Şu dağlar olmasaydı
-    Çiçeği solmasaydı
-    Ölüm Allah'ın emri
-    Ayrılık olmasaydı
+    {su_daglar}
 
     =====
     Kara Taş
     --------
-    Kara taş kara kaldı
-    Yüreğim yara kaldı
-    Geçti güzelim yazlar
-    Vuslat bahara kaldı
+    {kara_tas}
 
     Ali Işık
 
@@ -1038,37 +991,22 @@ test "a garbled label and a bare name are one poet, unless their dots differ" wi
   eski = """
     Þair: ALÝ IÞIK
     Baþlýk: Bað
-    Baða girdim üzüme
-    Çubuk battý gözüme
-    Çubuk seni keserim
-    Yâr göründü gözüme
+    {baga_girdim.replace("ğ", "ð").replace("ı", "ý")}
     Başlık: Dağlar
-    Şu dağlar olmasaydı
-    Çiçeği solmasaydı
-    Ölüm Allah'ın emri
-    Ayrılık olmasaydı
+    {su_daglar}
     """
   yeni = """
-    Kara taş kara kaldı
-    Yüreğim yara kaldı
-    Geçti güzelim yazlar
-    Vuslat bahara kaldı
+    {kara_tas}
 
     Ali Işık
 
     ---
-    Bağa girdim üzüme
-    Çubuk battı gözüme
-    Çubuk seni keserim
-    Yâr göründü gözüme
+    {baga_girdim}
 
     Ali İşık
 
     ---
-    Şu dağlar olmasaydı
-    Çiçeği solmasaydı
-    Ölüm Allah'ın emri
-    Ayrılık olmasaydı
+    {su_daglar}
     """
   stdout = """
     ALİ IŞIK: 3 poems, 12 lines
@@ -1119,21 +1057,12 @@ test "a double-spaced poem and its neighbor each keep their stanzas" with scenar
     Bağ
     Ali Işık
 
-    Bağa girdim üzüme
-
-    Çubuk battı gözüme
-
-    Çubuk seni keserim
-
-    Yâr göründü gözüme
+    {baga_girdim.replace("\n", "\n\n")}
 
     ====
     Dağlar
 
-    Şu dağlar olmasaydı
-    Çiçeği solmasaydı
-    Ölüm Allah'ın emri
-    Ayrılık olmasaydı
+    {su_daglar}
 
     Kara taş kara kaldı
     Yüreğim yara kaldı
@@ -1183,26 +1112,17 @@ test "a double-spaced poem and its neighbor each keep their stanzas" with scenar
 test "a label with no verse leaves its whole file out" with scenarios {
   a = """
     Başlık: Bağ
-    Bağa girdim üzüme
-    Çubuk battı gözüme
-    Çubuk seni keserim
-    Yâr göründü gözüme
+    {baga_girdim}
 
     Başlık: Dağlar
 
     ---
-    Şu dağlar olmasaydı
-    Çiçeği solmasaydı
-    Ölüm Allah'ın emri
-    Ayrılık olmasaydı
+    {su_daglar}
     """
   b = """
     Yara
 
-    Kara taş kara kaldı
-    Yüreğim yara kaldı
-    Geçti güzelim yazlar
-    Vuslat bahara kaldı
+    {kara_tas}
     """
   stdout = """
     INDEX OF FORMS (1 poem)
@@ -1227,31 +1147,12 @@ test "a label with no verse leaves its whole file out" with scenarios {
 }
 
 test "guesses lists each line that was set aside, under its poem" with scenarios {
-  annem = """
-    Annem
-    Ayşe Yılmaz
-
-    Sabah erken kalkar yakar ocağı
-    Sıcacıktır benim annem kucağı
-    Dolaşır durmadan köşe bucağı
-    Ellerin öpeyim canım annemin
-
-    Saçına ak düşmüş yüzü çizgili
-    Dilinde türküsü hep dert ezgili
-    Her şeyi bilirdi ince sezgili
-    Ellerin öpeyim canım annemin
-
-    12 Mayıs 2019, Sivas
-    """
   bag = """
     Başlık: Bağ
     Şair:
     M. Ali   Işık
 
-    Bağa girdim üzüme
-    Çubuk battı gözüme
-    Çubuk seni keserim
-    Yâr göründü gözüme
+    {baga_girdim}
 
     Ankara 1998
     Ali Işık
@@ -1259,20 +1160,14 @@ test "guesses lists each line that was set aside, under its poem" with scenarios
   iki = """
     DAĞLAR
 
-    Şu dağlar olmasaydı
-    Çiçeği solmasaydı
-    Ölüm Allah'ın emri
-    Ayrılık olmasaydı
+    {su_daglar}
 
     ---
     Şair: Veli Can
     # bir not
     Yara
 
-    Kara taş kara kaldı
-    Yüreğim yara kaldı
-    Geçti güzelim yazlar
-    Vuslat bahara kaldı
+    {kara_tas}
 
     Âşık Sefilî
     """
@@ -1311,10 +1206,7 @@ test "guesses may have nothing to list" with scenarios {
   etiketli = """
     Başlık: Bağ
     Şair: Ali Işık
-    Bağa girdim üzüme
-    Çubuk battı gözüme
-    Çubuk seni keserim
-    Yâr göründü gözüme
+    {baga_girdim}
 
     Sivas 2019
     """
@@ -1421,30 +1313,6 @@ const members = """
 
   """
 
-const kaslarin = """
-  Kaşların ok dedikçe
-  Kirpiğin çok dedikçe
-  Pek mi gönlün büyüdü
-  Sen gibi yok dedikçe
-
-  """
-
-const dere_boyu = """
-  Dere boyu saz olur
-  Gül açılır yaz olur
-  Ben yarime gül demem
-  Gülün ömrü az olur
-
-  """
-
-const ay_dogdu = """
-  Ay doğdu batmadı mı
-  Elâ göz yatmadı mı
-  Seni yaratan Allah
-  Beni yaratmadı mı
-
-  """
-
 test "--names shows a poem under its pen name's poet" with scenarios {
   stdout = """
     Dere Boyu, by Ali Işık [aaa.txt]
@@ -1461,7 +1329,7 @@ test "--names shows a poem under its pen name's poet" with scenarios {
 
     """
   with_tool(() => {
-    write_file("aaa.txt", "Başlık: Dere Boyu\nŞair: GARİP ALİ\n\n" + dere_boyu)
+    write_file("aaa.txt", "Başlık: Dere Boyu\nŞair: GARİP ALİ\n\n{dere_boyu}\n")
     write_file("adlar.txt", members)
     expect run_command("poem aaa.txt --names adlar.txt") == CommandResult { stdout }
   })
@@ -1484,9 +1352,9 @@ test "a poet's names share one profile" with scenarios {
 
     """
   with_tool(() => {
-    write_file("aaa.txt", "Başlık: Kaşların\nŞair: ALİ IŞIK\n\n" + kaslarin)
-    write_file("bbb.txt", "Başlık: Dere Boyu\nŞair: Garip Ali\n\n" + dere_boyu)
-    write_file("ccc.txt", "Başlık: Ay Doğdu\nŞair: A.Işık\n\n" + ay_dogdu)
+    write_file("aaa.txt", "Başlık: Kaşların\nŞair: ALİ IŞIK\n\n{kaslarin}\n")
+    write_file("bbb.txt", "Başlık: Dere Boyu\nŞair: Garip Ali\n\n{dere_boyu}\n")
+    write_file("ccc.txt", "Başlık: Ay Doğdu\nŞair: A.Işık\n\n{ay_dogdu}\n")
     write_file("adlar.txt", members)
     expect run_command("poets aaa.txt bbb.txt ccc.txt --names adlar.txt")
       == CommandResult { stdout }
@@ -1512,9 +1380,9 @@ test "the index leaves a name that isn't listed as it is" with scenarios {
 
     """
   with_tool(() => {
-    write_file("aaa.txt", "Başlık: Kaşların\nŞair: Dertli\n\n" + kaslarin)
-    write_file("bbb.txt", "Başlık: Dere Boyu\nŞair: Garip\n\n" + dere_boyu)
-    write_file("ccc.txt", "Başlık: Ay Doğdu\n\n" + ay_dogdu)
+    write_file("aaa.txt", "Başlık: Kaşların\nŞair: Dertli\n\n{kaslarin}\n")
+    write_file("bbb.txt", "Başlık: Dere Boyu\nŞair: Garip\n\n{dere_boyu}\n")
+    write_file("ccc.txt", "Başlık: Ay Doğdu\n\n{ay_dogdu}\n")
     write_file("adlar.txt", members)
     expect run_command("index aaa.txt bbb.txt ccc.txt --names adlar.txt")
       == CommandResult { stdout }
@@ -1548,9 +1416,9 @@ test "a profile is named and placed as the list first spells its poet" with scen
 
     """
   with_tool(() => {
-    write_file("aaa.txt", "Başlık: Kaşların\nŞair: Âşık Zeynep\n\n" + kaslarin)
-    write_file("bbb.txt", "Başlık: Dere Boyu\nŞair: Mehmet Can\n\n" + dere_boyu)
-    write_file("ccc.txt", "Başlık: Ay Doğdu\nŞair: Bahri\n\n" + ay_dogdu)
+    write_file("aaa.txt", "Başlık: Kaşların\nŞair: Âşık Zeynep\n\n{kaslarin}\n")
+    write_file("bbb.txt", "Başlık: Dere Boyu\nŞair: Mehmet Can\n\n{dere_boyu}\n")
+    write_file("ccc.txt", "Başlık: Ay Doğdu\nŞair: Bahri\n\n{ay_dogdu}\n")
     write_file("adlar.txt", "Zeynep   Ak=Aşık Zeynep\n\nZEYNEP AK = Bahrî\n")
     expect run_command("poets aaa.txt bbb.txt ccc.txt --names adlar.txt")
       == CommandResult { stdout }
@@ -1570,7 +1438,7 @@ test "a wrong list of names stops the report, and is named with its first wrong 
   )
   command = each("poem", "index", "poets", "guesses")
   with_tool(() => {
-    write_file("aaa.txt", "Başlık: Dere Boyu\nŞair: Garip Ali\n\n" + dere_boyu)
+    write_file("aaa.txt", "Başlık: Dere Boyu\nŞair: Garip Ali\n\n{dere_boyu}\n")
     expect run_command("{command} aaa.txt --names adlar.txt")
       == CommandResult { exit_code: 2, stderr: "hece: adlar.txt: no such file or folder\n" }
 
@@ -1598,9 +1466,9 @@ test "a list of names can't send control characters to the terminal" with scenar
   })
 }
 
-const notebook = "Kaşların\n\n{kaslarin}\nGarip Ali\n\n---\n\n"
-  + "Dere Boyu\n\n{dere_boyu}\n---\n\n"
-  + "Ay Doğdu\n\n{ay_dogdu}\nA. Işık\n"
+const notebook = "Kaşların\n\n{kaslarin}\n\nGarip Ali\n\n---\n\n"
+  + "Dere Boyu\n\n{dere_boyu}\n\n---\n\n"
+  + "Ay Doğdu\n\n{ay_dogdu}\n\nA. Işık\n"
 
 test "an unsigned poem takes its file's poet, who signs with two names" with scenarios {
   stdout = """
@@ -1648,7 +1516,7 @@ test "guesses prints a pen name as it was written" with scenarios {
 
 test "a listed name isn't guessed any more than another is" with scenarios {
   with_tool(() => {
-    write_file("aaa.txt", each("{dere_boyu}\nDertli", "Garip Ali\n\n{dere_boyu}"))
+    write_file("aaa.txt", each("{dere_boyu}\n\nDertli", "Garip Ali\n\n{dere_boyu}\n"))
     write_file("adlar.txt", members)
     report = run_command("poem aaa.txt --as-sent --names adlar.txt")
     expect report == run_command("poem aaa.txt --as-sent")
@@ -1696,15 +1564,9 @@ test "a chance half rhyme doesn't cost a semai its form" with scenarios {
     Kırıldı kanadım kolum
     Duman duman oldu dağlar
 
-    Gurbet elden haber gelir
-    Halimi bir Mevla bilir
-    Gözüm yollarında kalır
-    Yüreğimde bir yara var
+    {gurbet_elden}
 
-    Dinmez oldu gözüm yaşım
-    Dumanlıdır garip başım
-    Yastığımdır kara taşım
-    Yollarıma yağıyor kar
+    {dinmez_oldu}
 
     """
   stdout = """
@@ -1742,25 +1604,6 @@ test "a chance half rhyme doesn't cost a semai its form" with scenarios {
 }
 
 test "a quatrain keeps its weak rhyme unless a strong one closes its neighbor" with scenarios {
-  a = """
-    Gurbet elden haber gelir
-    Halimi bir Mevla bilir
-    Gözüm yollarında kalır
-    Yüreğimde bir yara var
-
-    Dinmez oldu gözüm yaşım
-    Dumanlıdır garip başım
-    Yastığımdır kara taşım
-    Yollarıma yağıyor kar
-
-    """
-  b = """
-    Gurbet elden haber gelir
-    Halimi bir Mevla bilir
-    Gözüm yollarında kalır
-    Yüreğimde bir yara var
-
-    """
   stdout = """
     (untitled), by (unknown poet) [a.txt]
       Meter:   8 syllables (8 of 8 lines)
@@ -1813,8 +1656,8 @@ test "a quatrain keeps its weak rhyme unless a strong one closes its neighbor" w
 
     """
   with_tool(() => {
-    write_file("a.txt", a)
-    write_file("b.txt", b)
+    write_file("a.txt", "{gurbet_elden}\n\n{dinmez_oldu}\n")
+    write_file("b.txt", "{gurbet_elden}\n")
     write_file("c.txt", "gül\nkül\ntül\nçöl\n\ndil\nyol\nel\nbal\n")
     expect run_command("poem a.txt b.txt c.txt") == CommandResult { stdout }
   })
@@ -1935,14 +1778,6 @@ test "ki, -yış and the questions mıysa and mıymışım make no rhyme" with s
   })
 }
 
-const baga_girdim = """
-  Bağa girdim üzüme
-  Çubuk battı gözüme
-  Çubuk seni keserim
-  Yâr göründü gözüme
-
-  """
-
 test "a hyphen in a name counts as a space" with scenarios {
   stdout = """
     Ayşe Yılmaz Kaya: 3 poems, 12 lines
@@ -1969,10 +1804,10 @@ test "a hyphen in a name counts as a space" with scenarios {
 
     """
   with_tool(() => {
-    write_file("aaa.txt", "Şair: Ayşe Yılmaz-Kaya\n{baga_girdim}")
-    write_file("bbb.txt", "Şair: Ayşe Yılmaz Kaya\n{baga_girdim}")
-    write_file("ccc.txt", "Şair: Ayşe Yılmaz Kaya\n{baga_girdim}")
-    write_file("ddd.txt", "Şair: Ayşe Yılmazkaya\n{baga_girdim}")
+    write_file("aaa.txt", "Şair: Ayşe Yılmaz-Kaya\n{baga_girdim}\n")
+    write_file("bbb.txt", "Şair: Ayşe Yılmaz Kaya\n{baga_girdim}\n")
+    write_file("ccc.txt", "Şair: Ayşe Yılmaz Kaya\n{baga_girdim}\n")
+    write_file("ddd.txt", "Şair: Ayşe Yılmazkaya\n{baga_girdim}\n")
     expect run_command("poets aaa.txt bbb.txt ccc.txt ddd.txt") == CommandResult { stdout }
   })
 }
@@ -1981,17 +1816,11 @@ test "a note stays a note after a byte order mark or a direction mark" with scen
   a = """
     \u{feff}# Anneme
     Başlık: Bağ
-    Bağa girdim üzüme
-    Çubuk battı gözüme
-    Çubuk seni keserim
-    Yâr göründü gözüme
+    {baga_girdim}
     \u{feff}# Babama
     Başlık: Üzüm
     \u{200e}# Sivas
-    Bağa girdim üzüme
-    Çubuk battı gözüme
-    Çubuk se\u{200b}ni keserim
-    Yâr göründü gözüme
+    {baga_girdim.replace("seni", "se\u{200b}ni")}
 
     """
   stdout = """
@@ -2050,10 +1879,10 @@ test "a note in joined lists of names isn't obeyed" with scenarios {
 
     """
   with_tool(() => {
-    write_file("aaa.txt", "Şair: Kul-Garip\n{baga_girdim}")
-    write_file("bbb.txt", "Şair: Ali Işık(Garip)\n{baga_girdim}")
-    write_file("ccc.txt", "Şair: Nef'î\n{baga_girdim}")
-    write_file("ddd.txt", "Şair: Dertli\n{baga_girdim}")
+    write_file("aaa.txt", "Şair: Kul-Garip\n{baga_girdim}\n")
+    write_file("bbb.txt", "Şair: Ali Işık(Garip)\n{baga_girdim}\n")
+    write_file("ccc.txt", "Şair: Nef'î\n{baga_girdim}\n")
+    write_file("ddd.txt", "Şair: Dertli\n{baga_girdim}\n")
     write_file("adlar.txt", adlar)
     expect run_command("index aaa.txt bbb.txt ccc.txt ddd.txt --names adlar.txt")
       == CommandResult { stdout }
@@ -2067,7 +1896,7 @@ test "a second title is noticed after a byte order mark" with scenarios {
 
     """
   with_tool(() => {
-    write_file("a.txt", "\u{feff}Title: Bağ\n{baga_girdim}\u{feff}Title: Ay\n{baga_girdim}")
+    write_file("a.txt", "\u{feff}Title: Bağ\n{baga_girdim}\n\u{feff}Title: Ay\n{baga_girdim}\n")
     expect run_command("poem a.txt") == CommandResult { exit_code: 1, stderr }
     expect headings(run_command("poem a.txt --as-sent").stdout)
       == ["Bağ, by (unknown poet) [a.txt:2]", "Ay, by (unknown poet) [a.txt:7]"]
@@ -2094,7 +1923,10 @@ fn sprinkled(text: Str, marks: Sprinkling) -> Text {
 
 // These have each thing that a mark could hide or come between, such as CR LF and a loose accent.
 const fragile: List<(Text, Text)> = [
-  ("in/a.txt", "# Anneme\r\nTitle: Bag\u{306}\r\n Şair: Kul Garip \r\nPoet:\r\n\r\n{baga_girdim}"),
+  (
+    "in/a.txt",
+    "# Anneme\r\nTitle: Bag\u{306}\r\n Şair: Kul Garip \r\nPoet:\r\n\r\n{baga_girdim}\n",
+  ),
   (
     "in/b.txt",
     "Ay\n\nSabah saat 9.05'te durdu\nÇalıştı A.Ş.‘de oğlum\n\nAli Can\n \n---\nII.\ngel",
