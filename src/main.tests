@@ -1,17 +1,13 @@
 // These tests run the real main on a simulated machine.
 import server/scenarios { CommandResult, run_command, start_command, write_file }
+import ./end_to_end/helpers { headings, poem_report_of, write_poems_folder }
 import ./end_to_end/poems {
   Verse, annem, ay_dogdu, baga_girdim, dere_boyu, dinmez_oldu, elif, gurbet_elden, kara_tas,
   kaslarin, su_daglar, uneven, with_escapes,
 }
 
 // The machine's disk starts empty.
-fn with_tool(scene: fn()) { scenarios.run(main, autostart: false, scene) }
-
-fn write_poems_folder() {
-  write_file("poems/elif.txt", elif)
-  write_file("poems/uneven.txt", uneven)
-}
+pub fn with_tool(scene: fn()) { scenarios.run(main, autostart: false, scene) }
 
 test "a poem's report marks its pauses and lists its exceptions" with scenarios {
   expected = """
@@ -68,10 +64,6 @@ test "a poem can't send control characters to the terminal" with scenarios {
     report = run_command("poem escape.txt").stdout
     expect report.contains("[2J") and not report.contains("\u{1b}")
   })
-}
-
-fn headings(report: Str) -> List<Text> {
-  report.lines().filter(line => line.ends_with("]")).map(line => copy line)
 }
 
 test "a folder's text files are each read once" with scenarios {
@@ -245,14 +237,6 @@ test "each poem is in the index once, and in its own poet's profile" (circle: Ci
       profiles.lines().filter(line => not line.starts_with(" ")).filter_map(line => line.cut(':').1)
     expect totals.join(";") == expected.join(";")
   })
-}
-
-// Returns the report on a poem.
-fn poem_report_of(verse: Str, options: Str = "") -> Text {
-  write_file("a.txt", verse)
-  result = run_command("poem a.txt{options}")
-  expect (result.exit_code, result.stderr) == (0, "")
-  result.stdout
 }
 
 test "suffixes in a row don't reach the scheme" with scenarios {
