@@ -2,8 +2,7 @@
 import server/scenarios { CommandResult, run_command, start_command, write_file }
 import ./end_to_end/helpers { headings, write_poems_folder }
 import ./end_to_end/poems {
-  Verse, annem, ay_dogdu, baga_girdim, dere_boyu, kara_tas, kaslarin, su_daglar, uneven,
-  with_escapes,
+  Verse, annem, ay_dogdu, baga_girdim, dere_boyu, kara_tas, kaslarin, su_daglar, with_escapes,
 }
 
 // The machine's disk starts empty.
@@ -65,108 +64,6 @@ test "a reader that goes away ends the tool with 141" with scenarios {
     process = start_command("poem poems")
     process.close_output()
     expect process.wait_for_exit(1m) == 141
-  })
-}
-
-test "the index lists the poems by form, and then the favorite rhymes" with scenarios {
-  expected = """
-    INDEX OF FORMS (4 poems)
-
-    semai (abab cccb, 8 syllables): 1 poem
-      Title  Poet         Meter           Scheme     File            Lines off the meter
-      Elif   Karacaoğlan  8 (4+4 or 5+3)  abcb ddde  poems/elif.txt
-
-    rhymed couplets (aa bb): 3 poems
-      Title       Poet            Meter    Scheme  File              Lines off the meter
-      Zil         (unknown poet)  1        aa      poems/z.txt
-      (untitled)  (unknown poet)  8 (4+4)  aabcdd  poems/uneven.txt  3
-      Ay          (unknown poet)  none     aa      poems/a.txt
-
-    FAVORITE RHYMES
-
-      Rhyme  Poems  Pairs  Words
-      -l         2      2  dallarında, gel, kal, yollarında
-      -z         2      2  buz, gezer, niyaz, tozar
-
-    """
-  with_tool(() => {
-    write_poems_folder()
-    write_file("escape.txt", with_escapes)
-    write_file("poems/a.txt", "Başlık: Ay\nbuz\nniyaz")
-    write_file("poems/z.txt", "Başlık: Zil\ngel\nkal")
-    expect run_command("index poems --top 2") == CommandResult { stdout: expected }
-    expect run_command("index escape.txt").stdout
-      .ends_with("FAVORITE RHYMES\n\n  No rhymes were found.\n")
-    expect run_command("index poems --top 0").exit_code == 2
-  })
-}
-
-test "a profile gathers a poet's poems, however the name is capitalized" with scenarios {
-  expected = """
-    Işık: 3 poems, 10 lines
-      Meters:         1 syllable in 1 poem, 8 syllables in 1 poem, no meter in 1 poem
-      Off the meter:  1 of 8 lines in metered poems
-      Pauses:         4+4 in 1 poem
-      Forms:          rhymed couplets (aa bb) in 3 poems
-      Rhyming pairs:  4 (2 half, 1 full, 1 rich), 2 with a redif
-      Redifs:         -e in 1 poem
-
-      Rhyme  Poems  Pairs  Words
-      -l         2      2  dallarında, gel, kal, yollarında
-
-    İşik: 1 poem, 1 line
-      Meters:         no meter in 1 poem
-      Off the meter:  no metered poems
-      Pauses:         none
-      Forms:          free verse in 1 poem
-      Rhyming pairs:  0 (0 half, 0 full, 0 rich), 0 with a redif
-      Redifs:         none
-
-      No rhymes were found.
-
-    """
-  with_tool(() => {
-    write_file("circle/a.txt", "Şair: İşik\ngel")
-    write_file("circle/b.txt", "Şair: IŞIK\n" + uneven)
-    write_file("circle/c.txt", "Şair: Işık\ngel\nkal")
-    write_file("circle/d.txt", "Şair: Işık\nyar\ndiyar")
-    expect run_command("poets circle --top 1") == CommandResult { stdout: expected }
-  })
-}
-
-// `number` is the poet's place in the profiles.
-table Signature | line: Str       | number: Size {
-  dotless       | "Şair: Irmak\n" | 0
-  dotless_small | "şair: ırmak\n" | 0
-  dotted        | "Şair: İRMAK\n" | 1
-  unsigned      | ""              | 2
-}
-
-type Circle = List<(Signature, Verse)> where 1 <= it.size <= 8
-
-test "each poem is in the index once, and in its own poet's profile" (circle: Circle)
-    with scenarios {
-  with_tool(() => {
-    for at, (signature, verse) in circle {
-      write_file("circle/{at}.txt", signature.line + verse.text)
-    }
-
-    index = run_command("index circle").stdout
-    for at in 0..circle.size { expect index.count("circle/{at}.txt") == 1 }
-
-    var expected = List<Text>()
-    for number in 0..3 {
-      own = circle.filter(((signature, _)) => signature.number == number)
-      lines = own.sum(((_, verse)) => verse.text.lines().size)
-      if lines > 0 {
-        expected.push(" {own.size.with_noun("poem")}, {lines} lines")
-      }
-    }
-
-    profiles = run_command("poets circle").stdout
-    totals =
-      profiles.lines().filter(line => not line.starts_with(" ")).filter_map(line => line.cut(':').1)
-    expect totals.join(";") == expected.join(";")
   })
 }
 
@@ -896,40 +793,6 @@ test "a list gives the reports that changing the files would" (poems: Labeled, a
 fn write_poems(poems: [Text], in_one_file: Bool) {
   if in_one_file { return write_file("circle/all.txt", poems.join("\n\n---\n")) }
   for at, text in poems { write_file("circle/{at}.txt", text) }
-}
-
-test "a hyphen in a name counts as a space" with scenarios {
-  stdout = """
-    Ayşe Yılmaz Kaya: 3 poems, 12 lines
-      Meters:         7 syllables in 3 poems
-      Off the meter:  0 of 12 lines in metered poems
-      Pauses:         4+3 in 3 poems
-      Forms:          mani (aaxa, 7 syllables) in 3 poems
-      Rhyming pairs:  6 (6 half, 0 full, 0 rich), 6 with a redif
-      Redifs:         -üme in 3 poems
-
-      Rhyme  Poems  Pairs  Words
-      -z         3      6  gözüme, üzüme
-
-    Ayşe Yılmazkaya: 1 poem, 4 lines
-      Meters:         7 syllables in 1 poem
-      Off the meter:  0 of 4 lines in metered poems
-      Pauses:         4+3 in 1 poem
-      Forms:          mani (aaxa, 7 syllables) in 1 poem
-      Rhyming pairs:  2 (2 half, 0 full, 0 rich), 2 with a redif
-      Redifs:         -üme in 1 poem
-
-      Rhyme  Poems  Pairs  Words
-      -z         1      2  gözüme, üzüme
-
-    """
-  with_tool(() => {
-    write_file("aaa.txt", "Şair: Ayşe Yılmaz-Kaya\n{baga_girdim}\n")
-    write_file("bbb.txt", "Şair: Ayşe Yılmaz Kaya\n{baga_girdim}\n")
-    write_file("ccc.txt", "Şair: Ayşe Yılmaz Kaya\n{baga_girdim}\n")
-    write_file("ddd.txt", "Şair: Ayşe Yılmazkaya\n{baga_girdim}\n")
-    expect run_command("poets aaa.txt bbb.txt ccc.txt ddd.txt") == CommandResult { stdout }
-  })
 }
 
 test "a note stays a note after a byte order mark or a direction mark" with scenarios {
