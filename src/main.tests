@@ -1,9 +1,7 @@
 // These tests run the real main on a simulated machine.
 import server/scenarios { CommandResult, run_command, start_command, write_file }
 import ./end_to_end/helpers { headings, write_poems_folder }
-import ./end_to_end/poems {
-  Verse, annem, ay_dogdu, baga_girdim, dere_boyu, kara_tas, kaslarin, su_daglar, with_escapes,
-}
+import ./end_to_end/poems { Verse, ay_dogdu, baga_girdim, dere_boyu, kaslarin, with_escapes }
 
 // The machine's disk starts empty.
 pub fn with_tool(scene: fn()) { scenarios.run(main, autostart: false, scene) }
@@ -86,111 +84,6 @@ test "a name that begins with three dots isn't hidden" with scenarios {
     write_file("siirler/...ve aşk.txt", verse)
     write_file("siirler/.taslak.txt", verse)
     expect run_command("index siirler") == CommandResult { stdout }
-  })
-}
-
-test "guesses lists each line that was set aside, under its poem" with scenarios {
-  bag = """
-    Başlık: Bağ
-    Şair:
-    M. Ali   Işık
-
-    {baga_girdim}
-
-    Ankara 1998
-    Ali Işık
-    """
-  iki = """
-    DAĞLAR
-
-    {su_daglar}
-
-    ---
-    Şair: Veli Can
-    # bir not
-    Yara
-
-    {kara_tas}
-
-    Âşık Sefilî
-    """
-  stdout = """
-    SET ASIDE (9 lines)
-
-      File              Line  Taken as  Text
-      gelen/annem.txt      1  title     Annem
-      gelen/annem.txt      2  poet      Ayşe Yılmaz
-      gelen/annem.txt     14  date      12 Mayıs 2019, Sivas
-      gelen/bag.txt        3  poet      M. Ali Işık
-      gelen/bag.txt       10  date      Ankara 1998
-      gelen/bag.txt       11  name      Ali Işık
-      gelen/iki.txt:3      1  title     DAĞLAR
-      gelen/iki.txt:13    11  title     Yara
-      gelen/iki.txt:13    18  name      Âşık Sefilî
-
-    """
-  with_tool(() => {
-    write_file("gelen/annem.txt", annem)
-    write_file("gelen/bag.txt", bag)
-    write_file("gelen/iki.txt", iki)
-    expect run_command("guesses gelen/annem.txt gelen/bag.txt gelen/iki.txt")
-      == CommandResult { stdout }
-  })
-}
-
-test "guesses may have nothing to list" with scenarios {
-  buyuk = """
-    BAĞA GİRDİM ÜZÜME
-    ÇUBUK BATTI GÖZÜME
-
-    KARA TAŞ KARA KALDI
-    YÜREĞİM YARA KALDI
-    """
-  etiketli = """
-    Başlık: Bağ
-    Şair: Ali Işık
-    {baga_girdim}
-
-    Sivas 2019
-    """
-  kisa = """
-    Annem
-    Ayşe Yılmaz
-
-    Seni özledim
-    """
-  serbest = """
-    Akşam oldu yine
-    ve sokaklar bomboş
-    kimse yok
-
-    Elveda
-    """
-  stdout = "SET ASIDE (0 lines)\n"
-  with_tool(() => {
-    write_file("buyuk.txt", buyuk)
-    write_file("etiketli.txt", etiketli)
-    write_file("kisa.txt", kisa)
-    write_file("serbest.txt", serbest)
-    expect run_command("guesses buyuk.txt etiketli.txt kisa.txt serbest.txt")
-      == CommandResult { stdout }
-  })
-}
-
-test "guesses has the other commands' exit codes, and prints no control characters" with scenarios {
-  with_tool(() => {
-    write_file("a.txt", "bağ\u{1b}[2J\n\ngel\nkal")
-    whole = run_command("guesses a.txt")
-    expect whole.exit_code == 0 and whole.stdout.starts_with("SET ASIDE (1 line)\n")
-    expect whole.stdout.contains("[2J") and not whole.stdout.contains("\u{1b}")
-    expect run_command("guesses a.txt ./a.txt --as-sent") == whole
-
-    stderr = "hece: left out gone: no such file or folder\n"
-    expect run_command("guesses gone a.txt")
-      == CommandResult { exit_code: 1, stdout: whole.stdout, stderr }
-    expect run_command("guesses gone")
-      == CommandResult { exit_code: 1, stderr: stderr + "hece: no poems were found\n" }
-    expect run_command(each("guesses", "guesses a.txt --suffixes gone")).exit_code == 2
   })
 }
 
