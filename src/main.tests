@@ -1,4 +1,5 @@
-// These tests run the real main on a simulated machine.
+// These tests run the real main on a simulated machine. This file has what the commands have in
+// common, and end_to_end/ has a file for each other subject.
 import server/scenarios { CommandResult, run_command, start_command, write_file }
 import ./end_to_end/helpers { headings, write_poems_folder }
 import ./end_to_end/poems { baga_girdim, with_escapes }
@@ -6,13 +7,7 @@ import ./end_to_end/poems { baga_girdim, with_escapes }
 // The machine's disk starts empty.
 pub fn with_tool(scene: fn()) { scenarios.run(main, autostart: false, scene) }
 
-test "a poem can't send control characters to the terminal" with scenarios {
-  with_tool(() => {
-    write_file("escape.txt", with_escapes)
-    report = run_command("poem escape.txt").stdout
-    expect report.contains("[2J") and not report.contains("\u{1b}")
-  })
-}
+// Finding the files
 
 test "a folder's text files are each read once" with scenarios {
   with_tool(() => {
@@ -28,6 +23,28 @@ test "a folder's text files are each read once" with scenarios {
       "Elif, by Karacaoğlan [poems/elif.txt]",
       "(untitled), by (unknown poet) [poems/more/LOUD.TXT]",
     ]
+  })
+}
+
+test "a name that begins with three dots isn't hidden" with scenarios {
+  verse = "{baga_girdim}\n"
+  stdout = """
+    INDEX OF FORMS (1 poem)
+
+    mani (aaxa, 7 syllables): 1 poem
+      Title       Poet            Meter    Scheme  File                   Lines off the meter
+      (untitled)  (unknown poet)  7 (4+3)  aaba    siirler/...ve aşk.txt
+
+    FAVORITE RHYMES
+
+      Rhyme  Poems  Pairs  Words
+      -z         1      2  gözüme, üzüme
+
+    """
+  with_tool(() => {
+    write_file("siirler/...ve aşk.txt", verse)
+    write_file("siirler/.taslak.txt", verse)
+    expect run_command("index siirler") == CommandResult { stdout }
   })
 }
 
@@ -56,33 +73,21 @@ test "a folder with no poems is an error" with scenarios {
   })
 }
 
+// Printing
+
+test "a poem can't send control characters to the terminal" with scenarios {
+  with_tool(() => {
+    write_file("escape.txt", with_escapes)
+    report = run_command("poem escape.txt").stdout
+    expect report.contains("[2J") and not report.contains("\u{1b}")
+  })
+}
+
 test "a reader that goes away ends the tool with 141" with scenarios {
   with_tool(() => {
     write_poems_folder()
     process = start_command("poem poems")
     process.close_output()
     expect process.wait_for_exit(1m) == 141
-  })
-}
-
-test "a name that begins with three dots isn't hidden" with scenarios {
-  verse = "{baga_girdim}\n"
-  stdout = """
-    INDEX OF FORMS (1 poem)
-
-    mani (aaxa, 7 syllables): 1 poem
-      Title       Poet            Meter    Scheme  File                   Lines off the meter
-      (untitled)  (unknown poet)  7 (4+3)  aaba    siirler/...ve aşk.txt
-
-    FAVORITE RHYMES
-
-      Rhyme  Poems  Pairs  Words
-      -z         1      2  gözüme, üzüme
-
-    """
-  with_tool(() => {
-    write_file("siirler/...ve aşk.txt", verse)
-    write_file("siirler/.taslak.txt", verse)
-    expect run_command("index siirler") == CommandResult { stdout }
   })
 }
