@@ -73,6 +73,19 @@ test "a folder with no poems is an error" with scenarios {
   })
 }
 
+// Reading the lists
+
+test "if both lists are wrong, only the suffix list is reported" with scenarios {
+  stderr = "hece: ekler: line 3 has a form that's already on an earlier line\n"
+  with_tool(() => {
+    write_file("a.txt", "{baga_girdim}\n")
+    write_file("adlar", "Ali Işık\n")
+    write_file("ekler", "lar ler\nda de\nler\n")
+    expect run_command("index a.txt --names adlar --suffixes ekler")
+      == CommandResult { exit_code: 2, stderr }
+  })
+}
+
 // Printing
 
 test "a poem can't send control characters to the terminal" with scenarios {

@@ -52,6 +52,24 @@ test "guesses lists each line that was set aside, under its poem" with scenarios
   })
 }
 
+test "Yazan: is no label, but Şair: after a dash is one" with scenarios {
+  stdout = """
+    SET ASIDE (4 lines)
+
+      File   Line  Taken as  Text
+      a.txt     1  title     Bağ
+      a.txt     8  poet      Yazan: Ali Işık
+      b.txt     1  title     Üzüm
+      b.txt     9  name      Ayşe Gül
+
+    """
+  with_tool(() => {
+    write_file("a.txt", "Bağ\n\n{baga_girdim}\n\nYazan: Ali Işık\n")
+    write_file("b.txt", "Üzüm\n\n{baga_girdim}\n— Şair: Ali Işık\n\nAyşe Gül\n")
+    expect run_command("guesses a.txt b.txt") == CommandResult { stdout }
+  })
+}
+
 test "guesses may have nothing to list" with scenarios {
   buyuk = """
     BAĞA GİRDİM ÜZÜME

@@ -37,6 +37,75 @@ test "the index lists the poems by form, and then the favorite rhymes" with scen
   })
 }
 
+test "the index keeps its order of forms, and sorts numbers digit by digit" with scenarios {
+  ggg = """
+    Başlık: Sone
+    dağ
+    saz
+    yaz
+    bağ
+
+    çağ
+    naz
+    kaz
+    sağ
+
+    taş
+    baş
+    ok
+
+    gül
+    kül
+    çok
+
+    """
+  stdout = """
+    INDEX OF FORMS (7 poems)
+
+    mani (aaxa, 7 syllables): 2 poems
+      Title    Poet            Meter    Scheme  File     Lines off the meter
+      Mani 10  (unknown poet)  7 (4+3)  aaba    bbb.txt
+      Mani 2   (unknown poet)  7 (4+3)  aaba    aaa.txt
+
+    gazel rhyme (aa xa xa): 1 poem
+      Title  Poet            Meter  Scheme    File     Lines off the meter
+      Gazel  (unknown poet)  1      aa ba ca  ccc.txt
+
+    crossed rhyme (abab): 1 poem
+      Title   Poet            Meter  Scheme  File     Lines off the meter
+      Çapraz  (unknown poet)  1      abab    ddd.txt
+
+    enclosed rhyme (abba): 1 poem
+      Title  Poet            Meter  Scheme  File     Lines off the meter
+      Sarma  (unknown poet)  1      abba    eee.txt
+
+    alternate rhyme (xaxa): 1 poem
+      Title  Poet            Meter  Scheme  File     Lines off the meter
+      Aralı  (unknown poet)  1      abcb    fff.txt
+
+    sonnet (4+4+3+3 lines): 1 poem
+      Title  Poet            Meter  Scheme             File     Lines off the meter
+      Sone   (unknown poet)  1      abba abba ccd eed  ggg.txt
+
+    FAVORITE RHYMES
+
+      Rhyme  Poems  Pairs  Words
+      -az        4      6  yaz, saz, naz, kaz
+
+    """
+  with_tool(() => {
+    write_file("aaa.txt", "Başlık: Mani 2\n{baga_girdim}\n")
+    write_file("bbb.txt", "Başlık: Mani 10\n{baga_girdim}\n")
+    write_file("ccc.txt", "Başlık: Gazel\ngül\ntül\n\ntaş\nkül\n\nsaz\ngül\n")
+    write_file("ddd.txt", "Başlık: Çapraz\nsaz\ntaş\nyaz\nbaş\n")
+    write_file("eee.txt", "Başlık: Sarma\ndağ\nsaz\nyaz\nbağ\n")
+    write_file("fff.txt", "Başlık: Aralı\nok\nsaz\nev\nyaz\n")
+    write_file("ggg.txt", ggg)
+    expect run_command("index aaa.txt bbb.txt ccc.txt ddd.txt eee.txt fff.txt ggg.txt --top 1")
+      == CommandResult { stdout }
+  })
+}
+
 test "a profile gathers a poet's poems, however the name is capitalized" with scenarios {
   expected = """
     Işık: 3 poems, 10 lines

@@ -42,6 +42,37 @@ test "--share sets how many lines must agree" with scenarios {
   })
 }
 
+test "a mani with one long line is still a mani at a share of 75" with scenarios {
+  a = """
+    Bağa girdim üzüme
+    Çubuk battı gözüme
+    Ey çubuk seni keserim
+    Yâr göründü gözüme
+
+    """
+  stdout = """
+    (untitled), by (unknown poet) [a.txt]
+      Meter:   7 syllables (3 of 4 lines)
+      Pauses:  4+3 (3 of 3 lines)
+      Scheme:  aaba
+      Form:    mani (aaxa, 7 syllables)
+
+      Line  Syllables  Verse                     Rhyme      Redif
+         1          7  Bağa girdim | üzüme    a  -z (half)  -üme
+         2          7  Çubuk battı | gözüme   a  -z (half)  -üme
+         3          8  Ey çubuk seni keserim  b
+         4          7  Yâr göründü | gözüme   a  -z (half)  -üme
+
+      Exceptions
+      line 3:  8 syllables, not 7
+
+    """
+  with_tool(() => {
+    write_file("a.txt", a)
+    expect run_command("poem a.txt --share 75") == CommandResult { stdout }
+  })
+}
+
 test "lines that all break in threes get 3+3+3" with scenarios {
   verse = "Akşamın rengini taşıyan\nGönlümde sessizce yaşayan\n"
   expected = """

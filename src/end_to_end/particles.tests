@@ -230,3 +230,33 @@ test "ki, -yış and the questions mıysa and mıymışım make no rhyme" with s
     expect run_command("poem a.txt b.txt c.txt d.txt") == CommandResult { stdout }
   })
 }
+
+test "mıysam is no particle, and eski doesn't rhyme with dedim ki" with scenarios {
+  stdout = """
+    (untitled), by (unknown poet) [a.txt]
+      Meter:   7 syllables (2 of 2 lines)
+      Pauses:  4+3 (2 of 2 lines)
+      Scheme:  aa
+      Form:    rhymed couplets (aa bb)
+
+      Line  Syllables  Verse                         Rhyme      Redif
+         1          7  Ben bir ıssız | ev miysem  a  -y (half)  -sem
+         2          7  Ben bir yüce | dağ mıysam  a  -y (half)  -sam
+
+    (untitled), by (unknown poet) [b.txt]
+      Meter:   7 syllables (2 of 2 lines)
+      Pauses:  4+3 (2 of 2 lines)
+      Scheme:  ab
+      Form:    other metered verse
+
+      Line  Syllables  Verse                       Rhyme  Redif
+         1          7  Giydiğim hep | çok eski  a
+         2          7  Sana bir gün | dedim ki  b
+
+    """
+  with_tool(() => {
+    write_file("a.txt", "Ben bir ıssız ev miysem\nBen bir yüce dağ mıysam\n")
+    write_file("b.txt", "Giydiğim hep çok eski\nSana bir gün dedim ki\n")
+    expect run_command("poem a.txt b.txt") == CommandResult { stdout }
+  })
+}

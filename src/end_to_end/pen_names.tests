@@ -2,7 +2,7 @@
 import server/scenarios { CommandResult, run_command, write_file }
 import ../main { with_tool }
 import ./helpers { write_poems_folder }
-import ./poems { Verse, ay_dogdu, dere_boyu, kaslarin }
+import ./poems { Verse, ay_dogdu, baga_girdim, dere_boyu, kaslarin }
 
 const members = """
   # Üyeler
@@ -210,6 +210,15 @@ test "a wrong list of names stops the report, and is named with its first wrong 
     write_file("adlar.txt", list)
     expect run_command("{command} aaa.txt --names adlar.txt")
       == CommandResult { exit_code: 2, stderr: "hece: adlar.txt: {reason}\n" }
+  })
+}
+
+test "a name can't have two poets, however it's spelled" with scenarios {
+  stderr = "hece: adlar: line 3 has a name that an earlier line gives to another poet\n"
+  with_tool(() => {
+    write_file("a.txt", "{baga_girdim}\n")
+    write_file("adlar", "Ali Işık = Kul Garip\n# not\nAyşe Yılmaz = KUL-GARİP\n")
+    expect run_command("poets a.txt --names adlar") == CommandResult { exit_code: 2, stderr }
   })
 }
 

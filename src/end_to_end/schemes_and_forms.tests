@@ -110,6 +110,86 @@ test "a quatrain keeps its weak rhyme unless a strong one closes its neighbor" w
   })
 }
 
+test "a quatrain whose third line only has a weak match keeps its last line" with scenarios {
+  a = """
+    Bu dünyanın yolu dar
+    Dağ başına yağdı kar
+    Ayrılığın derdi zor
+    Kalmadı hiç bana yer
+
+    Bahçemizde açtı gül
+    Ocağımda kaldı kül
+    Pencerede beyaz tül
+    Yollarıma halı ser
+
+    """
+  stdout = """
+    (untitled), by (unknown poet) [a.txt]
+      Meter:   7 syllables (8 of 8 lines)
+      Pauses:  4+3 (8 of 8 lines)
+      Scheme:  aaaa bbba
+      Form:    koşma rhyme in another meter or none (abab cccb)
+
+      Line  Syllables  Verse                      Rhyme       Redif
+         1          7  Bu dünyanın | yolu dar  a  -ar (full)
+         2          7  Dağ başına | yağdı kar  a  -ar (full)
+         3          7  Ayrılığın | derdi zor   a  -r (half)
+         4          7  Kalmadı hiç | bana yer  a  -r (half)
+
+         6          7  Bahçemizde | açtı gül   b  -ül (full)
+         7          7  Ocağımda | kaldı kül    b  -ül (full)
+         8          7  Pencerede | beyaz tül   b  -ül (full)
+         9          7  Yollarıma | halı ser    a  -er (full)
+
+    """
+  with_tool(() => {
+    write_file("a.txt", a)
+    expect run_command("poem a.txt") == CommandResult { stdout }
+  })
+}
+
+test "a couplet that comes again keeps its letter" with scenarios {
+  a = """
+    Aman aman kara taş
+    Gözlerimde dinmez yaş
+
+    Bahçemizde açtı gül
+    Ocağımda kaldı kül
+
+    Elimdeki kırık saz
+    Gelip geçti yine yaz
+
+    Aman aman kara taş
+    Gözlerimde dinmez yaş
+
+    """
+  stdout = """
+    (untitled), by (unknown poet) [a.txt]
+      Meter:   7 syllables (8 of 8 lines)
+      Pauses:  4+3 (8 of 8 lines)
+      Scheme:  aa bb cc aa
+      Form:    rhymed couplets (aa bb)
+
+      Line  Syllables  Verse                       Rhyme       Redif
+         1          7  Aman aman | kara taş     a  -aş (full)
+         2          7  Gözlerimde | dinmez yaş  a  -aş (full)
+
+         4          7  Bahçemizde | açtı gül    b  -ül (full)
+         5          7  Ocağımda | kaldı kül     b  -ül (full)
+
+         7          7  Elimdeki | kırık saz     c  -az (full)
+         8          7  Gelip geçti | yine yaz   c  -az (full)
+
+        10          7  Aman aman | kara taş     a  refrain
+        11          7  Gözlerimde | dinmez yaş  a  -aş (full)
+
+    """
+  with_tool(() => {
+    write_file("a.txt", a)
+    expect run_command("poem a.txt") == CommandResult { stdout }
+  })
+}
+
 test "two manis keep their form under Roman numerals" with scenarios {
   verse = """
     I.
