@@ -190,9 +190,9 @@ fn rows_of(sent: Sent) -> List<Row> {
 
 fn text_of(rows: [Row]) -> Text { rows.map(row => row.text).join("\n") }
 
-const usual = Settings { share: 80, suffixes: suffixes.built_in() }
+const settings = Settings { share: 80, suffixes: suffixes.built_in() }
 
-fn report_of(one: Poem) -> Text { poem_report.render(analysis.analyze("a.txt", one, usual)) }
+fn report_of(one: Poem) -> Text { poem_report.render(analysis.analyze("a.txt", one, settings)) }
 
 fn expect_as_modeled(rows: [Row], members: Members = :nobody) {
   names = pen_names.parse(members.text)

@@ -2,9 +2,7 @@ import ./analysis { Settings }
 import ./index_report
 import ./meter { Share }
 import ./poem
-import ./suffixes
-
-const usual = suffixes.built_in()
+import ./suffixes { built_in_list }
 
 // The first three have four syllables in all, and break in different places.
 table Phrase | text: Str        | syllables: Size {
@@ -22,7 +20,7 @@ test "the printed meter, exceptions and pauses match a plain model" (verse: Vers
   texts = verse.map(((a, b)) => "{a.text} {b.text}")
   counts = verse.map(((a, b)) => a.syllables + b.syllables)
   parsed = poem.parse("Şair: Ali\n\n" + texts.join("\n"))
-  report = render(analysis.analyze("a.txt", parsed, Settings { share, suffixes: usual }))
+  report = render(analysis.analyze("a.txt", parsed, Settings { share, suffixes: built_in_list }))
 
   // With its marks taken out, each line is as it was written, so no word was cut.
   for text in texts { expect report.replace(" | ", " ").contains(text) }
@@ -152,7 +150,7 @@ fn checked_pauses(habit: Habit, sketches: [Sketch], share: Share) -> Text? {
     lines.push(line)
   }
 
-  found = analysis.analyze("a.txt", poem.parse(text), Settings { share, suffixes: usual })
+  found = analysis.analyze("a.txt", poem.parse(text), Settings { share, suffixes: built_in_list })
   rows = rows_of(render(found))
 
   // The meter is proved, and the test above checks how it's printed.

@@ -1,6 +1,6 @@
-const usual = suffixes.built_in()
+import ./suffixes { built_in_list }
 
-fn heard(first: Str, second: Str) -> Text { heard_with(usual, first, second) }
+fn heard(first: Str, second: Str) -> Text { heard_with(built_in_list, first, second) }
 
 fn heard_with(list: Suffixes, first: Str, second: Str) -> Text {
   a = words.split(first)
@@ -473,7 +473,7 @@ type Pieces = List<Piece> where it.size <= 5
 test "a rhyme doesn't depend on which line comes first" (x: Pieces, y: Pieces, both: Pieces) {
   a = "ol" + (x + both).map(piece => piece.text).join("")
   b = "el" + (y + both).map(piece => piece.text).join("")
-  for list in [usual, suffixes.parse("de nde\ni mi\nin n sin\nmisin\n= zalim gül")] {
+  for list in [built_in_list, suffixes.parse("de nde\ni mi\nin n sin\nmisin\n= zalim gül")] {
     mirrored = compare(words.split(b), words.split(a), list).map(echo => {
       :rhyme(found) = echo else return echo
       Reading { first, second } = found.reading

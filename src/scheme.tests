@@ -1,9 +1,9 @@
-const usual = suffixes.built_in()
+import ./suffixes { built_in_list }
 
 // Takes a poem with a comma between lines and a slash between stanzas.
 fn scheme_of(verse: Str) -> Text {
   parsed = poem.parse(verse.replace(",", "\n").replace("/", "\n\n"))
-  find(parsed, usual).by_stanza(parsed.stanzas).join(" ")
+  find(parsed, built_in_list).by_stanza(parsed.stanzas).join(" ")
 }
 
 test scheme_of {
@@ -59,7 +59,7 @@ table End | text: Str {
 test "a line only takes a letter from a line that it echoes" (ends: List<(End, Bool)>) {
   verse = ends.map(((end, closes)) => end.text + if closes { "\n\n" } else { "\n" }).join("")
   parsed = poem.parse("gel\n" + verse)
-  found = find(parsed, usual)
+  found = find(parsed, built_in_list)
   expect found.letters.size == parsed.lines.size
   for later, letter in found.letters {
     links = found.links.filter(link => link.later == later)
@@ -67,7 +67,7 @@ test "a line only takes a letter from a line that it echoes" (ends: List<(End, B
       [link] = links else panic("a line that shares a letter has one link")
       expect link.earlier < later and found.letters[link.earlier] == letter
       earlier = parsed.lines[link.earlier]
-      expect rhyme.compare(earlier.words, parsed.lines[later].words, usual) == link.echo
+      expect rhyme.compare(earlier.words, parsed.lines[later].words, built_in_list) == link.echo
     } else {
       expect links.is_empty() and letter == Set.of(found.letters[..later]).size
     }
@@ -76,7 +76,7 @@ test "a line only takes a letter from a line that it echoes" (ends: List<(End, B
 
 test "the same line has the same letter, wherever it is" (ends: List<(End, Bool)>) {
   verse = ends.map(((end, closes)) => end.text + if closes { "\n\n" } else { "\n" }).join("")
-  letters = find(poem.parse("gel\n" + verse), usual).letters
+  letters = find(poem.parse("gel\n" + verse), built_in_list).letters
   var first_letters = Map<End, Int>()
   for at, (end, _) in ends {
     expect first_letters.get_or_insert(end, letters[at + 1]) == letters[at + 1]
@@ -117,7 +117,7 @@ fn expect_as_modeled(before: [Text], stanza: [Text], after: [Text]) {
   }
 
   start = 2 + before.size
-  links = find(poem.parse(verse), usual).links.filter(link => link.earlier >= start)
+  links = find(poem.parse(verse), built_in_list).links.filter(link => link.earlier >= start)
   closings = [before[before.size - 1], after[after.size - 1]]
   for at in 0..stanza.size {
     found = links.first_where(link => link.later == start + at).map(link => link.earlier - start)

@@ -1,3 +1,6 @@
+// Other modules' tests use this too, so that the list is parsed just once.
+pub const built_in_list = built_in()
+
 fn stems(list: Suffixes, word: Str) -> Text {
   spelling = letters.of(word)
   list.cuts(spelling).map(cut => letters.to_text(spelling[..cut.stem_size])).join(" ")
