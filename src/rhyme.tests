@@ -1,8 +1,7 @@
 import ./suffixes { built_in_list }
 
-fn heard(first: Str, second: Str) -> Text { heard_with(built_in_list, first, second) }
-
-fn heard_with(list: Suffixes, first: Str, second: Str) -> Text {
+// Describes a rhyme by its kind, its sound and each line's redif, as in "full -ağ [-lar] [-lar]".
+fn heard(first: Str, second: Str, list: Suffixes = built_in_list) -> Text {
   a = words.split(first)
   b = words.split(second)
   match compare(a, b, list) {
@@ -53,8 +52,7 @@ test "a repeated word changes nothing but the redif" (first: u8, second: u8) {
   ends = ["dağlar", "bağlar", "bahar", "gelir", "kalır", "gül", "mi", "mı", "yolda", "sıla"]
   a = "o " + ends[Int(first) % ends.size]
   b = "bu " + ends[Int(second) % ends.size]
-  expect heard("{a} yine", "{b} YİNE").cut('[').0 == heard(a, b).cut('[').0
-  expect heard(b, a).cut('[').0 == heard(a, b).cut('[').0
+  expect sound_of("{a} yine", "{b} YİNE") == heard_both_ways(a, b).cut('[').0
 }
 
 test "several suffixes in a row are all set aside" {
@@ -101,8 +99,7 @@ test "whatever suffixes two words share, they rhyme as their stems do" (chain: C
 // other takes for a suffix.
 test "a letter that any reading sets aside doesn't rhyme" {
   list = suffixes.parse("la e\na le")
-  expect heard_with(list, "dalla", "kolle") == "none"
-  expect heard_with(list, "kolle", "dalla") == "none"
+  expect heard_both_ways("dalla", "kolle", list) == "none"
 }
 
 test "a listed root keeps its letters" { expect heard("mevsimi", "zalimi") == "full -im [-i] [-i]" }
@@ -113,30 +110,26 @@ test "whatever suffixes follow a listed root, all of it rhymes" (chain: Chain) {
   ending = spelled(chain).0
   for root in roots {
     word = root + ending
-    for found in [heard(word, "çok{word}"), heard("çok{word}", word)] {
-      sound = (found.words().get(1) else "").trim_prefix("-")
-      expect sound.first_bytes(root.size) == root
-      expect roots.has(sound)
-    }
+    sound = (heard_both_ways(word, "çok{word}").words().get(1) else "").trim_prefix("-")
+    expect sound.first_bytes(root.size) == root
+    expect roots.has(sound)
   }
 }
 
 test "of two listed roots, the longer is kept" {
   list = suffixes.parse("ı\nım\nmı\n= kal kalım")
-  expect heard_with(list, "kalımı", "salımı") == "rich -alım [-ı] [-ı]"
+  expect heard("kalımı", "salımı", list) == "rich -alım [-ı] [-ı]"
 }
 
 test "there's no rhyme if keeping one line's root would cut the other's" {
   list = suffixes.parse("la e\na lle\n= dall kolll")
-  expect heard_with(list, "dalla", "kollle") == "none"
-  expect heard_with(list, "kollle", "dalla") == "none"
+  expect heard_both_ways("dalla", "kollle", list) == "none"
 }
 
 // The readings are dal-la with koly-e, and dall-a with kol-ye. Only the second has a likeness.
 test "there's no rhyme if two readings that leave a root tie" {
   list = suffixes.parse("la e\na ye\n= dal kol")
-  expect heard_with(list, "dalla", "kolye") == "none"
-  expect heard_with(list, "kolye", "dalla") == "none"
+  expect heard_both_ways("dalla", "kolye", list) == "none"
 }
 
 test "a particle that's written apart makes no rhyme" {
@@ -219,10 +212,7 @@ test "no particle rhymes with any suffix or particle" {
   particle = each(particles.flat_map(forms => forms))
   joined = listed.flat_map(forms => forms.map(form => "saz{form}"))
   apart = particles.flat_map(forms => forms.map(form => "saz {form}"))
-  for other in joined + apart {
-    expect heard("dağ {particle}", other) == "none"
-    expect heard(other, "dağ {particle}") == "none"
-  }
+  for other in joined + apart { expect heard_both_ways("dağ {particle}", other) == "none" }
 }
 
 const listed_forms: List<Text> = listed.flat_map(forms => forms)
@@ -244,9 +234,8 @@ test "a particle's ending rhymes exactly when it isn't suffixes in the other wor
   particle = each(particles.flat_map(forms => forms))
   for tail in tails(particle) {
     expected = if is_chain(tail) { "none" } else { "-{tail}" }
-    for found in [heard("saf {particle}", "sev{tail}"), heard("sev{tail}", "saf {particle}")] {
-      expect (found.words().get(1) else found) == expected
-    }
+    found = heard_both_ways("saf {particle}", "sev{tail}")
+    expect (found.words().get(1) else found) == expected
   }
 }
 
@@ -255,8 +244,7 @@ test "no particle rhymes with any row of suffixes that ends like it" {
   particle = each(particles.flat_map(forms => forms))
   for tail in tails(particle).filter(ending => is_chain(ending)) {
     for form in listed_forms {
-      expect heard("saf {particle}", "sev{form}{tail}") == "none"
-      expect heard("sev{form}{tail}", "saf {particle}") == "none"
+      expect heard_both_ways("saf {particle}", "sev{form}{tail}") == "none"
     }
   }
 }
@@ -273,7 +261,9 @@ test "a likeness that reaches past the suffixes rhymes with a particle" {
 }
 
 // Returns the kind and the sound, without the redifs.
-fn sound_of(first: Str, second: Str) -> Text { heard(first, second).cut('[').0 }
+fn sound_of(first: Str, second: Str, list: Suffixes = built_in_list) -> Text {
+  heard(first, second, list).cut('[').0
+}
 
 test "a particle that both lines have changes nothing but the redif" (chain: Chain) {
   (x, y) = spelled(chain)
@@ -304,16 +294,16 @@ test "a word doesn't rhyme with itself when one loses a particle" {
 
 test "a particle is only one if the list has it" {
   list = suffixes.parse("a e\nı i")
-  expect heard_with(list, "evde", "ben de") == "full -de [] []"
-  expect heard_with(list, "seni", "gelir mi") == "half -i [] []"
-  expect heard_with(list, "sever miydi", "arar mıydı") == "full -yd [-i] [-ı]"
+  expect heard("evde", "ben de", list) == "full -de [] []"
+  expect heard("seni", "gelir mi", list) == "half -i [] []"
+  expect heard("sever miydi", "arar mıydı", list) == "full -yd [-i] [-ı]"
 }
 
 test "a joined particle that can be cut in two ways follows the same rule" {
   list = suffixes.parse("da nda\nun\n= zaman")
-  expect heard_with(list, "yolunda", "kolun da") == "full -ol [-unda] [-un da]"
-  expect heard_with(list, "zamanda", "duman da") == "rich -man [-da] [da]"
-  expect heard_with(list, "kapısında", "yazısı da") == "rich -ısı [-nda] [da]"
+  expect heard("yolunda", "kolun da", list) == "full -ol [-unda] [-un da]"
+  expect heard("zamanda", "duman da", list) == "rich -man [-da] [da]"
+  expect heard("kapısında", "yazısı da", list) == "rich -ısı [-nda] [da]"
 }
 
 test "the negative, the participle in -dık and -abil make no rhyme" {
@@ -417,9 +407,10 @@ test "a word that only begins like di or yi keeps its rhyme" {
 }
 
 // Returns what's heard, which has to be the same whichever line comes first.
-fn heard_both_ways(a: Str, b: Str) -> Text {
-  expect sound_of(a, b) == sound_of(b, a)
-  heard(a, b)
+fn heard_both_ways(a: Str, b: Str, list: Suffixes = built_in_list) -> Text {
+  found = heard(a, b, list)
+  expect found.cut('[').0 == sound_of(b, a, list)
+  found
 }
 
 test "whatever suffixes follow de and ye as they're spelled before a y, only the stem rhymes" (
@@ -450,9 +441,9 @@ test "the -iyor of diyor and yiyor makes no rhyme with any other suffix" {
 }
 
 test "diyor and yiyen lose just the suffixes that the list in use has" {
-  expect heard_with(suffixes.parse("iyor"), "diyor", "geliyor") == "none"
-  expect heard_with(suffixes.parse("yen\nen"), "yiyen", "söyleyen") == "none"
-  expect heard_with(suffixes.parse("lar"), "diyor", "geliyor") == "rich -iyor [] []"
+  expect heard("diyor", "geliyor", suffixes.parse("iyor")) == "none"
+  expect heard("yiyen", "söyleyen", suffixes.parse("yen\nen")) == "none"
+  expect heard("diyor", "geliyor", suffixes.parse("lar")) == "rich -iyor [] []"
 }
 
 table Piece | text: Str {
