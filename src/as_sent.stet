@@ -3,6 +3,7 @@ import ./encoding
 import ./guess
 import ./letters
 import ./pen_names { PenNames }
+import ./plain_text
 import ./poem { Part, Poem, Problem }
 
 // Without an empty line above it, such a line only underlines a title or parts two stanzas.
@@ -68,20 +69,18 @@ fn with_poets(poems: [Poem], names: PenNames) -> List<Poem> {
   poems.map(one => names.credit(Poem { ..one, poet: one.poet else shared_poet }))
 }
 
-fn text_lines(bytes: [u8]) -> List<Text> {
-  poem.text_lines(encoding.decode(bytes)) else panic("decoded text is UTF-8 with no zero")
-}
+fn decoded_lines(bytes: [u8]) -> List<Text> { plain_text.split_lines(encoding.decode(bytes)) }
 
 pub fn parse(bytes: [u8], names: PenNames = pen_names.empty) -> List<Poem> {
   // No line vanishes: each that would be verse is in one poem or set aside once, and no other is.
-  claim if succeeds and text_lines(bytes) returns sent {
+  claim if succeeds and decoded_lines(bytes) returns sent {
     every at, text in sent {
       result.sum(one => one.times_taken(at + 1)) == if poem.is_verse(text) { 1 } else { 0 }
     }
   }
 
   // Line numbers are those of the file as it was sent.
-  claim if succeeds and text_lines(bytes) returns sent {
+  claim if succeeds and decoded_lines(bytes) returns sent {
     every one in result {
       one.lines.all(line => line.is_from(sent))
         and one.set_aside.all(taken => taken.line.is_from(sent))
@@ -92,7 +91,7 @@ pub fn parse(bytes: [u8], names: PenNames = pen_names.empty) -> List<Poem> {
     result.size > 0 and every one in result { poem.divide(one.stanzas, one.lines.size) }
   }
 
-  texts = text_lines(bytes)
+  texts = decoded_lines(bytes)
   poems = parts_of(texts).map(guess.poem_in)
   if poems.is_empty() { fail Problem.no_verse }
   prove every at, text in texts {

@@ -1,5 +1,6 @@
 // Decodes a file in whichever encoding a member's editor saved it.
 import unicode
+import ./plain_text
 import ./poem { Problem }
 
 fn from_utf16(bytes: [u8], is_big_endian: Bool) -> Text {
@@ -62,11 +63,11 @@ fn mended(text: Str) -> Text {
   whole
 }
 
-// Returns a file's text, with ı, ş and ğ in place of ý, þ and ð.
+// Returns a file's text without its invisible characters, and with ı, ş and ğ for ý, þ and ð.
 pub fn decode(bytes: [u8]) -> Text {
   text = as_written(bytes)
   if text.has('\0') { fail Problem.zero_character }
 
   // An invisible character could hide a garbled letter, by parting a y from its accent.
-  mended(poem.without_invisibles(text))
+  mended(plain_text.without_invisibles(text))
 }

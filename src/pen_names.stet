@@ -1,5 +1,6 @@
 // The editor's list of who is who, with lines such as "Ali Işık = Garip Ali, A. Işık".
 import ./letters
+import ./plain_text
 import ./poem { Poem }
 
 type NameKey = List<List<Int>>
@@ -17,7 +18,7 @@ pub type Problem =
 
 pub fn Problem.message(self) -> Text {
   match self {
-    :not_utf8 => poem.Problem.not_utf8.message()
+    :not_utf8 => plain_text.not_utf8_message
     :not_one_equals_sign(number) => "line {number} needs exactly one =, after the poet's name"
     :no_letter(number) => "line {number} has a name that's empty or has no letter"
     :two_poets(number) => "line {number} has a name that an earlier line gives to another poet"
@@ -98,7 +99,7 @@ fn gather(entries: [Entry]) -> PenNames {
 }
 
 pub fn parse(bytes: [u8]) -> PenNames {
-  lines = poem.text_lines(bytes) else fail Problem.not_utf8
+  lines = plain_text.utf8_lines(bytes) else fail Problem.not_utf8
   var entries = List<Entry>()
   for at, line in lines {
     if line.is_empty() or line.starts_with("#") { continue }

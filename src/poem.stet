@@ -1,6 +1,7 @@
 // Reads a poem's file: its labels, its lines of verse and its stanzas.
 import unicode
 import ./letters
+import ./plain_text
 import ./words { Word }
 
 // `number` is the line's number in its file.
@@ -48,7 +49,7 @@ pub type Problem =
 
 pub fn Problem.message(self) -> Text {
   match self {
-    :not_utf8 => "it isn't UTF-8 text, so save it again as UTF-8"
+    :not_utf8 => plain_text.not_utf8_message
     :wrongly_converted(number) =>
       "it was wrongly converted, since line {number} has ý, þ or ð for ı, ş or ğ"
     :no_verse => "it has no lines of verse"
@@ -76,32 +77,6 @@ fn label_named(name: Str) -> Label? {
 fn labeled(line: Str) -> (Label, Str)? {
   (name, value) = line.cut(':')
   (try label_named(unicode.trim(name)), unicode.trim(try value))
-}
-
-// What a word processor puts between lines that it keeps in one paragraph, and the like.
-fn is_soft_break(c: Char) -> Bool { c is '\u{b}' | '\u{85}' | '\u{2028}' | '\u{2029}' }
-
-// The byte order mark, the zero-width space and the two direction marks.
-const invisibles: List<Text> = ["\u{feff}", "\u{200b}", "\u{200e}", "\u{200f}"]
-
-pub fn without_invisibles(take text: Text) -> Text {
-  for mark in invisibles {
-    if text.contains(mark) { text = text.replace(mark, "") }
-  }
-
-  text
-}
-
-// Returns the lines of a poem's file or a list, whichever system ended them.
-pub fn text_lines(bytes: [u8]) -> List<Text>? {
-  // UTF-16 can pass for UTF-8, but it has zero bytes.
-  if bytes.has(0) { return none }
-  text = without_invisibles(try bytes.utf8()).replace("\r\n", "\n").replace("\r", "\n")
-
-  // A soft break beside a real one is trimmed away first, so that it makes no blank line.
-  text.lines().flat_map(line => {
-    unicode.split_where(unicode.trim(line), is_soft_break).map(part => copy unicode.trim(part))
-  })
 }
 
 // These are ı, ş and ğ in an old Windows file that was taken for Western European text.
@@ -233,7 +208,7 @@ pub fn read_part(texts: [Text], start: Size, is_divider: fn(Size) -> Bool) -> Pa
 pub fn parse(bytes: [u8]) -> Poem {
   // A line's number is where its words are in the file, and no line is taken twice.
   claim if succeeds {
-    text_lines(bytes) is some(texts) and every line in result.lines {
+    plain_text.utf8_lines(bytes) is some(texts) and every line in result.lines {
       1 <= line.number <= texts.size and line.words == words.split(texts[line.number - 1])
     }
   }
@@ -243,7 +218,7 @@ pub fn parse(bytes: [u8]) -> Poem {
   }
 
   // Only notes, labels, numerals and lines with no vowel are left out.
-  claim if succeeds and text_lines(bytes) is some(texts) {
+  claim if succeeds and plain_text.utf8_lines(bytes) is some(texts) {
     every at, text in texts {
       is_verse(text) == result.lines.any(line => line.number == at + 1)
     }
@@ -251,7 +226,7 @@ pub fn parse(bytes: [u8]) -> Poem {
 
   claim if succeeds { divide(result.stanzas, result.lines.size) }
 
-  texts = text_lines(bytes) else fail Problem.not_utf8
+  texts = plain_text.utf8_lines(bytes) else fail Problem.not_utf8
   if texts.find_where(is_wrongly_converted) is some(at) { fail Problem.wrongly_converted(at + 1) }
 
   part = read_part(texts, 0, _ => false)

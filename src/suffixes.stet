@@ -1,7 +1,7 @@
 // The list of suffixes that are set aside at line ends. suffixes.txt describes its format.
 import unicode
 import ./letters
-import ./poem
+import ./plain_text
 
 pub const built_in_text: [u8] = embed "suffixes.txt"
 
@@ -29,7 +29,7 @@ pub type Problem = not_utf8 | not_letters(line_number: Int) | listed_twice(line_
 
 pub fn Problem.message(self) -> Text {
   match self {
-    :not_utf8 => poem.Problem.not_utf8.message()
+    :not_utf8 => plain_text.not_utf8_message
     :not_letters(number) => "line {number} isn't letters separated by spaces or commas"
     :listed_twice(number) => "line {number} has a form that's already on an earlier line"
   }
@@ -47,7 +47,7 @@ fn spelling_of(entry: Str) -> List<Char>? {
 }
 
 pub fn parse(bytes: [u8]) -> Suffixes {
-  lines = poem.text_lines(bytes) else fail Problem.not_utf8
+  lines = plain_text.utf8_lines(bytes) else fail Problem.not_utf8
   var list = Suffixes { forms: Map(), roots: Set(), longest_entry: 0 }
   for at, line in lines {
     entries = line.cut('#').0.trim_prefix("=").replace(",", " ")

@@ -287,6 +287,12 @@ test "--suffixes replaces the built-in list" with scenarios {
       stderr: "hece: wrong: line 2 isn't letters separated by spaces or commas\n",
     }
 
+    write_file("old", [u8('l'), 0xfd])
+    expect run_command("poem a.txt --suffixes old") == CommandResult {
+      exit_code: 2,
+      stderr: "hece: old: it isn't UTF-8 text, so save it again as UTF-8\n",
+    }
+
     expect run_command("poem a.txt --suffixes gone")
       == CommandResult { exit_code: 2, stderr: "hece: gone: no such file or folder\n" }
   })
