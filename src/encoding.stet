@@ -1,5 +1,5 @@
 // Decodes a file in whichever encoding a member's editor saved it.
-import unicode
+import ./garbled
 import ./plain_text
 import ./poem { Problem }
 
@@ -23,7 +23,7 @@ const windows_signs: List<Char> = "€?‚ƒ„…†‡ˆ‰Š‹Œ????‘’�
 
 // The other bytes are as in Latin-1, but for the six Turkish letters.
 fn in_windows_1254(byte: u8) -> Char? {
-  if byte is not 0x80..=0x9f { return poem.meant_by(Char(byte)) else Char(byte) }
+  if byte is not 0x80..=0x9f { return garbled.meant_by(Char(byte)) else Char(byte) }
   sign = windows_signs[byte - 0x80]
   if sign == '?' { none } else { sign }
 }
@@ -48,26 +48,11 @@ fn as_written(bytes: [u8]) -> Text {
   }
 }
 
-// Only a garbled letter is joined to its loose marks, so the rest are printed as they were written.
-fn mended(text: Str) -> Text {
-  if not poem.is_garbled(text) { return text }
-  var whole = ""
-  for letter in unicode.graphemes(text) {
-    if poem.is_garbled(letter) {
-      for c in unicode.nfc(letter).chars { whole.push_char(poem.meant_by(c) else c) }
-    } else {
-      whole.add(letter)
-    }
-  }
-
-  whole
-}
-
 // Returns a file's text without its invisible characters, and with ı, ş and ğ for ý, þ and ð.
 pub fn decode(bytes: [u8]) -> Text {
   text = as_written(bytes)
   if text.has('\0') { fail Problem.zero_character }
 
   // An invisible character could hide a garbled letter, by parting a y from its accent.
-  mended(plain_text.without_invisibles(text))
+  garbled.mend(plain_text.without_invisibles(text))
 }

@@ -1,5 +1,6 @@
 // Reads a poem's file: its labels, its lines of verse and its stanzas.
 import unicode
+import ./garbled
 import ./letters
 import ./plain_text
 import ./words { Word }
@@ -79,21 +80,10 @@ fn labeled(line: Str) -> (Label, Str)? {
   (try label_named(unicode.trim(name)), unicode.trim(try value))
 }
 
-// These are ı, ş and ğ in an old Windows file that was taken for Western European text.
-pub table meant_by(garbled: Char) -> Char? {
-  'ý'  => 'ı'
-  'þ'  => 'ş'
-  'ð'  => 'ğ'
-  'Ý'  => 'İ'
-  'Þ'  => 'Ş'
-  'Ð'  => 'Ğ'
-  else => none
-}
-
-pub fn is_garbled(text: Str) -> Bool { unicode.nfc(text).chars.any(c => meant_by(c) is not none) }
-
 // A note may have garbled letters, since it isn't read.
-fn is_wrongly_converted(text: Str) -> Bool { not text.starts_with("#") and is_garbled(text) }
+fn is_wrongly_converted(text: Str) -> Bool {
+  not text.starts_with("#") and garbled.appears_in(text)
+}
 
 // Whether each of this many lines is in one stanza. The reports print a poem by its stanzas.
 pub spec fn divide(stanzas: [Stanza], lines: Int) -> Bool {
