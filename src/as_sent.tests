@@ -198,7 +198,7 @@ fn expect_as_modeled(rows: [Row], members: Members = :nobody) {
   names = pen_names.parse(members.text)
   expected = model(rows, members) catch problem {
     var reason: Problem? = none
-    _ = parse(text_of(rows), names) catch e { reason = e }
+    _ = parse(text_of(rows), names) catch Problem(e) { reason = e }
     expect reason == problem
     return
   }

@@ -53,9 +53,7 @@ fn Collection.add_file(edit self, path: Path, stat: io.Stat, settings: Settings)
   @seen.add((stat.device, stat.inode))
 
   bytes = io.read(path) catch e { return @problems.push(e.unquoted()) }
-  parsed = poems_in(bytes, settings) catch e {
-    return @problems.push("{path.display()}: {e.message()}")
-  }
+  parsed = poems_in(bytes, settings) catch e { return @problems.push("{path.display()}: {e}") }
 
   shares_file = parsed.size > 1
   for one in take parsed {

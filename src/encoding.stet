@@ -1,7 +1,19 @@
 // Decodes a file in whichever encoding a member's editor saved it.
 import ./garbled
 import ./plain_text
-import ./poem { Problem }
+
+pub type Problem = damaged_utf8 | damaged_utf16 | unknown_encoding | zero_character
+
+pub Problem is Shown {
+  fn text(self) -> Text {
+    match self {
+      :damaged_utf8 => "it's damaged UTF-8 text"
+      :damaged_utf16 => "it's damaged UTF-16 text"
+      :unknown_encoding => "it isn't UTF-8, UTF-16 or Windows-1254 text"
+      :zero_character => "it has a zero character, so save it again as UTF-8 text"
+    }
+  }
+}
 
 fn from_utf16(bytes: [u8], is_big_endian: Bool) -> Text {
   var units = List<u16>()

@@ -42,24 +42,20 @@ pub type Problem =
   | wrongly_converted(line_number: Int)
   | no_verse
   | second_label(line_number: Int)
-  | damaged_utf8
-  | damaged_utf16
-  | unknown_encoding
-  | zero_character
   | label_without_verse(line_number: Int)
 
-pub fn Problem.message(self) -> Text {
-  match self {
-    :not_utf8 => plain_text.not_utf8_message
-    :wrongly_converted(number) =>
-      "it was wrongly converted, since line {number} has ý, þ or ð for ı, ş or ğ"
-    :no_verse => "it has no lines of verse"
-    :second_label(number) => "line {number} gives a second title or poet, but a file holds one poem"
-    :damaged_utf8 => "it's damaged UTF-8 text"
-    :damaged_utf16 => "it's damaged UTF-16 text"
-    :unknown_encoding => "it isn't UTF-8, UTF-16 or Windows-1254 text"
-    :zero_character => "it has a zero character, so save it again as UTF-8 text"
-    :label_without_verse(number) => "line {number} has a label, but its part has no lines of verse"
+pub Problem is Shown {
+  fn text(self) -> Text {
+    match self {
+      :not_utf8 => plain_text.not_utf8_message
+      :wrongly_converted(number) =>
+        "it was wrongly converted, since line {number} has ý, þ or ð for ı, ş or ğ"
+      :no_verse => "it has no lines of verse"
+      :second_label(number) =>
+        "line {number} gives a second title or poet, but a file holds one poem"
+      :label_without_verse(number) =>
+        "line {number} has a label, but its part has no lines of verse"
+    }
   }
 }
 

@@ -118,7 +118,7 @@ test "a garbled letter anywhere but in a note is reported by its line" (
 ) {
   text = rows.map(((row, garbled)) => "{row.text}{garbled?.text else ""}\n").join("")
   var reason = ""
-  _ = parse(text) catch e { reason = e.message() }
+  _ = parse(text) catch e { reason = "{e}" }
   if rows.find_where(((row, garbled)) => row is not :note and garbled is not none) is some(at) {
     expect reason.contains("wrongly converted") and reason.contains("line {at + 1} ")
   } else {
