@@ -9,10 +9,10 @@ import ./favorites { Top }
 import ./guesses_report
 import ./index_report
 import ./meter { Share }
-import ./pen_names { PenNames }
+import ./pen_names
 import ./poem_report
 import ./poets_report
-import ./suffixes { Suffixes }
+import ./suffixes
 
 // Classifies Turkish poems by syllable count, pauses and rhyme scheme. Each PATH is a file that
 // holds one poem, or several with --as-sent, or a folder of .txt files.
@@ -57,23 +57,22 @@ fn print(output: [u8]) -> u8 {
 
 type BadList { message: Text }
 
-fn suffix_list(file: cli.File?) -> Suffixes {
-  named = file else return suffixes.built_in()
+// Returns none if the option wasn't given.
+fn read_list<T: Owned, E: Shown>(file: cli.File?, parse: fn([u8]) -> T fails E) -> T? {
+  named = try file
   bytes = io.read(named.path()) catch e { fail BadList { message: e.unquoted() } }
-  suffixes.parse(bytes) catch e { fail BadList { message: "{named.text()}: {e.message()}" } }
+  parse(bytes) catch e { fail BadList { message: "{named.text()}: {e}" } }
 }
 
-fn name_list(file: cli.File?) -> PenNames {
-  named = file else return pen_names.empty
-  bytes = io.read(named.path()) catch e { fail BadList { message: e.unquoted() } }
-  pen_names.parse(bytes) catch e { fail BadList { message: "{named.text()}: {e.message()}" } }
+fn settings_from(options: Options) -> Settings {
+  list = read_list(options.suffixes, suffixes.parse) else suffixes.built_in()
+  names = read_list(options.names, pen_names.parse) else pen_names.empty
+  Settings { share: options.share, suffixes: list, as_sent: options.as_sent, names }
 }
 
 // The problems come last, where a long report won't scroll them away.
 fn report_on(paths: [cli.File], options: Options, render: fn([Analysis]) -> Text) -> u8 {
-  list = suffix_list(options.suffixes) catch e { return complain(2, e.message) }
-  names = name_list(options.names) catch e { return complain(2, e.message) }
-  settings = Settings { share: options.share, suffixes: list, as_sent: options.as_sent, names }
+  settings = settings_from(options) catch e { return complain(2, e.message) }
   var found = Collection.new()
   for path in paths { found.add(path.path(), settings) }
 

@@ -16,12 +16,14 @@ pub type Problem =
   | no_letter(line_number: Int)
   | two_poets(line_number: Int)
 
-pub fn Problem.message(self) -> Text {
-  match self {
-    :not_utf8 => plain_text.not_utf8_message
-    :not_one_equals_sign(number) => "line {number} needs exactly one =, after the poet's name"
-    :no_letter(number) => "line {number} has a name that's empty or has no letter"
-    :two_poets(number) => "line {number} has a name that an earlier line gives to another poet"
+pub Problem is Shown {
+  fn text(self) -> Text {
+    match self {
+      :not_utf8 => plain_text.not_utf8_message
+      :not_one_equals_sign(number) => "line {number} needs exactly one =, after the poet's name"
+      :no_letter(number) => "line {number} has a name that's empty or has no letter"
+      :two_poets(number) => "line {number} has a name that an earlier line gives to another poet"
+    }
   }
 }
 

@@ -27,11 +27,13 @@ pub spec fn Suffixes.is_even(self) -> Bool {
 
 pub type Problem = not_utf8 | not_letters(line_number: Int) | listed_twice(line_number: Int)
 
-pub fn Problem.message(self) -> Text {
-  match self {
-    :not_utf8 => plain_text.not_utf8_message
-    :not_letters(number) => "line {number} isn't letters separated by spaces or commas"
-    :listed_twice(number) => "line {number} has a form that's already on an earlier line"
+pub Problem is Shown {
+  fn text(self) -> Text {
+    match self {
+      :not_utf8 => plain_text.not_utf8_message
+      :not_letters(number) => "line {number} isn't letters separated by spaces or commas"
+      :listed_twice(number) => "line {number} has a form that's already on an earlier line"
+    }
   }
 }
 
@@ -66,7 +68,7 @@ pub fn parse(bytes: [u8]) -> Suffixes {
 }
 
 pub fn built_in() -> Suffixes {
-  parse(built_in_text) catch e { panic("the built-in list is wrong: {e.message()}") }
+  parse(built_in_text) catch e { panic("the built-in list is wrong: {e}") }
 }
 
 pub fn Suffixes.is_root(self, word: [Char]) -> Bool {
