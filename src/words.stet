@@ -22,25 +22,31 @@ pub fn syllables(words: [Word]) -> Int {
 }
 
 // Whatever isn't listed here stays inside its word, as in Ankara'ya and gül-i.
-fn ends_word(c: Char) -> Bool {
+fn is_separator(c: Char) -> Bool {
   c.is_space() or c is ',' | '.' | ';' | ':' | '!' | '?' | '…' | '—' | '/'
 }
 
-// Whether a word goes on at `at`, though the character before it would end one.
-fn resumes_word(line: [Char], at: Size, is_in_quotes: Bool) -> Bool {
-  if line[..=at] is [.., before, '.' | ',' | ':' | '/', after] {
-    if unicode.is_digit(before) and unicode.is_digit(after) { return true }
-  }
+// Whether `at` is just after a mark between two digits, as in 9.05'te.
+fn continues_number(line: [Char], at: Size) -> Bool {
+  line[..=at] is [.., before, '.' | ',' | ':' | '/', after]
+    and unicode.is_digit(before)
+    and unicode.is_digit(after)
+}
 
-  // A suffix can follow an abbreviation or a quotation, as in Prof.'un and “ah!”ları. A mark that
-  // may also open a quotation needs a small letter after it.
-  if line[at - 1] is not '.' | '!' | '?' | '…' { return false }
-  match line[at..] {
-    ['\'' | '’' | 'ʼ' | '”' | '»' | ')', ..] => true
-    ['"', ..] if is_in_quotes => true
-    ['"' | '‘' | '´', next, ..] => unicode.is_lower(next)
-    else => false
-  }
+fn can_close_word(mark: Char) -> Bool {
+  letters.is_apostrophe(mark) or mark is '"' | '”' | '»' | ')'
+}
+
+fn can_open_quotation(mark: Char, is_in_quotes: Bool) -> Bool {
+  mark is '‘' | '´' or mark == '"' and not is_in_quotes
+}
+
+// Whether an abbreviation or a quotation goes on at `at`, as in Prof.'un and “ah!”ları. A mark that
+// may also open a quotation needs a small letter after it.
+fn continues_after_stop(line: [Char], at: Size, is_in_quotes: Bool) -> Bool {
+  if line[at - 1] is not '.' | '!' | '?' | '…' or not can_close_word(line[at]) { return false }
+  not can_open_quotation(line[at], is_in_quotes)
+    or line.get(at + 1) is some(next) and unicode.is_lower(next)
 }
 
 // A loose accent or a soft hyphen belongs to the letter before it.
@@ -54,39 +60,61 @@ fn last_initial(text: [Char]) -> Size? {
   if letters.is_letter(text[at]) and not letters.is_letter(before) { at } else { none }
 }
 
+// Whether a single letter is the end of a compound, and so no initial to the letter at `next`. The
+// i of gül-i.O'nu is one, while the A of Koç-A.Ş.'de is an initial.
+fn ends_compound(text: [Char], at: Size, next: Size) -> Bool {
+  text[..at] is [.., before, mark]
+    and not before.is_space()
+    and (mark == '-' or letters.is_apostrophe(mark))
+    and unicode.is_lower(text[at])
+    and unicode.is_upper(text[next])
+}
+
+// Returns the position of the initial that comes, with its dot, just before the one at `next`.
+fn initial_before(text: [Char], next: Size) -> Size? {
+  if text[..next] is not [.., '.'] { return none }
+  at = try last_initial(text[..next - 1])
+  if ends_compound(text, at, next) { none } else { at }
+}
+
 // Returns the position of the first initial, if a text ends with several, as in A.Ş or A.Ş.
 fn start_of_initials(text: [Char]) -> Size? {
   last = try last_initial(if text is [.., '.'] { text[..text.size - 1] } else { text })
-  var first = last
-  while text[..first] is [.., '.'] and last_initial(text[..first - 1]) is some(at) {
-    // The i of gül-i.O'nu ends a word of its own, while the A of Koç-A.Ş.'de is an initial.
-    is_joined = text[..at] is [.., before, mark]
-      and not before.is_space()
-      and (mark == '-' or letters.is_apostrophe(mark))
-    if is_joined and unicode.is_lower(text[at]) and unicode.is_upper(text[first]) { break }
-    first = at
-  }
-
-  if first < last { first } else { none }
+  var first = try initial_before(text, last)
+  while initial_before(text, first) is some(at) { first = at }
+  first
 }
 
 fn starts_with_suffix(text: [Char]) -> Bool {
   text is [mark, next, ..] and letters.is_apostrophe(mark) and letters.is_letter(next)
 }
 
-// Cuts a line after each run of characters that end a word.
+// Returns, for each character, whether it continues initials that take a suffix, as in A.Ş.'de.
+// They're found from the suffix, since it takes that to show that they're one word.
+fn continuing_initials(line: [Char]) -> List<Bool> {
+  var continues = List.filled(line.size, false)
+  for suffix in 0..line.size {
+    if starts_with_suffix(line[suffix..]) and start_of_initials(line[..suffix]) is some(first) {
+      for at in first + 1..=suffix { continues[at] = true }
+    }
+  }
+
+  continues
+}
+
+// Cuts a line after each run of separators, unless a word continues there.
 fn pieces(text: Str) -> List<Text> {
   line = text.char_list()
+  continues_initials = continuing_initials(line)
   var cuts: List<Size> = [0], is_in_quotes = false
   for at, c in line {
-    has_ended = at > 0 and ends_word(line[at - 1])
-    if starts_with_suffix(line[at..]) and start_of_initials(line[..at]) is some(start) {
-      // It takes the suffix to show that the initials were one word.
-      while cuts.last() is some(cut) and cut > start { _ = cuts.pop() }
-    } else if has_ended and not ends_word(c) and not resumes_word(line, at, is_in_quotes) {
-      cuts.push(at)
-    }
-
+    is_cut = at > 0
+      and is_separator(line[at - 1])
+      and not is_separator(c)
+      and not continues_number(line, at)
+      and not continues_after_stop(line, at, is_in_quotes)
+      and not continues_initials[at]
+    if is_cut { cuts.push(at) }
     if c == '"' { is_in_quotes = not is_in_quotes }
   }
 
