@@ -21,15 +21,15 @@ pub table Form  | title: Str {
 
 // A way to rhyme groups of `size` lines, which takes `fewest` groups to recognize. Where two fit
 // equally well, the earlier wins.
-table Layout | size: Size | fewest: Size {
-  monorhyme  | 2          | 2
-  kosma      | 4          | 2
-  gazel      | 2          | 3
-  mani       | 4          | 1
-  crossed    | 4          | 1
-  enclosed   | 4          | 1
-  couplets   | 2          | 1
-  alternate  | 4          | 1
+table Arrangement | size: Size | fewest: Size {
+  monorhyme       | 2          | 2
+  kosma           | 4          | 2
+  gazel           | 2          | 3
+  mani            | 4          | 1
+  crossed         | 4          | 1
+  enclosed        | 4          | 1
+  couplets        | 2          | 1
+  alternate       | 4          | 1
 }
 
 data Group { letters: List<Int>, last_word: List<Char>, stanza_size: Int }
@@ -56,7 +56,7 @@ fn groups_of(poem: Poem, letters: [Int], size: Size) -> List<Group> {
   groups
 }
 
-fn Layout.fits(self, groups: [Group], at: Size) -> Bool {
+fn Arrangement.fits(self, groups: [Group], at: Size) -> Bool {
   group = groups[at]
 
   // The first group has nothing before it, so it's compared with the second.
@@ -79,19 +79,19 @@ fn Layout.fits(self, groups: [Group], at: Size) -> Bool {
   }
 }
 
-// Returns the layout that the largest share of groups follow, if that's more than half.
-fn best_layout(poem: Poem, letters: [Int]) -> Layout? {
-  var best: Layout? = none, best_fitting = 0, best_total = 1
-  for layout in Layout.all {
-    groups = groups_of(poem, letters, layout.size)
+// Returns the arrangement that the largest share of groups follow, if that's more than half.
+fn best_arrangement(poem: Poem, letters: [Int]) -> Arrangement? {
+  var best: Arrangement? = none, best_fitting = 0, best_total = 1
+  for arrangement in Arrangement.all {
+    groups = groups_of(poem, letters, arrangement.size)
     var fitting: Size = 0
     for at in 0..groups.size {
-      if layout.fits(groups, at) { fitting += 1 }
+      if arrangement.fits(groups, at) { fitting += 1 }
     }
 
-    is_enough = fitting >= layout.fewest and 2 * fitting > groups.size
+    is_enough = fitting >= arrangement.fewest and 2 * fitting > groups.size
     if is_enough and fitting * best_total > best_fitting * groups.size {
-      best = layout
+      best = arrangement
       best_fitting = fitting
       best_total = groups.size
     }
@@ -100,7 +100,7 @@ fn best_layout(poem: Poem, letters: [Int]) -> Layout? {
   best
 }
 
-table form_of(layout: Layout?, syllables: Int?) -> Form {
+table form_of(arrangement: Arrangement?, syllables: Int?) -> Form {
   some(:kosma)     | some(11) => :kosma
   some(:kosma)     | some(8)  => :semai
   some(:kosma)     | _        => :kosma_rhymed
@@ -129,5 +129,5 @@ pub fn classify(poem: Poem, letters: [Int], syllables: Int?) -> Form {
   claim if result is :free { syllables is none }
 
   if is_sonnet(poem, letters) { return :sonnet }
-  form_of(best_layout(poem, letters), syllables)
+  form_of(best_arrangement(poem, letters), syllables)
 }

@@ -36,7 +36,7 @@ test form_for {
   "a", none                 => :free
 }
 
-test "more than half of the groups must follow the layout" {
+test "more than half of the groups must follow the arrangement" {
   expect form_for("aaab cdeb fffb", 11) == :kosma
   expect form_for("abab cdcd efe", 8) == :crossed
   expect form_for("abab cdef", 8) == :other_metered
