@@ -1,5 +1,5 @@
 // Names a poem's form, from its rhyme scheme and its meter.
-import ./poem { Poem }
+import ./poem { Poem, Stanza }
 
 // The index lists the forms in this order.
 pub table Form  | title: Str {
@@ -32,7 +32,7 @@ table Arrangement | size: Size | fewest: Size {
   alternate       | 4          | 1
 }
 
-data Group { letters: List<Int>, last_word: List<Char>, stanza_size: Int }
+data Group { letters: List<Int>, last_word: List<Char>, stanza: Stanza }
 
 // Folk poets often carry a poem's closing lines by the repeated word alone, so that's enough here,
 // though the scheme gives such lines different letters.
@@ -49,32 +49,53 @@ fn groups_of(poem: Poem, letters: [Int], size: Size) -> List<Group> {
       end = min(start + size, stanza.end)
       words = poem.lines[end - 1].words
       last_word = words[words.size - 1].letters
-      groups.push(Group { letters: letters[start..end], last_word, stanza_size: stanza.size() })
+      groups.push(Group { letters: letters[start..end], last_word, stanza })
     }
   }
 
   groups
 }
 
+// The first group has no closing line before it, so it's compared with the second.
+fn first_two_close_alike(groups: [Group]) -> Bool {
+  groups is [first, second, ..] and first.closes_like(second)
+}
+
+// The first quatrain may rhyme in any way. Each later one is cccb, and closes like the one before.
+fn fits_kosma(groups: [Group], at: Size) -> Bool {
+  [a, b, c, _] = groups[at].letters else return false
+  if at == 0 { return first_two_close_alike(groups) }
+  a == b == c and groups[at].closes_like(groups[at - 1])
+}
+
+// The first couplet is aa. Each later one is xa, and closes like the first.
+fn fits_gazel(groups: [Group], at: Size) -> Bool {
+  [a, b] = groups[at].letters else return false
+  if at == 0 { return a == b and first_two_close_alike(groups) }
+  a != b and groups[at].closes_like(groups[0])
+}
+
+// A line that's left over makes a couplet with the line before it.
+fn fits_monorhyme(groups: [Group], at: Size) -> Bool {
+  opening = groups[0].letters[0]
+  is_paired = groups[at].letters.size == 2 or at == 0 or groups[at - 1].letters.last() == opening
+  is_paired and groups[at].letters.all(letter => letter == opening)
+}
+
+// Five-line stanzas such as aaaaa bbbba are a form of their own. Cut into twos, they would pass for
+// couplets, since two of each one's three parts rhyme.
+fn can_hold_couplets(stanza: Stanza) -> Bool { stanza.size() != 5 }
+
 fn Arrangement.fits(self, groups: [Group], at: Size) -> Bool {
   group = groups[at]
-
-  // The first group has nothing before it, so it's compared with the second.
-  other = if at == 0 { 1 } else if self is :gazel { 0 } else { at - 1 }
-  is_tied = groups.get(other) is some(partner) and group.closes_like(partner)
   match self {
-    :monorhyme => {
-      // A line that's left over makes a couplet with the line before it.
-      opening = groups[0].letters[0]
-      is_paired = group.letters.size == 2 or at == 0 or groups[at - 1].letters.last() == opening
-      is_paired and group.letters.all(letter => letter == opening)
-    }
-    :kosma => is_tied and group.letters is [a, b, c, _] and (at == 0 or a == b == c)
-    :gazel => is_tied and group.letters is [a, b] and (a == b) == (at == 0)
+    :monorhyme => fits_monorhyme(groups, at)
+    :kosma => fits_kosma(groups, at)
+    :gazel => fits_gazel(groups, at)
     :mani => group.letters is [a, b, c, d] and a == b == d and a != c
     :crossed => group.letters is [a, b, c, d] and a == c and b == d and a != b
     :enclosed => group.letters is [a, b, c, d] and a == d and b == c and a != b
-    :couplets => group.letters is [a, b] and a == b and group.stanza_size != 5
+    :couplets => group.letters is [a, b] and a == b and can_hold_couplets(group.stanza)
     :alternate => group.letters is [a, b, _, d] and b == d and a != b
   }
 }
