@@ -29,8 +29,9 @@ fn offers(lines: [Line], from: Size, to: Size, later: Size, list: Suffixes) -> L
   found
 }
 
-// A refrain comes first, then the longest likeness, counting the redif, and then the nearest line.
-fn Link.strength(self) -> (Bool, Int, Int, Int) {
+// Ranks the links that one line could make. A refrain comes first, then the longest likeness,
+// counting the redif, and then the nearest line.
+fn Link.preference(self) -> (Bool, Int, Int, Int) {
   :rhyme(found) = @echo else return (true, 0, 0, @earlier)
   redif = found.reading.second
   (false, redif.words, redif.letters + found.size, @earlier)
@@ -48,20 +49,20 @@ fn is_strong(link: Link?) -> Bool { link is some(found) and not found.is_weak() 
 // `incoming` has each line's link to an earlier one.
 fn link_within(edit incoming: [Link?], lines: [Line], stanza: Stanza, list: Suffixes) {
   for at in stanza.start..stanza.end {
-    incoming[at] = offers(lines, stanza.start, at, at, list).max_by(link => link.strength())
+    incoming[at] = offers(lines, stanza.start, at, at, list).max_by(link => link.preference())
   }
 }
 
 // Drops the weak link that ties a quatrain's last line to three that rhyme strongly, if that line
 // strongly matches the close of a stanza beside it. A strong link outranks a weak one, so a line
 // with a weak link has no strong match above it.
-fn free_closing_line(edit incoming: [Link?], poem: Poem, at: Size, list: Suffixes) {
-  stanza = poem.stanzas[at]
+fn free_closing_line(edit incoming: [Link?], poem: Poem, stanza_at: Size, list: Suffixes) {
+  stanza = poem.stanzas[stanza_at]
   [_, second, third, some(fourth)] = incoming[stanza.start..stanza.end] else return
   if not (is_strong(second) and is_strong(third) and fourth.is_weak()) { return }
 
   last = stanza.end - 1
-  for beside in [at - 1, at + 1] {
+  for beside in [stanza_at - 1, stanza_at + 1] {
     other = poem.stanzas.get(beside) else continue
     if is_strong(link_between(poem.lines, other.end - 1, last, list)) { incoming[last] = none }
   }
@@ -83,7 +84,7 @@ fn link_across(
     if incoming[at] is none {
       incoming[at] = offers(lines, previous.start, previous.end, at, list)
         .filter(link => not link.is_half_rhyme())
-        .max_by(link => link.strength())
+        .max_by(link => link.preference())
     }
   }
 }
@@ -98,11 +99,14 @@ fn first_copies(lines: [Line]) -> List<Size> {
   firsts
 }
 
-// Gives a line that comes again the letter that it had, however far back that was.
-fn link_refrains(edit incoming: [Link?], lines: [Line], list: Suffixes) {
-  firsts = first_copies(lines)
+// The first line that has this line's letter. `origins` has that for the lines before it.
+fn origin_of(incoming: Link?, at: Size, origins: [Size]) -> Size {
+  if incoming is some(link) { origins[link.earlier] } else { at }
+}
 
-  // If its rhyme took a new letter since then, the whole rhyme goes back to the old one.
+// If a rhyme took a new letter since a line in it first came, the whole rhyme goes back to the old
+// one. The line that began it has to rhyme with that first copy.
+fn relink_repeated_rhymes(edit incoming: [Link?], firsts: [Size], lines: [Line], list: Suffixes) {
   var origins = List<Size>()
   for at, link in incoming { origins.push(origin_of(link, at, origins)) }
   for at, origin in origins {
@@ -110,9 +114,11 @@ fn link_refrains(edit incoming: [Link?], lines: [Line], list: Suffixes) {
       incoming[origin] = link_between(lines, firsts[at], origin, list)
     }
   }
+}
 
-  // Where that wasn't enough, the line goes back alone.
-  origins.clear()
+// A line that still lacks the letter of its first copy goes back to it alone.
+fn relink_repeated_lines(edit incoming: [Link?], firsts: [Size]) {
+  var origins = List<Size>()
   for at, first in firsts {
     if first < at and origin_of(incoming[at], at, origins) != origins[first] {
       incoming[at] = Link { earlier: first, later: at, echo: :refrain }
@@ -122,9 +128,11 @@ fn link_refrains(edit incoming: [Link?], lines: [Line], list: Suffixes) {
   }
 }
 
-// The first line that has this line's letter. `origins` has that for the lines before it.
-fn origin_of(incoming: Link?, at: Size, origins: [Size]) -> Size {
-  if incoming is some(link) { origins[link.earlier] } else { at }
+// Gives a line that comes again the letter that it had, however far back that was.
+fn link_refrains(edit incoming: [Link?], lines: [Line], list: Suffixes) {
+  firsts = first_copies(lines)
+  relink_repeated_rhymes(edit incoming, firsts, lines, list)
+  relink_repeated_lines(edit incoming, firsts)
 }
 
 fn letters_for(incoming: [Link?]) -> List<Int> {
@@ -143,11 +151,11 @@ fn letters_for(incoming: [Link?]) -> List<Int> {
 
 pub fn find(poem: Poem, list: Suffixes) -> Scheme {
   var incoming: List<Link?> = List.filled(poem.lines.size, none)
-  for at, stanza in poem.stanzas {
+  for stanza_at, stanza in poem.stanzas {
     link_within(edit incoming, poem.lines, stanza, list)
-    free_closing_line(edit incoming, poem, at, list)
-    if at > 0 {
-      link_across(edit incoming, poem.lines, poem.stanzas[at - 1], stanza, list)
+    free_closing_line(edit incoming, poem, stanza_at, list)
+    if stanza_at > 0 {
+      link_across(edit incoming, poem.lines, poem.stanzas[stanza_at - 1], stanza, list)
     }
   }
 
