@@ -53,8 +53,8 @@ fn parts_of(texts: [Text]) -> List<Part> {
 fn only_poet(poems: [Poem], list: PenNames) -> Text? {
   names = poems.filter_map(one => one.poet).map(name => list.poet_for(name))
   first = try names.first()
-  key = letters.name_key(first)
-  if names.all(name => letters.name_key(name) == key) { first } else { none }
+  key = letters.collation_key(first)
+  if names.all(name => letters.collation_key(name) == key) { first } else { none }
 }
 
 // Credits each poem to the poet who signed it, or else to the file's only one.

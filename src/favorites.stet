@@ -19,7 +19,7 @@ pub fn rank(uses_by_poem: [List<Text>]) -> List<Favorite> {
   }
 
   found.values()
-    .sorted_by(one => (-one.poems, -one.uses, letters.name_key(one.text), copy one.text))
+    .sorted_by(one => (-one.poems, -one.uses, letters.collation_key(one.text), copy one.text))
 }
 
 const example_words = 5

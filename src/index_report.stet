@@ -30,7 +30,7 @@ fn in_order(poems: [Analysis]) -> List<Analysis> {
     poem => (
       poem.meter is none,
       poem.meter?.syllables else 0,
-      letters.name_key(poem.title()),
+      letters.collation_key(poem.title()),
       copy poem.file,
     )
   )

@@ -71,23 +71,27 @@ const word_gap = 0
 // Symbols, such as + and ~, aren't punctuation.
 fn is_punctuation(c: Char) -> Bool { unicode.category(c).label.starts_with("P") }
 
-fn is_gap_in_name(c: Char) -> Bool { c.is_space() or is_punctuation(c) and not is_apostrophe(c) }
+fn is_word_gap(c: Char) -> Bool { c.is_space() or is_punctuation(c) and not is_apostrophe(c) }
 
 // Digits come before the alphabet, and other scripts after it.
 fn rank(c: Char) -> Int? {
   if c.is_digit() { return Int(c) }
-  letter = plain(c) else return if is_gap_in_name(c) { word_gap } else { none }
+  letter = plain(c) else return if is_word_gap(c) { word_gap } else { none }
   Int('9') + 1 + (alphabet.find(letter) else alphabet.size + Int(letter))
 }
 
-// Returns a key that sorts names word by word in Turkish order. Names have the same key if they
-// differ only in case, apostrophes or accents that aren't part of the alphabet. Any other
-// punctuation mark counts as a space.
-pub fn name_key(name: Str) -> List<List<Int>> {
-  words_of(characters(name).filter_map(c => rank(c)))
+// The ranks of each word's characters.
+pub type CollationKey = List<List<Int>>
+
+// Returns a key that sorts names, titles and rhymes word by word in Turkish order, and that tells
+// whether two names are one poet's. Texts have the same key if they differ only in case,
+// apostrophes or accents that aren't part of the alphabet. Any other punctuation mark counts as a
+// space.
+pub fn collation_key(text: Str) -> CollationKey {
+  words_of(characters(text).filter_map(c => rank(c)))
 }
 
-fn words_of(ranks: [Int]) -> List<List<Int>> {
+fn words_of(ranks: [Int]) -> CollationKey {
   claim result.flat_map(word => word) == ranks.filter(n => n != word_gap)
 
   proof words_keep_ranks(ranks)
@@ -153,7 +157,9 @@ pub proof fn only_dots_tell_words_apart(a: Str, b: Str, x: [Char], y: [Char]) {
 // The same goes for a poet's name.
 pub proof fn only_dots_tell_names_apart(a: Str, b: Str, x: [Char], y: [Char]) {
   require are_written_in(x, a), are_written_in(y, b), differ_only_in_i(x, y)
-  claim if name_key(a) returns p and name_key(b) returns q { (p == q) == dots_agree(x, y) }
+  claim if collation_key(a) returns p and collation_key(b) returns q {
+    (p == q) == dots_agree(x, y)
+  }
 
   written_is_read(x, a)
   written_is_read(y, b)

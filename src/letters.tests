@@ -14,18 +14,18 @@ test "a letter may be typed as a base and a mark" {
 }
 
 test "names are told apart by Turkish case rules" {
-  expect name_key("A. IŞIK") == name_key("a.ışık")
-  expect name_key("KÂMİL") == name_key("Kamil")
-  expect name_key("IŞIK") != name_key("işik")
-  expect name_key("Ali Can") != name_key("Alican")
-  expect name_key("Ozan 1") != name_key("Ozan 2")
+  expect collation_key("A. IŞIK") == collation_key("a.ışık")
+  expect collation_key("KÂMİL") == collation_key("Kamil")
+  expect collation_key("IŞIK") != collation_key("işik")
+  expect collation_key("Ali Can") != collation_key("Alican")
+  expect collation_key("Ozan 1") != collation_key("Ozan 2")
 }
 
 test "names sort in Turkish order" {
   names = [
     "1 Mayıs", "Can", "Can Er", "Cana", "Çam", "Dağ", "Irmak", "İnce", "Oya", "Öz", "Zil", "Ωμ",
   ]
-  expect names.reversed().sorted_by(name => name_key(name)) == names
+  expect names.reversed().sorted_by(name => collation_key(name)) == names
 }
 
 // The proofs take Unicode's tables as given, so this shows that they reach Turkish text.
@@ -54,7 +54,7 @@ test "a letter that's only drawn differently is read as the usual one" {
     usual = unicode.nfkc("{c}")
     if usual.is_ascii() {
       expect of("{c}") == of(usual)
-      expect name_key("{c}") == name_key(usual)
+      expect collation_key("{c}") == collation_key(usual)
     }
   }
 }
@@ -67,14 +67,14 @@ test "in a name, each punctuation mark is a space, and an apostrophe or a symbol
     c = Char.of(u32(code)) else continue
     kind = unicode.category(c).label
     if "'’ʼ‘´".contains("{c}") or kind.starts_with("S") {
-      expect name_key("{c}Ali{c}can {c}Er{c}") == name_key("Alican Er")
+      expect collation_key("{c}Ali{c}can {c}Er{c}") == collation_key("Alican Er")
     } else if kind.starts_with("P") {
-      expect name_key("{c}Ali{c}Can {c}Er{c}") == name_key("Ali Can Er")
+      expect collation_key("{c}Ali{c}Can {c}Er{c}") == collation_key("Ali Can Er")
     }
   }
 }
 
 test "titles sort word by word, whatever parts their words" {
   titles = ["Gül Ağacı", "Gül-Bahar", "Gül (Can)", "Gül,Dal", "Gül Zar", "Gülay", "Gül'e", "Güliz"]
-  expect titles.reversed().sorted_by(title => name_key(title)) == titles
+  expect titles.reversed().sorted_by(title => collation_key(title)) == titles
 }

@@ -1,12 +1,10 @@
 // The editor's list of who is who, with lines such as "Ali Işık = Garip Ali, A. Işık".
-import ./letters
+import ./letters { CollationKey, collation_key }
 import ./plain_text
 import ./poem { Poem }
 
-type NameKey = List<List<Int>>
-
 // `poets` gives the poet that each listed name stands for, as that poet is to be shown.
-pub type PenNames { poets: Map<NameKey, Text> }
+pub type PenNames { poets: Map<CollationKey, Text> }
 
 pub const empty = PenNames { poets: Map() }
 
@@ -30,8 +28,8 @@ pub Problem is Shown {
 // One name on a line of the list. The poet's own name is one of them.
 data Entry { line_number: Int, poet: Text, name: Text }
 
-spec fn Entry.has(self, key: NameKey) -> Bool {
-  letters.name_key(@name) == key or letters.name_key(@poet) == key
+spec fn Entry.has(self, key: CollationKey) -> Bool {
+  collation_key(@name) == key or collation_key(@poet) == key
 }
 
 fn entries_on(line: Str, line_number: Int) -> List<Entry> {
@@ -43,7 +41,7 @@ fn entries_on(line: Str, line_number: Int) -> List<Entry> {
 
 spec fn is_first_of_poet(entries: [Entry], at: Int) -> Bool {
   0 <= at < entries.size and every earlier in 0..at {
-    letters.name_key(entries[earlier].poet) != letters.name_key(entries[at].poet)
+    collation_key(entries[earlier].poet) != collation_key(entries[at].poet)
   }
 }
 
@@ -51,7 +49,7 @@ fn gather(entries: [Entry]) -> PenNames {
   // Each name on a poet's lines stands for that poet, and so never for anybody else.
   claim if succeeds {
     every entry in entries {
-      letters.name_key(result.poet_for(entry.name)) == letters.name_key(entry.poet)
+      collation_key(result.poet_for(entry.name)) == collation_key(entry.poet)
     }
   }
 
@@ -70,29 +68,27 @@ fn gather(entries: [Entry]) -> PenNames {
   claim if succeeds {
     every name: Text {
       if result.poet_for(name) returns shown {
-        shown == name or entries.any(entry => entry.has(letters.name_key(name)))
+        shown == name or entries.any(entry => entry.has(collation_key(name)))
       }
     }
   }
 
-  var poets = Map<NameKey, Text>()
+  var poets = Map<CollationKey, Text>()
   for at, entry in entries {
     invariant every _, shown in poets {
-      any done in 0..at {
-        letters.name_key(entries[done].poet) == letters.name_key(shown)
-      }
+      any done in 0..at { collation_key(entries[done].poet) == collation_key(shown) }
     }
 
     invariant every done in 0..at {
       if is_first_of_poet(entries, done) {
-        poets.get(letters.name_key(entries[done].poet)) == entries[done].poet
+        poets.get(collation_key(entries[done].poet)) == entries[done].poet
       }
     }
 
-    key = letters.name_key(entry.poet)
+    key = collation_key(entry.poet)
     first_spelling = copy poets.get_or_insert(key, entry.poet)
-    owner = poets.get_or_insert(letters.name_key(entry.name), first_spelling)
-    if owner != first_spelling or letters.name_key(owner) != key {
+    owner = poets.get_or_insert(collation_key(entry.name), first_spelling)
+    if owner != first_spelling or collation_key(owner) != key {
       fail Problem.two_poets(entry.line_number)
     }
   }
@@ -112,7 +108,7 @@ pub fn parse(bytes: [u8]) -> PenNames {
 }
 
 // A name that isn't listed stays as it is.
-pub fn PenNames.poet_for(self, name: Str) -> Text { @poets.get(letters.name_key(name)) else name }
+pub fn PenNames.poet_for(self, name: Str) -> Text { @poets.get(collation_key(name)) else name }
 
 pub fn PenNames.credit(self, take signed: Poem) -> Poem {
   claim result == Poem { ..signed, poet: result.poet }

@@ -2,7 +2,7 @@
 import ./analysis { Analysis, Pair }
 import ./favorites { Top }
 import ./layout
-import ./letters
+import ./letters { CollationKey }
 import ./pauses
 import ./rhyme { Kind }
 
@@ -58,14 +58,14 @@ fn profile(poems: [Analysis], top: Top) -> Text {
 }
 
 // Poems have one poet if they have one key. Those that name no poet come last.
-type PoetKey = (Bool, List<List<Int>>)
+type PoetKey = (Bool, CollationKey)
 
 fn poet_key(poem: Analysis) -> PoetKey {
   claim result.0 == (poem.poem.poet is none)
-  claim result.1 == if poem.poem.poet is some(name) { letters.name_key(name) } else { [] }
+  claim result.1 == if poem.poem.poet is some(name) { letters.collation_key(name) } else { [] }
 
   name = poem.poem.poet else return (true, [])
-  (false, letters.name_key(name))
+  (false, letters.collation_key(name))
 }
 
 // Returns the poems of each profile.
