@@ -52,12 +52,12 @@ pub fn of(text: Str) -> List<Char> { characters(text).filter_map(c => plain(c)) 
 
 // Whether a text has no letters but the capitals I, V and X.
 pub fn is_numeral(text: Str) -> Bool {
-  characters(text).all(c => c is 'I' | 'V' | 'X' or plain(c) is none)
+  characters(text).all(c => c is 'I' | 'V' | 'X' or not is_letter(c))
 }
 
 // Whether a text's first letter is a capital.
 pub fn is_capitalized(text: Str) -> Bool {
-  characters(text).first_where(c => plain(c) is not none) is some(first) and unicode.is_upper(first)
+  characters(text).first_where(c => is_letter(c)) is some(first) and unicode.is_upper(first)
 }
 
 pub fn to_text(letters: [Char]) -> Text {
