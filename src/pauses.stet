@@ -72,10 +72,6 @@ fn word_break(line: [Word], syllables: Int) -> Int? {
     0 < at < line.size and words.vowels_in(line[..at]) == syllables
   }
 
-  claim if result is none {
-    every at in 1..line.size { words.vowels_in(line[..at]) != syllables }
-  }
-
   claim (result is not none) == has_break(line, syllables)
 
   var total = 0

@@ -194,9 +194,8 @@ pub fn read_part(texts: [Text], start: Size, is_divider: fn(Size) -> Bool) -> Pa
 pub fn parse(bytes: [u8]) -> Poem {
   // A line's number is where its words are in the file, and no line is taken twice.
   claim if succeeds {
-    plain_text.utf8_lines(bytes) is some(texts) and every line in result.lines {
-      1 <= line.number <= texts.size and line.words == words.split(texts[line.number - 1])
-    }
+    plain_text.utf8_lines(bytes) is some(texts)
+      and every line in result.lines { line.is_from(texts) }
   }
 
   claim if succeeds {

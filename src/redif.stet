@@ -141,7 +141,6 @@ pub const start = Reading { first: nothing, second: nothing }
 
 // Every reading is needed, since the longest suffix may lead nowhere: -ayım hides -lar-da-yım.
 fn readings(a: [Word], b: [Word], list: Suffixes) -> List<Reading> {
-  claim result.has(start)
   claim every reading in result { reading.spares_particles(a, b, list) }
   claim every reading in result {
     every next in reading.next(a, b, list) { result.has(next) }

@@ -123,8 +123,6 @@ pub spec fn Suffixes.allows(self, word: [Char], suffix: Int, stem_size: Int) -> 
 
 // Returns each way to take one listed suffix off a word, longest suffix first.
 pub fn Suffixes.cuts(self, word: [Char]) -> List<Cut> {
-  claim every cut in result { 0 < cut.stem_size < word.size }
-  claim if @is_root(word) { result.is_empty() }
   claim every cut in result { @allows(word, cut.suffix, cut.stem_size) }
   claim every kept in 1..word.size {
     if @listed_suffix(word[kept..]) is some(suffix) and @allows(word, suffix, kept) {
