@@ -82,8 +82,8 @@ fn fits_monorhyme(groups: [Group], at: Size) -> Bool {
   is_paired and groups[at].letters.all(letter => letter == opening)
 }
 
-// Five-line stanzas such as aaaaa bbbba are a form of their own. Cut into twos, they would pass for
-// couplets, since two of each one's three parts rhyme.
+// Five-line stanzas such as aaaaa bbbba aren't couplets. Cut into twos they would pass for them,
+// since two of each one's three parts rhyme.
 fn can_hold_couplets(stanza: Stanza) -> Bool { stanza.size() != 5 }
 
 fn Arrangement.fits(self, groups: [Group], at: Size) -> Bool {
