@@ -1,47 +1,167 @@
 # hece
 
-Classifies Turkish poems by syllable count (hece ölçüsü), pauses (durak) and rhyme scheme, indexes
-them by form for an anthology, and profiles each poet's habits. It only reads files.
+hece helps the editor of a Turkish poetry anthology. You give it a folder of poems as text files,
+and it prints an index of the poems by form, with their favorite rhymes. It can also profile each
+poet's habits, or show one poem line by line. It only reads your files, and never changes them.
 
-## Running it
-`stet build` writes the program to tmp/main. samples/ has some folk poems to try.
+It's made for syllabic verse (hece ölçüsü), whose lines have the same number of syllables and pause
+(durak) at the same word breaks. To find the rhymes, it first sets aside the words and suffixes that
+two lines repeat at their ends (the redif).
 
-    tmp/main poem samples/halk/bag.txt    # meter, pauses, rhymes and exceptions, by line
-    tmp/main index samples                # the poems by form, and their favorite rhymes
-    tmp/main poets samples --top 3        # each poet's meters, pauses, forms, rhymes and redifs
-    tmp/main index samples --share 90     # 90% of the lines must agree, and not the usual 80%
-    tmp/main index samples --as-sent      # read the files as members send them (see below)
-    tmp/main guesses samples              # the titles, names and dates that --as-sent sets aside
-    tmp/main poets samples --names FILE   # gather each poet's pen names (see below)
+## From members' files to the index
+Run `stet build` in this folder, which writes the program to tmp/main. The steps below use the three
+files in samples/members, and you can run them as they're shown.
 
-The first of these prints:
+**1. Put the members' .txt files in a folder.** They needn't be tidied. A file may be in UTF-8,
+UTF-16 or the old Turkish Windows encoding, and it may hold several poems, with an empty line and
+then `---` between them.
 
-    Bağa Girdim, by (unknown poet) [samples/halk/bag.txt]
-      Meter:   7 syllables (4 of 4 lines)
-      Pauses:  4+3 (4 of 4 lines)
-      Scheme:  aaba
-      Form:    mani (aaxa, 7 syllables)
+**2. Check the titles and signatures.** hece has to guess which lines aren't verse, and `guesses`
+lists them:
 
-      Line  Syllables  Verse                    Rhyme      Redif
-         3          7  Bağa girdim | üzüme   a  -z (half)  -üme
-         4          7  Çubuk battı | gözüme  a  -z (half)  -üme
-         5          7  Çubuk seni | keserim  b
-         6          7  Yâr göründü | gözüme  a  -z (half)  -üme
+    $ tmp/main guesses samples/members
+    SET ASIDE (6 lines)
 
-Name any number of files and folders. A folder is searched for .txt files. The exit code is 1 if a
-file was left out (each is named, with the reason) or there were no poems, 2 for a wrong option,
-suffix list or list of names, and 3 if output was lost.
+      File                        Line  Taken as  Text
+      samples/members/ali.txt:3      1  title     Dere Boyu
+      samples/members/ali.txt:12    10  title     Kaşların
+      samples/members/ali.txt:12    17  poet      Garip Ali
+      samples/members/ayse.txt       1  title     Annem
+      samples/members/ayse.txt       2  poet      Ayşe Yılmaz
+      samples/members/ayse.txt      14  date      12 Mayıs 2019, Sivas
+
+If a guess is wrong, give that poem both labels, `Başlık:` for its title and `Şair:` for its poet,
+and put `#` before any other line that isn't verse. Nothing is guessed in a poem with both labels,
+such as samples/members/gurbet.txt, which begins like this:
+
+    Başlık: Gurbet
+    Şair: Dertli
+
+    Gurbet elden haber gelir
+
+**3. List the pen names,** if members use any. Keep the list out of the poems' folder, where any
+.txt file is taken for poetry. This is samples/names.list:
+
+    # Üyeler
+    Ali Işık = Garip Ali, A. Işık
+    Ayşe Yılmaz = Dertli
+
+**4. Print the index.** `--as-sent` tells hece that the files haven't been tidied, so that it makes
+the guesses of step 2.
+
+    $ tmp/main index samples/members --as-sent --names samples/names.list --top 3
+    INDEX OF FORMS (4 poems)
+
+    koşma (abab cccb, 11 syllables): 1 poem
+      Title  Poet         Meter     Scheme     File                      Lines off the meter
+      Annem  Ayşe Yılmaz  11 (6+5)  aaab cccb  samples/members/ayse.txt
+
+    semai (abab cccb, 8 syllables): 1 poem
+      Title   Poet         Meter    Scheme     File                        Lines off the meter
+      Gurbet  Ayşe Yılmaz  8 (4+4)  aaab cccb  samples/members/gurbet.txt  10
+
+    mani (aaxa, 7 syllables): 2 poems
+      Title      Poet      Meter    Scheme  File                        Lines off the meter
+      Dere Boyu  Ali Işık  7 (4+3)  aaba    samples/members/ali.txt:3
+      Kaşların   Ali Işık  7 (4+3)  aaba    samples/members/ali.txt:12
+
+    FAVORITE RHYMES
+
+      Rhyme  Poems  Pairs  Words
+      -aş        1      2  başım, taşım, yaşım
+      -az        1      2  yaz, az, saz
+      -l         1      2  bilir, gelir, kalır
+
+A meter of `11 (6+5)` has eleven syllables to a line, with a pause after the sixth. In a scheme,
+lines that rhyme have the same letter. If a file can't be used, hece names it after the report and
+says why.
+
+Check the forms before you print them. A refrain, a singer's mark such as `(x2)`, or one missed
+rhyme early in a poem can change its form.
+
+## The forms
+The index lists them in this order. An x is a line that needn't rhyme.
+
+| Form | What it means |
+|-|-|
+| koşma | Quatrains close on one rhyme, as in abab cccb, and lines have 11 syllables. |
+| semai | It rhymes like a koşma, and lines have 8 syllables. |
+| koşma rhyme | It rhymes like a koşma, in another meter or none. |
+| mani | Quatrains rhyme aaxa, and lines have 7 syllables. |
+| mani rhyme | It rhymes like a mani, in another meter or none. |
+| gazel rhyme | Couplets rhyme aa xa xa. |
+| rhymed couplets | Couplets rhyme aa bb. |
+| crossed rhyme | Quatrains rhyme abab. |
+| enclosed rhyme | Quatrains rhyme abba. |
+| alternate rhyme | Quatrains rhyme xaxa. |
+| monorhyme | One rhyme runs through the poem. |
+| sonnet | The stanzas have 4, 4, 3 and 3 lines, and more than half of the lines rhyme. |
+| other metered verse | It has a meter, but none of these forms. |
+| free verse | It has no meter, and none of these forms. |
+
+## Other commands and options
+`poem` shows how hece read a poem, so use it when an entry in the index surprises you. A bar marks
+each pause.
+
+    $ tmp/main poem samples/members/gurbet.txt
+    Gurbet, by Dertli [samples/members/gurbet.txt]
+      Meter:   8 syllables (7 of 8 lines)
+      Pauses:  4+4 (7 of 7 lines)
+      Scheme:  aaab cccb
+      Form:    semai (abab cccb, 8 syllables)
+
+      Line  Syllables  Verse                          Rhyme       Redif
+         4          8  Gurbet elden | haber gelir  a  -l (half)   -ir
+         5          8  Halimi bir | Mevla bilir    a  -l (half)   -ir
+         6          8  Gözüm yolda | öyle kalır    a  -l (half)   -ır
+         7          8  Yüreğimde | bir yara var    b  -ar (full)
+
+         9          8  Dinmez oldu | gözüm yaşım   c  -aş (full)  -ım
+        10          9  Dumanlıdır bu garip başım   c  -aş (full)  -ım
+        11          8  Yastığımdır | kara taşım    c  -aş (full)  -ım
+        12          8  Yollarıma | yağıyor kar     b  -ar (full)
+
+      Exceptions
+      line 10:  9 syllables, not 8
+
+`poets` prints a profile of each poet, with their meters, pauses, forms, rhymes and redifs.
+`suffixes` prints the built-in list of suffixes. Every command but `suffixes` takes any number of
+files and folders, and searches a folder for .txt files. There are more poems to try in samples/.
+
+| Option | What it does |
+|-|-|
+| `--as-sent` | It reads files that haven't been tidied. Without it, a file is one poem in UTF-8, and only labels give its title and poet. |
+| `--names FILE` | It credits each pen name to its poet. |
+| `--share PERCENT` | It sets how many of a poem's lines must agree on a meter or on pauses. The default is 80. |
+| `--top N` | It sets how many favorite rhymes and redifs are listed. The default is 10. |
+| `--suffixes FILE` | It uses your own list of suffixes in place of the built-in one. |
+
+The exit code is 1 if a file was left out or there were no poems, 2 for a wrong option or list, and
+3 if output was lost.
+
+## What's proved and what's tested
+The compiler proves some rules for every input, and the rest are only tested on examples and on
+generated poems. These are the main rules that are proved:
+- Unless its file is left out, each line of verse is in one poem or is set aside once by a guess.
+- Each poem is in the index once, and in one poet's profile once.
+- A line has one syllable for each vowel in its words.
+- Two words or names that differ only by dotted and dotless i are never the same.
+- A poem gets a meter only if the required share of its lines agree, and its exceptions are exactly
+  the other lines.
+- A pause only falls between the words that a line was split into.
+- Two lines rhyme only on what's left once their shared words and listed suffixes are set aside.
+- A list of names changes nothing in a poem but its poet.
+
+Finding and decoding the files, and splitting them into lines and words, are only tested. So are
+the guesses, the schemes, the forms, the rankings and the printed reports. "The proofs in detail",
+at the end of this page, says exactly what each proof covers.
+
+# Fine points
+You can make an index without reading further. NOTES.md has the rules that are finer still.
 
 ## A poem's file
-Without `--as-sent`, a file is UTF-8 text that holds one poem, with blank lines between stanzas. The
-labels are optional, and may be `Title:` and `Poet:`.
-
-    Başlık: Bağa Girdim
-    Şair: Ayşe Işık
-    # A line like this one is a note, for a date or a dedication.
-
-    Bağa girdim üzüme
-    Çubuk battı gözüme
+A poem has blank lines between its stanzas. Its labels are optional, and may be `Title:` and
+`Poet:`. A line that begins with `#` is a note, for a date or a dedication, and isn't read.
 
 Poems and both kinds of list are read and printed as if they had no byte order marks (U+FEFF),
 zero-width spaces (U+200B) or direction marks (U+200E, U+200F). So files in one encoding can be
@@ -74,8 +194,7 @@ other lines have its syllable count.
 
 Nothing is set aside if the poem has both labels, or if fewer than two lines would be left.
 
-**These are guesses,** so look through what `guesses` lists. To overrule them, give a poem both
-labels, and make a note of any other line that isn't verse. Their limits:
+**The guesses have these limits:**
 - Verse can be set aside. Any opening line that stands alone is a title, and so is a poet's name
   there. A short first or last stanza goes if its lines are capitalized or have digits, unless they
   have the syllable count of most lines.
@@ -92,14 +211,9 @@ labels, and make a note of any other line that isn't verse. Their limits:
 - Text in another old encoding is misread as Windows-1254, and a real ý, þ or ð is changed too.
 
 ## Pen names
-`--names FILE` takes a list in UTF-8 that says who is who:
-
-    # Üyeler
-    Ali Işık = Garip Ali, A. Işık
-    Ayşe Yılmaz = Dertli
-
-Each line gives a poet, then `=`, then that poet's other names, with commas between them. A poet may
-have several lines. Empty lines, and those that begin with `#`, are passed over.
+The list of names is in UTF-8. Each line gives a poet, then `=`, then that poet's other names, with
+commas between them. A poet may have several lines. Empty lines, and those that begin with `#`, are
+passed over.
 
 A poem that's signed with any of a poet's names, by a label or a guess, is shown and profiled under
 the name before `=`, as the list first spells it there. Names match whole, whatever their Turkish
@@ -117,8 +231,7 @@ name is given to two poets. Then there's no report, and the message names the li
 line. If two members share a pen name, leave it off the list, and it keeps a profile of its own.
 
 The list has no part in guessing, so a bare `Dertli` under a poem stays verse, like any name of one
-word, until it's given a label. Keep the list out of the poems' folders, where any .txt file is
-taken for poetry.
+word, until it's given a label.
 
 ## Pauses and words
 A pause only falls between words. A word goes on past the marks in `9.05'te`, `A.Ş.'de`, `Prof.‘un`
@@ -172,11 +285,10 @@ match above them there, and it has one with the last line of the stanza before o
 bilir, kalır, var" is aaab beside a stanza that closes on "kar". It's aaaa alone, or as part of a
 longer stanza, as in a poem with no blank lines.
 
-Check the forms before you print them. A refrain, a singer's mark such as `(x2)`, or one missed
-rhyme early in a poem can change its form. A monorhyme whose first line doesn't rhyme gets another
-form, so `ab bb bb bb` is filed as rhymed couplets.
+A monorhyme whose first line doesn't rhyme gets another form, so `ab bb bb bb` is filed as rhymed
+couplets.
 
-## What's proved and what's tested
+## The proofs in detail
 The proofs are about runs that finish. These jobs are only tested, and the rules below rely on them:
 - Dropping invisible characters, splitting a file into lines and a line into words, and knowing a
   label or a numeral.

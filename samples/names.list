@@ -1,0 +1,3 @@
+# Üyeler
+Ali Işık = Garip Ali, A. Işık
+Ayşe Yılmaz = Dertli
