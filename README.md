@@ -149,7 +149,8 @@ generated poems. These are the main rules that are proved:
 - A poem gets a meter only if the required share of its lines agree, and its exceptions are exactly
   the other lines.
 - A pause only falls between the words that a line was split into.
-- Two lines rhyme only on what's left once their shared words and listed suffixes are set aside.
+- Two lines rhyme only on what's left once the words that they repeat, and the listed suffixes that
+  can come off both, are set aside.
 - A list of names changes nothing in a poem but its poet.
 
 Finding and decoding the files, and splitting them into lines and words, are only tested. So are
@@ -298,41 +299,41 @@ The proofs are about runs that finish. These jobs are only tested, and the rules
 - Passing the options and each file's poems to the proved code, printing its answers, and not
   crashing.
 
-**Reading.** Proved:
+**Reading.** These rules are proved:
 - Unless the file is left out, each line that has a vowel, and is no note, label or numeral, is read
   once, under its own number, and is in one stanza.
 - A line has one syllable for each vowel in its words.
 - Two words, or two poets' names, that differ only in i, İ, ı and I are the same exactly when their
   dots agree. Loose marks are first joined to their letters, and ligatures such as ﬁ spelled out.
 
-Only tested: where stanzas begin, and which letters a ligature stands for.
+Where stanzas begin, and which letters a ligature stands for, are only tested.
 
-**Reading as sent.** Proved:
+**Reading as sent.** These rules are proved:
 - Unless the file is left out, each line that would be verse is in exactly one poem or is set aside
   once, under its own number. No other line is. Each line of a poem is in one stanza.
 - Guessing sets aside at most five of a poem's lines, and only if two or more remain. It never
   replaces a label, and sets nothing aside from a poem that has both labels.
 
-Only tested: decoding and mending letters, where parts begin, which lines are set aside and as what,
-taking the file's poet, and that a poem's report is what its remaining verse would get alone. The
-parts, guesses and poets are compared with a plain model.
+Decoding, mending letters and taking the file's poet are only tested. So are where parts begin,
+which lines are set aside and as what, and that a poem's report is what its remaining verse would
+get alone. The parts, guesses and poets are compared with a plain model.
 
-**Pen names.** Proved:
+**Pen names.** These rules are proved:
 - A list changes nothing in a file's poems but their poets, and a poem's poet has no bearing on its
   meter, pauses, rhymes or form.
 - Once a list has been split into names and accepted, looking up a name that matches one on a poet's
   lines gives that poet, as first spelled. Any other name is left as it is.
 
-Only tested: splitting the list, which lists are wrong, that a list never changes which files are
-left out, and that each poem is shown and profiled under the name that's looked up. The lists are
-compared with a plain model, and the reports with those of files whose labels give the poets' own
-names.
+Splitting the list and deciding which lists are wrong are only tested. So are the rules that a list
+never changes which files are left out, and that each poem is shown and profiled under the name
+that's looked up. The lists are compared with a plain model, and the reports with those of files
+whose labels give the poets' own names.
 
-**Meter.** Proved: a poem gets a meter exactly when the required share of its lines have the same
-syllable count, at least two do, and no other count is as common. Its exceptions are exactly the
-other lines.
+**Meter.** It's proved that a poem gets a meter exactly when the required share of its lines have
+the same syllable count, at least two do, and no other count is as common. Its exceptions are
+exactly the other lines.
 
-**Pauses.** Proved:
+**Pauses.** These rules are proved:
 - A poem with a meter gets pauses exactly when the required share of the lines that keep it fit a
   customary pattern, a customary mix, or one split into two parts of at least two syllables. That
   share then fits the pauses that it gets.
@@ -341,10 +342,11 @@ other lines.
   poem's patterns gives.
 - The exceptions are exactly the lines that keep the meter and fit none of the poem's patterns.
 
-Only tested: which patterns are customary, how ties are broken, the choice among mixes and splits,
-and which pattern marks a line that fits both of a mix.
+Which patterns are customary, and how ties are broken, are only tested. So are the choice among
+mixes and splits, and which pattern marks a line that fits both of a mix.
 
-**Rhyme.** Proved, for any two lines that are compared and any suffix list that has been read:
+**Rhyme.** These rules are proved for any two lines that are compared and any suffix list that has
+been read:
 - Suffixes, rows of them, roots and particles are found exactly as the list has them. But a suffix
   only comes off if it leaves a listed root, a stem with a vowel before its last letter, or de or ye
   as they're spelled in diyor and yiyen. A listed suffix that can't come off may still rhyme.
@@ -369,18 +371,19 @@ reading that counts would leave. And none of those sets aside a letter of the rh
 the rhyming stems is a listed root. Lines that fail this check, or whose readings tie, get no rhyme
 (see NOTES.md). It's proved that this never happens if each suffix's forms are of one length.
 
-Only tested: reading a list's text, which words are particles, that the built-in list's forms are of
-one length, and that a joined particle gives the same rhyme as one that's written apart. So are the
-names half, full and rich, which lines are compared to make a scheme, and the letters that they get.
+Reading a list's text and knowing which words are particles are only tested. It's also only tested
+that the built-in list's forms are of one length, and that a joined particle gives the same rhyme as
+one that's written apart. The same goes for the names half, full and rich, which lines are compared
+to make a scheme, and the letters that they get.
 
-**The index and the profiles.** Proved:
+**The index and the profiles.** These rules are proved:
 - A file that's opened gives one poem or one reason for leaving it out, and nothing more if it's
   reached again. With `--as-sent` it gives each poem that's found in it once, or one reason.
 - Each poem is in the index once, under its form.
 - Each poem is in one profile once, with just the other poems whose poet's name matches its own.
 
-Only tested: finding the files in a folder, with links, locked files and a failing disk, and the
-order of poems that tie.
+Finding the files in a folder, with links, locked files and a failing disk, is only tested. So is
+the order of poems that tie.
 
 **The rest** is only tested: forms, rankings, the figures in a profile, and the printed reports,
 whose pause marks and exceptions are compared with a plain model. The tests include 2,000 poems in
