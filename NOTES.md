@@ -6,23 +6,23 @@
 3. A poem gets a meter only when the required share of its lines agree, and then every line that
    differs is listed by its number in the file.
 4. A pause is never placed inside a word.
-5. Repeated words and listed suffixes never pass for a rhyme, even in diyor or yiyen.
-6. No poem is lost or counted twice, even where a file has several: it is in the index once, and in
-   just its own poet's profile, or else I am told why its file was left out.
-7. Letters that can be read as shared listed suffixes, however many in a row, never count toward a
-   rhyme, unless they belong to a listed root in one of the lines.
-8. A listed root is never cut into when setting aside shared suffixes could leave it whole.
-9. Whether two lines rhyme, and on what, doesn't depend on which comes first.
-10. A particle is never cut to make a rhyme.
-11. Letters that lie within a particle in one line, and within a particle or listed suffixes in the
-    other, are never a rhyme by themselves.
-12. No line vanishes. Unless I'm told why its file was left out, each line that would be verse is
-    either in exactly one poem or listed once by `guesses`.
-13. Each poem has the meter, pauses, rhymes and form that its remaining verse would have alone in a
-    file, and line numbers are those of the file as sent.
-14. A list of names changes only whom a poem is credited to, never its title, meter, pauses, rhymes
-    or form. Without `--names`, every answer is what it was before there was such an option.
-15. In decoded text, U+FEFF, U+200B, U+200E and U+200F never change an answer. That goes for poems
+5. What two lines repeat never passes for a rhyme:
+   - Repeated words never count toward one. Nor do letters that can be read as shared listed
+     suffixes, however many in a row and even in diyor or yiyen, unless they belong to a listed root
+     in one of the lines.
+   - Letters that lie within a particle in one line, and within a particle or listed suffixes in the
+     other, are never a rhyme by themselves.
+6. A particle is never cut to make a rhyme, and a listed root is never cut into when setting aside
+   shared suffixes could leave it whole.
+7. Whether two lines rhyme, and on what, doesn't depend on which comes first.
+8. No line or poem is lost or counted twice, unless I'm told why its file was left out. Each line
+   that would be verse is either in exactly one poem or listed once by `guesses`. Each poem is in
+   the index once, and in just its own poet's profile, even where a file has several.
+9. Each poem has the meter, pauses, rhymes and form that its remaining verse would have alone in a
+   file, and line numbers are those of the file as sent.
+10. A list of names changes only whom a poem is credited to, never its title, meter, pauses, rhymes
+    or form.
+11. In decoded text, U+FEFF, U+200B, U+200E and U+200F never change an answer. That goes for poems
     and both kinds of list, with or without `--as-sent`.
 
 ## Other rules
@@ -30,13 +30,12 @@ Reading
 - Hidden files and folders, and links to folders, are passed over in a folder. A name is hidden if
   it begins with just one dot, so "...ve aşk.txt" is read. A file that's reached twice is read once.
   A link to a file outside the folder is left out, as "access is denied".
-- Every .txt file that's read is taken for poetry, even a copy of another, a suffix list, a list of
-  names or a saved report.
+- A copy of another file is read as a poem of its own.
 - A label may be on any line, and an empty one counts for nothing. `Baslik:`, `BASLIK:` and `Sair:`
   are labels too, but `SAIR:` and `ŞAIR:` aren't, since their I is dotless.
 - `Yazan:` is no label. Marks around a label's name don't count, so `— Şair: …` is one.
 - Without `--as-sent`, a file is left out if it isn't UTF-8, has no verse, or gives a second title
-  or poet, and a title or a signature with no label is counted as verse.
+  or poet. A title or a signature with no label is counted as verse.
 - Without it, a file with ý, þ, ð, Ý, Þ or Ð outside its notes is left out as wrongly converted,
   with the first such line's number. That goes for labels too, and for a y with a loose acute
   accent, and it's the reason that's given even if the file also has no verse or a second label.
@@ -47,25 +46,31 @@ Reading
 - A line with no vowel, such as `* * *` or `2.`, counts as blank. So does one whose only letters are
   the capitals I, V and X, such as `II.`, but not `ii.`, `İİ.` or `XLI.`. In a double-spaced poem,
   it takes a wider gap to begin a stanza, and a note with a blank line on each side makes one.
+
+Words and letters
 - Words end at spaces and at `, . ; : ! ? … — /`, and not at an apostrophe, a hyphen, an en dash or
-  a bracket, so "gel–yar" is one word. The apostrophes are `' ’ ʼ ‘ ´`. Digits have no syllables.
+  a bracket, so "gel–yar" is one word. The apostrophes are `' ’ ʼ ‘ ´`.
+- Digits have no syllables, and an abbreviation has only the vowels that are written.
 - A word goes on past `. ! ? …` if one of `' ’ ʼ )` or a closing quote comes next, as in Prof.'un
-  and “ah!”ları, or one of `" ‘ ´` and then a small letter. It also goes on past `. , : /` between
-  two digits of any script.
+  and “ah!”ları, or one of `" ‘ ´` and then a small letter. So `dedi."gel"` is one word, and
+  `Prof.‘UN` is two.
+- A word goes on past `. , : /` between two digits of any script, as in 9.05'te.
 - Single letters with dots between them are one word with an apostrophe and letters of either case
-  that follow, as in A.Ş.'de, A.Ş'de and A.Ş.‘DE. A letter isn't single if it follows a letter and
-  an apostrophe (İZMİR'E.O'NU), or if it's a small one between a hyphen or an apostrophe and a
-  capital (gül-i.O'nu).
+  that follow, as in A.Ş.'de, A.Ş'de and A.Ş.‘DE. With a space or with no suffix they're two, as in
+  `A. Ş.'de`, `A.Ş.` and `A.Işık`. A letter isn't single if it follows a letter and an apostrophe
+  (İZMİR'E.O'NU), or if it's a small one between a hyphen or an apostrophe and a capital
+  (gül-i.O'nu).
 - Accents outside the Turkish alphabet are ignored, so â, î and û are a, i and u. Î and Í are the
   capitals of î and í, so they are i too. A ligature such as ﬁ is read as its letters.
 - In matching names, and sorting names or titles, Turkish case, such accents and apostrophes count
   for nothing. Anything else that Unicode calls punctuation counts as a space, and a symbol, such as
-  `+` or `~`, for nothing.
+  `+` or `~`, for nothing. So `Nef'î` is `Nefi`, and `Yılmaz-Kaya` is `Yılmaz Kaya`, but it takes a
+  list to make it `Yılmazkaya`.
 - Numbers are sorted digit by digit, so `Mani 10` comes before `Mani 2`.
 
 Reading with `--as-sent`, or for `guesses`
 - A file can't be read if it has half a UTF-16 character, or a byte that stands for nothing in
-  Windows-1254. That goes for its notes too. A list of suffixes or names is always UTF-8.
+  Windows-1254. That goes for its notes too.
 - A y with a loose acute accent is read as ı, like ý. A file's name is printed as it is.
 - A divider may mix `-`, `=` and `_`, and have spaces around it but not in it. The line above it is
   empty if it has only spaces, but not if it's a note, an empty label or `* * *`.
@@ -73,7 +78,7 @@ Reading with `--as-sent`, or for `guesses`
   only part.
 - Poems that tie in the index go by their file's name, and then keep their order in the file.
 - A poem that takes its file's poet gets the first spelling in the file, or the list's if `--names`
-  has that poet. All of a listed poet's names count as one poet there.
+  has that poet.
 - A title, and a first and a last stanza of names and dates, are set aside all together or not at
   all. Which lines are names or dates, and which stanzas are first and last, is judged by the poem
   as it was sent, with its title's line among the "other lines".
@@ -81,23 +86,20 @@ Reading with `--as-sent`, or for `guesses`
   and marks before a word's first letter are passed over. They stay in the text, as in "— Ali Işık".
 - A date with no vowel, such as 12.05.2019, is blank, so `guesses` doesn't list it.
 
-Pen names, with `--names`
-- A poem that's signed with any name on a poet's lines is shown and profiled under the name before
-  `=`, as it's first spelled there. Other names stay as they are, and so do the lines in `guesses`.
-- A list is wrong if it can't be read as UTF-8, a line hasn't exactly one `=`, or a name has no
-  letter, as in `Can Er =`. The first such line is reported, ahead of any name that has two poets.
-- A list is also wrong if it gives one name to two poets, as in `Ali = Dertli` and `Ayşe = Dertli`,
-  or `Ali = Garip` and `Garip = Dertli`. The line that gives the name its second poet is reported.
-- A list's lines end and are numbered as a poem's are, and spaces around them don't count. A `#`
-  later in a line begins no note, and a comma before `=` is part of the poet's name.
+Lists
+- A list of suffixes or names is wrong if it can't be read as UTF-8, even with `--as-sent`.
+- A list of names is wrong if a line hasn't exactly one `=`, or a name has no letter, as in
+  `Can Er =`. The first such line is reported. Failing that, the first line that gives a name its
+  second poet is reported, as `Ayşe = Garip` or `Garip = Dertli` does after `Ali = Garip`.
+- A list's lines end and are numbered as a poem's are, and spaces around them don't count. In a list
+  of names, a `#` later in a line begins no note, and a comma before `=` is part of the poet's name.
 - A name may be given to the same poet more than once.
 - ý, þ and ð in a list are taken as they're written, even with `--as-sent`.
 - Of two `--names`, only the last counts.
 - If both lists are wrong, only the suffix list is reported. `suffixes` reads neither.
 
 Pauses
-- A pattern needs the required share of the lines that keep the meter. Those that it doesn't fit are
-  listed as exceptions. They and the lines off the meter get no marks.
+- A line that's an exception to the meter or to the pauses gets no pause marks.
 - The customary patterns are tried first. Then comes a mix of 4+3 and 3+4, of 4+4 and 5+3, or of 6+5
   and 4+4+3, and then any split in two whose parts have at least two syllables.
 - Where just as many lines fit, 3+3+3 comes before 6+3, and 4+4+5 before 8+5.
@@ -106,14 +108,12 @@ Rhyme
 - A suffix is set aside only when both lines have it. So "dağlar" rhymes with "bahar" and not with
   "bağda", and "sevda" rhymes with "o da". A word that's only spelled like a suffix, and is no
   particle, rhymes like any other: "yan" with "dayan", and "sen" with "san".
-- Two different words count as repeated only if they're forms of one suffix and at least one is a
-  particle, as in "ağaç ta" and "saç da".
-- -ysam, -ysan, -ysak, -yalım and -yabil are in the built-in list, so their y doesn't rhyme.
-- -m and -nı aren't in the built-in list, since they would cut too many roots, such as akşam. So
-  "annem" rhymes with "babam" on -m, unless a list of your own has it.
+- The built-in list has -ysam, -ysan, -ysak, -yalım and -yabil, so their y doesn't rhyme. It lacks
+  -m and -nı, since they would cut too many roots, such as akşam. So "annem" rhymes with "babam" on
+  -m, unless a list of your own has it.
 - The forms of one suffix, such as -lar and -ler, count as the same. A likeness that lies wholly
   within two different suffixes is no rhyme.
-- Lines whose readings disagree get no rhyme, which keeps rules 7 to 9. That takes a list of your
+- Lines whose readings disagree get no rhyme, which keeps rules 5 to 7. That takes a list of your
   own in which one suffix's forms differ in length. Two readings can then tie, or the one that
   README.md's rule takes can cut a root that another leaves, or rhyme on a letter that another sets
   aside.
@@ -132,6 +132,8 @@ Rhyme
 - A half rhyme with no redif is weak, and any other rhyme, or a refrain, is strong. In a stanza of
   four lines, the last ignores its weak matches within the stanza if the second and third each have
   a strong match above them there, and it has one with the last line of the stanza before or after.
+  So "gelir, bilir, kalır, var" is aaab beside a stanza that closes on "kar". It's aaaa alone, or as
+  part of a longer stanza, as in a poem with no blank lines.
 - Whatever the rules above say, a line that comes again word for word keeps its letter, however far
   back it was. If its rhyme has taken a new letter since, the whole rhyme goes back to the old one,
   provided that the line that began it rhymes with the repeated line.
@@ -146,5 +148,4 @@ Forms
   follows no form, but a last odd line counts toward a monorhyme if the line before it does too.
 - A five-line stanza is cut in the same way, but none of its three parts counts as a rhymed couplet.
 - In a koşma, a semai or gazel rhyme, closing lines that only repeat their last word still count.
-- A sonnet has stanzas of 4, 4, 3 and 3 lines, more than half of which rhyme.
-- A poem with no such form is other metered verse, or free verse if it has no meter either.
+- A monorhyme whose first line doesn't rhyme gets another form, so `ab bb bb bb` is rhymed couplets.

@@ -170,8 +170,7 @@ joined, if each ends with a line break. Two words with only a zero-width space b
 and other invisible characters stay.
 
 ## Files as members send them
-With `--as-sent`, `poem`, `index` and `poets` take files that haven't been tidied. `guesses` implies
-it, and lists each line that's set aside as a title, poet, name or date.
+These rules apply with `--as-sent`, and to `guesses`, which implies it.
 
 **Encodings.** A file with a UTF-16 byte order mark is read as UTF-16, and any other that isn't
 UTF-8 as Windows-1254. It's left out if it can't be read so, if Windows-1254 gives Ã, Ä or Å, which
@@ -222,25 +221,12 @@ case, so `GARİP ALİ` is `Garip Ali`, but `Garip` isn't. Names that aren't list
 With `--as-sent`, a poet's names count as one when an unsigned poem takes its file's poet. `guesses`
 still prints each line as it was written.
 
-In matching names, with or without a list, and in sorting names or titles, an apostrophe
-(`' ’ ʼ ‘ ´`) or a symbol such as `+` counts for nothing. Any other punctuation mark counts as a
-space. So `Nef'î` is `Nefi`, and `Yılmaz-Kaya` is `Yılmaz Kaya`, but it takes a list to make it
-`Yılmazkaya`.
-
-A list is wrong if it can't be read, a line hasn't exactly one `=`, a name has no letter, or one
-name is given to two poets. Then there's no report, and the message names the list and any wrong
-line. If two members share a pen name, leave it off the list, and it keeps a profile of its own.
+If the list is wrong, there's no report, and the message names the list and any wrong line. No name
+can have two poets, so if two members share a pen name, leave it off the list, and it keeps a
+profile of its own.
 
 The list has no part in guessing, so a bare `Dertli` under a poem stays verse, like any name of one
 word, until it's given a label.
-
-## Pauses and words
-A pause only falls between words. A word goes on past the marks in `9.05'te`, `A.Ş.'de`, `Prof.‘un`
-and `ah!"ları`. That's judged by spelling alone:
-- A space always ends a word, so `A. Ş.'de` is two. So are `A.Ş.` and `A.Işık`, with no suffix.
-- `dedi."gel"` is one word, since its quotation has no space before it and begins with a small
-  letter. `Prof.‘UN` is two, since its suffix looks like a quotation.
-- Digits have no syllables, and an abbreviation has only the vowels that are written.
 
 ## Rhymes and suffixes
 What two lines repeat at their ends (the redif) is set aside: first whole words, then listed
@@ -278,16 +264,6 @@ explains the format.
 
     tmp/main suffixes > tmp/ekler.txt
     tmp/main index samples --suffixes tmp/ekler.txt
-
-## Schemes and forms
-A half rhyme with no redif is *weak*, and any other rhyme, or a refrain, is *strong*. A quatrain's
-last line ignores its weak matches in the stanza if the second and third lines each have a strong
-match above them there, and it has one with the last line of the stanza before or after. So "gelir,
-bilir, kalır, var" is aaab beside a stanza that closes on "kar". It's aaaa alone, or as part of a
-longer stanza, as in a poem with no blank lines.
-
-A monorhyme whose first line doesn't rhyme gets another form, so `ab bb bb bb` is filed as rhymed
-couplets.
 
 ## The proofs in detail
 The proofs are about runs that finish. These jobs are only tested, and the rules below rely on them:
